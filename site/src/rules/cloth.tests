@@ -1,0 +1,48 @@
+import ./tartan { Stripe }
+import ./units { Vector }
+
+const black = Color { red: 0, green: 0, blue: 0 }
+const white = Color { red: 200, green: 200, blue: 200 }
+const gray = Color { red: 100, green: 100, blue: 100 }
+
+fn check(width: Size) -> Tartan {
+  Tartan([Stripe { color: black, width }, Stripe { color: white, width }])
+}
+
+// A check of 50 mm, then a seam to one of 20 mm, and then a fold.
+fn sample() -> Cloth {
+  Cloth {
+    panels: [
+      Panel { tartan: check(50), grain: :straight, join: :hem, start: 0 },
+      Panel { tartan: check(20), grain: :straight, join: :seam, start: 1000 },
+      Panel { tartan: check(20), grain: :turned_right, join: :fold, start: 2000, lean: -1 },
+    ],
+  }
+}
+
+fn at(x: F64, y: F64) -> Point { Vector { x, y }.in_specks() }
+
+test "a seam is straight across, and a fold leans" {
+  places = [
+    at(-5.0, 0.0), at(999.9, 300.0), at(1000.0, -300.0), at(2099.0, -300.0), at(1901.0, 300.0),
+  ]
+  expect places.map(place => sample().panel_number_at(place)) == [0, 0, 1, 1, 2]
+}
+
+test "each panel shows its own tartan" {
+  places = [at(30.0, 30.0), at(30.0, -1.0), at(50.0, 50.0), at(1010.0, 10.0), at(1030.0, 30.0)]
+  expect places.map(place => sample().color_at(place)) == [black, gray, white, black, white]
+}
+
+test "past a fold, the stripes run on the slant" {
+  // (2400, 50) is warp thread 1950 and weft thread -1400, and (4, 3) is five threads along.
+  expect sample().color_at(at(2400.0, 50.0)) == gray
+  expect sample().color_at(at(2404.0, 53.0)) == gray
+  expect sample().color_at(at(2408.0, 56.0)) == black
+}
+
+test "one repeat in two seconds is a speed and a heading" {
+  expect sample().panels[0].velocity_for(1, 0) == Point { x: 500, y: 0 }
+  expect sample().panels[2].velocity_for(1, 0) == Point { x: 160, y: 120 }
+  expect sample().panels[2].velocity_for(1, -1) == Point { x: 280, y: -40 }
+}
