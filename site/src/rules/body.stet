@@ -1,0 +1,55 @@
+// How the chameleon's body bends and steps. Its posture is all whole numbers, so that it settles
+// exactly, and a steady walk comes round to the very same posture after `delay` ticks.
+import math { tau }
+import ./anatomy { Spot }
+import ./units { Point, Vector, delay, specks_per_mm }
+
+const most_degrees_a_tick = 6
+const sway_degrees = 9.0
+
+// `heading` is in degrees to the right of the way home, and `bend` is how many degrees the spine
+// curves through in 100 mm. `gait` says how far through a step the legs are, out of `delay`.
+pub data Posture { heading: Int = 0, bend: Int = 0, gait: Int = 0 }
+
+pub data Pose { place: Point, posture: Posture = Posture {} }
+
+// The posture after one tick of walking at this velocity.
+pub fn Posture.after(self, velocity: Point) -> Posture {
+  if velocity == Point {} { return Posture { ..self, bend: relaxed(@bend) } }
+
+  turn = turn_toward(@heading, velocity.in_mm().angle().to_degrees().round().to_int_clamped())
+  Posture {
+    heading: (@heading + turn).floor_mod(360),
+    bend: relaxed(@bend + 2 * turn),
+    gait: (@gait + steps_per_delay(velocity)) % delay,
+  }
+}
+
+// This rounds toward zero, so a bend ends exactly straight.
+fn relaxed(bend: Int) -> Int { bend * 6 / 7 }
+
+fn turn_toward(heading: Int, goal: Int) -> Int {
+  gap = (goal - heading + 180).floor_mod(360) - 180
+  degrees = min(gap.abs().ceil_div(7), most_degrees_a_tick)
+  if gap < 0 { -degrees } else { degrees }
+}
+
+// The legs take a whole number of steps in `delay` ticks, or they would give a cruise away.
+fn steps_per_delay(velocity: Point) -> Int {
+  (velocity.in_mm().length() * F64(delay) / 60.0).round().to_int_clamped(1, 5)
+}
+
+// Where a spot is from the middle of the back, once the spine has been bent into an arc.
+pub fn Posture.offset_of(self, spot: Spot) -> Vector {
+  beat = (tau * F64(@gait) / F64(delay)).sin()
+  along = spot.place.x + spot.swing * beat
+  curve = (F64(@bend) - sway_degrees * beat).to_radians() * along / 100.0
+  chord = if curve.abs() < 0.001 { along } else { along * (curve / 2.0).sin() / (curve / 2.0) }
+  heading = F64(@heading).to_radians()
+  Vector.toward(heading + curve / 2.0) * chord
+    + Vector.toward(heading + curve).turned_right() * spot.place.y
+}
+
+pub fn Pose.place_of(self, spot: Spot) -> Point {
+  @place.plus(@posture.offset_of(spot).in_specks())
+}
