@@ -1,21 +1,15 @@
-import ./tartan { Stripe }
+import ./samples { black, check, white }
 import ./units { Vector }
 
-const black = Color { red: 0, green: 0, blue: 0 }
-const white = Color { red: 200, green: 200, blue: 200 }
 const gray = Color { red: 100, green: 100, blue: 100 }
 
-fn check(width: Size) -> Tartan {
-  Tartan([Stripe { color: black, width }, Stripe { color: white, width }])
-}
-
-// A check of 50 mm, then a seam to one of 20 mm, and then a fold.
+// A repeat of 100 mm, then a seam to one of 40 mm, and then a fold.
 fn sample() -> Cloth {
   Cloth {
     panels: [
-      Panel { tartan: check(50), grain: :straight, join: :hem, start: 0 },
-      Panel { tartan: check(20), grain: :straight, join: :seam, start: 1000 },
-      Panel { tartan: check(20), grain: :turned_right, join: :fold, start: 2000, lean: -1 },
+      Panel { tartan: check(100), grain: :straight, join: :hem, start: 0 },
+      Panel { tartan: check(40), grain: :straight, join: :seam, start: 1000 },
+      Panel { tartan: check(40), grain: :turned_right, join: :fold, start: 2000, lean: -1 },
     ],
   }
 }

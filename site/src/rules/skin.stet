@@ -1,0 +1,76 @@
+// The late skin. It remembers where the body has been, and so what was under each patch.
+import ./anatomy { Spot, spots }
+import ./body { Pose }
+import ./cloth { Cloth }
+import ./tartan { Color }
+import ./units { Point, delay }
+
+pub data Patch { place: Point, shown: Color, beneath: Color }
+
+pub fn Patch.is_mismatched(self) -> Bool { @shown != @beneath }
+
+// `poses` has one for each tick so far. Before the first, the chameleon had been standing still.
+pub type Skin { pub readonly poses: List<Pose> }
+  claim @poses.size > 0
+
+pub fn Skin.new(start: Pose) -> Skin {
+  claim result.poses == [start]
+
+  Skin { poses: [start] }
+}
+
+pub fn Skin.move_to(edit self, pose: Pose) {
+  claim @poses == old @poses + [pose]
+
+  @poses.push(pose)
+}
+
+pub fn Skin.pose_remembered_at(self, tick: Size) -> Pose { @poses[max(tick - delay, 0)] }
+
+pub fn Skin.patches_at(self, cloth: Cloth, tick: Size) -> List<Patch> {
+  require tick < @poses.size
+  spec two_seconds_before = if tick < 120 { 0 } else { tick - 120 }
+  claim result.size == spots.size
+  claim every index, patch in result {
+    patch.place == @poses[tick].place_of(spots[index])
+      and patch.beneath == cloth.color_at(patch.place)
+      and patch.shown == cloth.color_at(@poses[two_seconds_before].place_of(spots[index]))
+  }
+
+  (earlier, now) = (@pose_remembered_at(tick), @poses[tick])
+  spots.map(spot => patch_for(spot, cloth, earlier, now))
+}
+
+fn patch_for(spot: Spot, cloth: Cloth, earlier: Pose, now: Pose) -> Patch {
+  place = now.place_of(spot)
+  Patch { place, shown: cloth.color_at(earlier.place_of(spot)), beneath: cloth.color_at(place) }
+}
+
+pub proof fn standing_still_is_safe(spot: Spot, ground: Cloth, pose: Pose) {
+  claim not patch_for(spot, ground, pose, pose).is_mismatched()
+}
+
+// A patch matches if the body has come round to the same posture, whole repeats further on, and the
+// patch hasn't crossed a join.
+pub proof fn cruising_is_safe(
+  spot: Spot,
+  ground: Cloth,
+  earlier: Pose,
+  now: Pose,
+  along: i8,
+  across: i8,
+) {
+  spec number = ground.panel_number_at(earlier.place_of(spot))
+
+  require ground.panel_number_at(now.place_of(spot)) == number
+  require now.posture == earlier.posture
+  require cloth.is_delay_later(
+    earlier.place,
+    ground.panels[number].velocity_for(along, across),
+    now.place,
+  )
+
+  claim not patch_for(spot, ground, earlier, now).is_mismatched()
+
+  cloth.repeats_between_joins(ground, earlier.place_of(spot), now.place_of(spot), along, across)
+}
