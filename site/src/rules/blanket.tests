@@ -1,0 +1,40 @@
+test "a number always gives the same blanket, and the next number gives another" (number: Number) {
+  expect Blanket(number) == Blanket(number)
+  expect Blanket(number).things != Blanket(number % 9999 + 1).things
+}
+
+test "a seam changes the repeat's length, and a fold changes its direction" (number: Number) {
+  panels = Blanket(number).cloth.panels
+  for index in 1..panels.size {
+    (before, after) = (panels[index - 1], panels[index])
+    if after.join == :seam {
+      expect (after.tartan.repeat() - before.tartan.repeat()).abs() >= 20
+    } else {
+      expect after.join == :fold and after.tartan == before.tartan and after.grain != before.grain
+    }
+  }
+}
+
+test "every stripe is wide enough to see" (number: Number) {
+  for panel in Blanket(number).cloth.panels {
+    expect panel.tartan.stripes.all(stripe => stripe.width >= 3)
+    expect [110, 130, 150, 170].has(panel.tartan.repeat())
+  }
+}
+
+test "things are on the blanket with room between them, and there are flies" (number: Number) {
+  blanket = Blanket(number)
+  expect blanket.flies.size == 3
+  for index, thing in blanket.things {
+    expect thing.center.y.abs() + thing.kind.radius < half_width
+    expect blanket.flies.all(fly => fly.distance_to(thing.center) > thing.kind.radius + 60.0)
+    for other in blanket.things[..index] {
+      expect thing.center.distance_to(other.center) > thing.kind.radius + other.kind.radius + 90.0
+    }
+  }
+}
+
+test "the lessons bring in a seam and then a fold" {
+  joins = [1, 2, 3].map(number => Blanket(number).cloth.panels.map(panel => panel.join))
+  expect joins == [[:hem], [:hem, :seam], [:hem, :fold]]
+}
