@@ -1,6 +1,10 @@
-// Cloth that's simple enough to work out answers on by hand.
+// Cloth and blankets that are simple enough to work out answers on by hand.
+import ./blanket { Blanket }
 import ./cloth { Cloth, Grain, Panel }
+import ./game { Game }
+import ./picnic { Thing }
 import ./tartan { Color, Stripe, Tartan }
+import ./units { Vector }
 
 pub const black = Color { red: 0, green: 0, blue: 0 }
 pub const white = Color { red: 200, green: 200, blue: 200 }
@@ -12,4 +16,20 @@ pub fn check(repeat: Size) -> Tartan {
 
 pub fn checked_cloth(repeat: Size, grain: Grain = :straight) -> Cloth {
   Cloth { panels: [Panel { tartan: check(repeat), grain, join: :hem, start: 0 }] }
+}
+
+// A check with a repeat of 100 mm, which has one dish for the magpie and nothing to hide behind.
+pub fn bare_blanket() -> Blanket {
+  Blanket {
+    number: 2,
+    palette: :rowan,
+    cloth: checked_cloth(100),
+    length: 1500.0,
+    things: [Thing { kind: :pie, center: Vector { x: 1000.0, y: -250.0 } }],
+    flies: [],
+  }
+}
+
+pub fn hold(edit game: Game, x: F64, y: F64, ticks: Int) {
+  for _ in 0..ticks { game.tick(Vector { x, y }) }
 }

@@ -1,0 +1,159 @@
+// One crossing of a blanket, a tick at a time. It keeps every tick, for the trail at the finish.
+import ./anatomy
+import ./blanket { Blanket }
+import ./body { Pose }
+import ./cloth { Panel }
+import ./magpie { Magpie }
+import ./sight { Suspicion, pounce_at }
+import ./skin { Patch, Skin }
+import ./stride { Repeats, Stride }
+import ./units { Point, Vector, delay }
+
+// The middle of the back stays this far from the blanket's edges, so the tail is always on cloth.
+const margin = 130.0
+const elbow_room = 36.0
+const nose_length = 95.0
+const tongue_length = 125.0
+
+pub type Outcome = creeping | home | caught
+
+// `mismatched` counts the patches that were wrong, and `spotted` those that the magpie saw.
+pub data Moment {
+  magpie: Magpie,
+  suspicion: Suspicion = 0,
+  mismatched: Size = 0,
+  spotted: Size = 0,
+}
+
+pub data Cruise { panel_number: Size, repeats: Repeats }
+pub data Meal { fly: Vector, tick: Size }
+
+pub type Game {
+  pub readonly blanket: Blanket,
+  pub readonly skin: Skin,
+  pub readonly moments: List<Moment>,
+  pub readonly stride: Stride = Stride {},
+  pub readonly found: List<Cruise> = [],
+  pub readonly meals: List<Meal> = [],
+  pub readonly outcome: Outcome = :creeping,
+}
+  claim @moments.size == @skin.poses.size
+  claim if @outcome == :caught { @moments[@moments.size - 1].suspicion == pounce_at }
+
+pub fn Game.new(take on: Blanket) -> Game {
+  claim result.now().suspicion == 0
+
+  start = Vector { x: 200.0 }
+  moments: List<Moment> = [Moment { magpie: Magpie(on, start) }]
+  Game { blanket: on, skin: Skin(Pose { place: start.in_specks() }), moments }
+}
+
+pub fn Game.ticks(self) -> Size { @moments.size - 1 }
+pub fn Game.now(self) -> Moment { @moments[@ticks()] }
+pub fn Game.pose(self) -> Pose { @skin.poses[@ticks()] }
+pub fn Game.panel_number(self) -> Size { @blanket.cloth.panel_number_at(@pose().place) }
+pub fn Game.panel(self) -> read Panel { @blanket.cloth.panels[@panel_number()] }
+pub fn Game.patches_at(self, tick: Size) -> List<Patch> { @skin.patches_at(@blanket.cloth, tick) }
+
+pub fn home_line(on: Blanket) -> F64 { on.length - margin - 10.0 }
+
+// Plays one tick, with the player aiming this far from the chameleon.
+pub fn Game.tick(edit self, aim: Vector) {
+  claim if old @outcome != :creeping { identical(self, old self) }
+  claim identical(@blanket, old @blanket)
+
+  // A tick adds one pose and one moment, and never rewrites the past.
+  claim if old @outcome == :creeping {
+    @skin.poses == old @skin.poses + [@pose()] and identical(@moments, old @moments + [@now()])
+  }
+
+  claim if @now().suspicion > old @now().suspicion {
+    any patch in @patches_at(@ticks()) {
+      patch.shown != patch.beneath
+        and @now().magpie.gaze().can_see(patch.place.in_mm(), @blanket.things)
+    }
+  }
+
+  // Nobody is caught by a magpie that has its head down or is in the air.
+  claim if old @outcome == :creeping and @outcome == :caught { @now().magpie.activity == :watching }
+
+  if @outcome != :creeping { return }
+
+  @stride = Stride.toward(aim, @panel())
+  pose = step(@pose(), @stride.velocity, @blanket)
+  before = @now()
+  @skin.move_to(pose)
+  patches = @skin.patches_at(@blanket.cloth, @moments.size)
+  moment = next_moment(before, @blanket, pose.place.in_mm(), patches)
+  @moments.push(moment)
+
+  if @cruise() is some(cruise) and not @found.has(cruise) { @found.push(cruise) }
+  if @fly_in_reach() is some(fly) { @meals.push(Meal { fly, tick: @ticks() }) }
+  if pose.place.in_mm().x >= home_line(@blanket) {
+    @outcome = :home
+  } else if moment.spotted > 0 and moment.suspicion == pounce_at {
+    @outcome = :caught
+  }
+}
+
+fn next_moment(before: Moment, on: Blanket, chameleon: Vector, patches: [Patch]) -> Moment {
+  var bird = before.magpie
+  var suspicion: Suspicion = before.suspicion
+  bird.tick(on, chameleon, before.spotted > 0)
+  spotted = sight.look(edit suspicion, bird.gaze(), patches, on.things)
+  Moment { magpie: bird, suspicion, mismatched: patches.count(it => it.is_mismatched()), spotted }
+}
+
+// The chameleon slides along an edge or round a thing, and stops if it's wedged between the two.
+fn step(pose: Pose, velocity: Point, on: Blanket) -> Pose {
+  posture = pose.posture.after(velocity)
+  ahead = pose.place.plus(velocity)
+  if has_room(ahead.in_mm(), on) { return Pose { place: ahead, posture } }
+
+  aside = nudged_clear(ahead.in_mm(), on).in_specks()
+  Pose { place: if has_room(aside.in_mm(), on) { aside } else { pose.place }, posture }
+}
+
+fn has_room(place: Vector, on: Blanket) -> Bool {
+  place.x >= margin
+    and place.y.abs() <= blanket.half_width - margin
+    and on.things.all(thing => place.distance_to(thing.center) >= thing.kind.radius + elbow_room)
+}
+
+fn nudged_clear(place: Vector, on: Blanket) -> Vector {
+  for thing in on.things {
+    (away, room) = (place - thing.center, thing.kind.radius + elbow_room)
+
+    // The extra hundredth of a millimeter outlasts the rounding to specks.
+    if away.length() < room { return thing.center + away * ((room + 0.01) / away.length()) }
+  }
+
+  edge = blanket.half_width - margin
+  Vector { x: max(place.x, margin), y: place.y.clamp(-edge, edge) }
+}
+
+// Whether something kept the last tick from going where it was aimed.
+pub fn Game.is_blocked(self) -> Bool {
+  @ticks() > 0 and @skin.poses[@ticks() - 1].place.plus(@stride.velocity) != @pose().place
+}
+
+// The cruising stride that the chameleon has just made a whole one of, if no patch is showing.
+pub fn Game.cruise(self) -> Cruise? {
+  repeats = try @stride.repeats
+  (from, to) = (@skin.pose_remembered_at(@ticks()).place, @pose().place)
+  is_whole =
+    to.x - from.x == delay * @stride.velocity.x and to.y - from.y == delay * @stride.velocity.y
+  if not is_whole or @now().mismatched > 0 { return none }
+  Cruise { panel_number: @panel_number(), repeats }
+}
+
+pub fn nose_of(pose: Pose) -> Vector {
+  pose.place_of(anatomy.Spot { place: Vector { x: nose_length }, swing: 0.0 }).in_mm()
+}
+
+fn Game.fly_in_reach(self) -> Vector? {
+  nose = nose_of(@pose())
+  @blanket.flies.first_where(fly => {
+    fly.distance_to(nose) <= tongue_length and @meals.all(meal => meal.fly != fly)
+  })
+}

@@ -1,0 +1,81 @@
+import ./blanket { Number }
+import ./picnic { Thing }
+import ./samples { bare_blanket, hold }
+
+test "a chameleon that stands still is never suspected" {
+  var game = Game(Blanket(5))
+  hold(edit game, 0.0, 0.0, 1500)
+  expect game.moments.all(moment => moment.suspicion == 0 and moment.mismatched == 0)
+  expect game.found.is_empty()
+}
+
+test "a cruise that begins while the magpie pecks goes all the way home unseen" {
+  var game = Game(bare_blanket())
+  hold(edit game, 104.0, 3.0, 2000)
+  expect game.outcome == :home and game.moments.all(moment => moment.suspicion == 0)
+
+  // It's 1,160 mm at 50 mm a second.
+  expect game.ticks() == 1392
+  expect game.found == [Cruise { panel_number: 0, repeats: Repeats { along: 1, across: 0 } }]
+}
+
+test "half a repeat in full view is caught" {
+  var game = Game(bare_blanket())
+  hold(edit game, 50.0, 0.0, 2000)
+  expect game.outcome == :caught and game.found.is_empty()
+
+  // The magpie looks up at tick 240, and sees every patch from then on.
+  expect game.ticks() == 239 + pounce_at.ceil_div(anatomy.spots.size)
+}
+
+test "the same walk goes unseen behind a melon" {
+  var on = bare_blanket()
+  on.things.push(Thing { kind: :melon, center: Vector { x: 860.0, y: -200.0 } })
+  var game = Game(on)
+  hold(edit game, 50.0, 0.0, 539)
+  expect game.now().magpie.activity == :watching and game.now().mismatched > 0
+  expect game.moments.all(moment => moment.suspicion == 0)
+}
+
+test "a cruise isn't found by treading on the spot against something" {
+  var on = bare_blanket()
+  on.things.push(Thing { kind: :melon, center: Vector { x: 300.0 } })
+  var game = Game(on)
+  hold(edit game, 100.0, 0.0, 400)
+  expect game.is_blocked() and game.now().mismatched == 0 and game.found.is_empty()
+}
+
+test "a fly is eaten once, when the tongue can reach it" {
+  var game = Game(Blanket {
+    ..bare_blanket(),
+    flies: [Vector { x: 500.0, y: 60.0 }, Vector { x: 500.0, y: 160.0 }],
+  })
+
+  hold(edit game, 100.0, 0.0, 600)
+  expect game.meals.map(meal => meal.fly.y) == [60.0]
+  expect 100 < game.meals[0].tick < 130
+}
+
+type Reach = Int where -400 <= it <= 400
+
+test "however it's steered, it stays on the cloth and out of the picnic, and never jumps" (
+  number: Number,
+  aims: [(Reach, Reach); 3],
+) {
+  var game = Game(Blanket(number))
+  for (x, y) in aims {
+    hold(edit game, F64(x), F64(y), 130)
+    for patch in game.patches_at(game.ticks()) {
+      place = patch.place.in_mm()
+      expect 0.0 < place.x < game.blanket.length and place.y.abs() < blanket.half_width
+    }
+  }
+
+  for tick in 1..=game.ticks() {
+    place = game.skin.poses[tick].place.in_mm()
+    expect place.distance_to(game.skin.poses[tick - 1].place.in_mm()) < 2.8
+    expect game.blanket.things.all(
+      thing => place.distance_to(thing.center) > thing.kind.radius + 35.0
+    )
+  }
+}
