@@ -1,0 +1,55 @@
+// Where the blanket is on the screen.
+import ../rules/units { Vector }
+
+// The screen's size, in pixels.
+pub data Screen { width: F64, height: F64 }
+
+// On a tall screen, the way home is up and not to the right.
+pub fn Screen.is_upright(self) -> Bool { @height > @width * 1.1 }
+
+// The place `focus` is drawn at the pixel `anchor`, and `scale` is in pixels to the millimeter.
+pub data Camera { screen: Screen, focus: Vector, anchor: Vector, scale: F64 }
+
+// Keeps the chameleon in one spot, with more of the screen ahead of it than behind.
+pub fn Camera.following(screen: Screen, chameleon: Vector) -> Camera {
+  (long, short) = (max(screen.width, screen.height), min(screen.width, screen.height))
+  anchor = if screen.is_upright() {
+    Vector { x: screen.width * 0.5, y: screen.height * 0.6 }
+  } else {
+    Vector { x: screen.width * 0.35, y: screen.height * 0.5 }
+  }
+
+  Camera { screen, focus: chameleon, anchor, scale: max(min(long / 1300.0, short / 720.0), 0.01) }
+}
+
+// Turns a direction on the screen into one on the blanket.
+pub fn Screen.on_blanket(self, direction: Vector) -> Vector {
+  if @is_upright() { direction.turned_right() } else { direction }
+}
+
+// How far the place under a pixel is from the focus.
+pub fn Camera.offset_at(self, pixel: Vector) -> Vector {
+  @screen.on_blanket(pixel - @anchor) / @scale
+}
+
+pub fn Camera.pixel_of(self, place: Vector) -> Vector {
+  offset = (place - @focus) * @scale
+  @anchor + (if @screen.is_upright() { offset.turned_right() * -1.0 } else { offset })
+}
+
+// A rectangle whose sides run along the blanket's.
+pub data Area { low: Vector, high: Vector }
+
+pub fn Camera.visible_area(self) -> Area {
+  one = @focus + @offset_at(Vector {})
+  other = @focus + @offset_at(Vector { x: @screen.width, y: @screen.height })
+  Area {
+    low: Vector { x: min(one.x, other.x), y: min(one.y, other.y) },
+    high: Vector { x: max(one.x, other.x), y: max(one.y, other.y) },
+  }
+}
+
+pub fn Area.is_near(self, place: Vector, distance: F64) -> Bool {
+  @low.x - distance < place.x < @high.x + distance
+    and @low.y - distance < place.y < @high.y + distance
+}

@@ -1,0 +1,45 @@
+// Draws the chameleon. Each patch is filled with exactly the color that the rules give it.
+import browser
+import ./pen { Pen, circle, css, disc, fill, stroke }
+import ../rules/anatomy { Spot, patch_radius }
+import ../rules/body { Pose }
+import ../rules/skin { Patch }
+import ../rules/units { Vector }
+
+// `watched` is a place for one eye to follow, while the other looks ahead.
+pub fn draw_chameleon(pen: Pen, pose: Pose, patches: [Patch], watched: Vector) {
+  places = patches.map(patch => patch.place.in_mm())
+
+  // The magpie goes by color alone, so the shadow and the outline are only for the player.
+  pen.begin_path()
+  for place in places {
+    circle(pen, place + Vector { x: 3.0, y: 4.0 }, patch_radius + 1.5)
+  }
+
+  fill(pen, "rgb(0 0 0 / 0.26)")
+  pen.begin_path()
+  for place in places { circle(pen, place, patch_radius + 1.1) }
+  fill(pen, "rgb(255 250 235 / 0.8)")
+
+  for index, patch in patches { disc(pen, places[index], patch_radius, css(patch.shown)) }
+  draw_eyes(pen, pose, watched)
+}
+
+fn draw_eyes(pen: Pen, pose: Pose, watched: Vector) {
+  ahead = Vector.toward(F64(pose.posture.heading).to_radians())
+  toward_watched = Vector.toward((watched - pose.place.in_mm()).angle())
+  for side in [-1.0, 1.0] {
+    eye = pose.place_of(Spot { place: Vector { x: 70.0, y: 16.0 * side }, swing: 0.0 }).in_mm()
+    outward = ahead.turned_right() * side
+    look = if toward_watched.dot(outward) > 0.0 {
+      toward_watched
+    } else {
+      ahead * 0.9 + outward * 0.4
+    }
+
+    disc(pen, eye, 8.5, "#8fc357")
+    stroke(pen, "#24401c", 1.2)
+    disc(pen, eye + look * 3.0, 5.2, "#f8e9a8")
+    disc(pen, eye + look * 4.2, 3.0, "#15120e")
+  }
+}
