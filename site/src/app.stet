@@ -1,5 +1,22 @@
+import ./gauges { Coach }
 import ./stage { Stage }
+import ./steering
+
+// A key that's let go in another window is never reported.
+task let_go_on_leaving {
+  loop {
+    await Window.wait_for(["blur"])
+    steering.let_go()
+  }
+}
 
 view Page() {
-  <main class="dark"><Stage/></main>
+  <main
+    class="dark"
+    on.keydown={steering.key_down(event, stage.screen())}
+    on.keyup={steering.key_up(event)}
+  >
+    <Stage/>
+    <Coach/>
+  </main>
 }

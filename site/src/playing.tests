@@ -2,10 +2,12 @@
 import test_tabs { BrowserTab, TestColor, css, open_blank_tab, wait }
 import ./rules/tartan { Color }
 
-// In this window a pixel is a millimeter, and the middle of the chameleon's back is at (455, 400).
-pub fn open_game() -> BrowserTab {
+// In the wide window a pixel is a millimeter, and the middle of the chameleon's back is at
+// (455, 400). On the phone a pixel is two, and it's at (180, 480).
+pub fn open_game(is_phone: Bool = false) -> BrowserTab {
   tab = open_blank_tab()
-  tab.resize(1300, 800)
+  tab.resize(if is_phone { 360 } else { 1300 }, 800)
+  if is_phone { tab.add_touch_screen() }
   tab.set_frame_rate(5)
   tab.visit("/")
   wait(400ms)
@@ -25,3 +27,12 @@ pub fn is_cloth_of(drawn: TestColor, color: Color) -> Bool {
 pub fn is_exactly(drawn: TestColor, color: Color) -> Bool {
   drawn == TestColor { r: color.red, g: color.green, b: color.blue, a: 255 }
 }
+
+// Puts the ring this many millimeters ahead of the chameleon and to its right.
+pub fn aim(tab: BrowserTab, ahead: F64, right: F64) {
+  tab.point_at(css("canvas"), 455.0 + ahead, 400.0 + right)
+  tab.pointer_down()
+  tab.pointer_up()
+}
+
+pub fn text_of(tab: BrowserTab, selector: Str) -> Text { tab.texts(css(selector)).join("|") }

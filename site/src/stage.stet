@@ -3,13 +3,13 @@ import browser
 import ./art/camera { Camera, Screen }
 import ./art/plaid
 import ./art/scene
-import ./rules/units { Vector }
 import ./session
+import ./steering
 
 // A hidden tab gets no frames, so a long gap counts as a short one.
 const longest_frame_seconds = 0.25
 
-fn screen() -> Screen {
+pub fn screen() -> Screen {
   (width, height) = Window.size()
   Screen { width: F64(width), height: F64(height) }
 }
@@ -24,8 +24,10 @@ fn animate(canvas: HTMLCanvasElement) {
   var last_frame = await Window.next_frame()
   loop {
     now = await Window.next_frame()
-    session.advance(min((now - last_frame) / 1000.0, longest_frame_seconds))
+    seconds = min((now - last_frame) / 1000.0, longest_frame_seconds)
     last_frame = now
+    steering.follow_keys(seconds, screen())
+    session.advance(seconds)
     scene.draw_play(pen, follower(), session.game, twill)
   }
 }
@@ -34,7 +36,10 @@ pub view Stage() {
   <canvas
     role="img"
     aria-label="A chameleon on a tartan blanket"
-    on.pointerdown={session.aim_at(follower().offset_at(Vector { x: event.x, y: event.y }))}
+    on.pointerdown={steering.press(event, follower())}
+    on.pointermove={steering.drag(event, follower())}
+    on.pointerup={steering.lift(event)}
+    on.pointercancel={steering.lift(event)}
     on.mount={await animate(element)}
   ></canvas>
 }

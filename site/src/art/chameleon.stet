@@ -29,7 +29,7 @@ fn draw_eyes(pen: Pen, pose: Pose, watched: Vector) {
   ahead = Vector.toward(F64(pose.posture.heading).to_radians())
   toward_watched = Vector.toward((watched - pose.place.in_mm()).angle())
   for side in [-1.0, 1.0] {
-    eye = pose.place_of(Spot { place: Vector { x: 70.0, y: 16.0 * side }, swing: 0.0 }).in_mm()
+    eye = pose.place_of(Spot { place: Vector { x: 70.0, y: 16.0 * side } }).in_mm()
     outward = ahead.turned_right() * side
     look = if toward_watched.dot(outward) > 0.0 {
       toward_watched

@@ -5,6 +5,7 @@ import ./camera { Camera }
 import ./chameleon { draw_chameleon }
 import ./pen { Pen }
 import ./plaid { draw_blanket }
+import ./ring { draw_ring }
 import ../rules/game { Game }
 
 // Sizes the canvas for the screen, and sets the pen to draw in the blanket's millimeters.
@@ -32,5 +33,6 @@ pub fn look_through(pen: Pen, camera: Camera) {
 pub fn draw_play(pen: Pen, camera: Camera, game: Game, twill: CanvasPattern) {
   look_through(pen, camera)
   draw_blanket(pen, game.blanket, camera.visible_area(), twill)
+  draw_ring(pen, game, twill)
   draw_chameleon(pen, game.pose(), game.patches_at(game.ticks()), game.now().magpie.place())
 }

@@ -7,7 +7,7 @@ pub const patch_radius = 3.5
 const spacing = 4.6
 
 // `swing` is how far the patch moves forward at the height of a step.
-pub data Spot { place: Vector, swing: F64 }
+pub data Spot { place: Vector, swing: F64 = 0.0 }
 
 // A limb is a line of joints, and its width and swing change evenly from each to the next.
 data Joint { place: Vector, width: F64, swing: F64 = 0.0 }

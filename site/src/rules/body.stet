@@ -53,3 +53,6 @@ pub fn Posture.offset_of(self, spot: Spot) -> Vector {
 pub fn Pose.place_of(self, spot: Spot) -> Point {
   @place.plus(@posture.offset_of(spot).in_specks())
 }
+
+pub fn Pose.nose(self) -> Point { @place_of(Spot { place: Vector { x: 95.0 } }) }
+pub fn Pose.tail(self) -> Point { @place_of(Spot { place: Vector { x: -125.0 } }) }

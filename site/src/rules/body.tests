@@ -6,8 +6,8 @@ fn walked(take posture: Posture, velocity: Point, ticks: Int) -> Posture {
   now
 }
 
-const nose = Spot { place: Vector { x: 95.0 }, swing: 0.0 }
-const tail = Spot { place: Vector { x: -95.0 }, swing: 0.0 }
+const nose = Spot { place: Vector { x: 95.0 } }
+const tail = Spot { place: Vector { x: -95.0 } }
 
 test "the nose leads a turn to the right, and the tail lags" {
   turning = Posture { ..walked(Posture {}, Point { y: 600 }, 5), gait: 0 }

@@ -1,5 +1,4 @@
 // One crossing of a blanket, a tick at a time. It keeps every tick, for the trail at the finish.
-import ./anatomy
 import ./blanket { Blanket }
 import ./body { Pose }
 import ./cloth { Panel }
@@ -12,7 +11,6 @@ import ./units { Point, Vector, delay }
 // The middle of the back stays this far from the blanket's edges, so the tail is always on cloth.
 const margin = 130.0
 const elbow_room = 36.0
-const nose_length = 95.0
 const tongue_length = 125.0
 
 pub type Outcome = creeping | home | caught
@@ -147,12 +145,11 @@ pub fn Game.cruise(self) -> Cruise? {
   Cruise { panel_number: @panel_number(), repeats }
 }
 
-pub fn nose_of(pose: Pose) -> Vector {
-  pose.place_of(anatomy.Spot { place: Vector { x: nose_length }, swing: 0.0 }).in_mm()
-}
+// The first blanket gives a cruising stride away, until the player has found one.
+pub fn Game.shows_hint(self) -> Bool { @blanket.number == 1 and @found.is_empty() }
 
 fn Game.fly_in_reach(self) -> Vector? {
-  nose = nose_of(@pose())
+  nose = @pose().nose().in_mm()
   @blanket.flies.first_where(fly => {
     fly.distance_to(nose) <= tongue_length and @meals.all(meal => meal.fly != fly)
   })

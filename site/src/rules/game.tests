@@ -1,3 +1,4 @@
+import ./anatomy
 import ./blanket { Number }
 import ./picnic { Thing }
 import ./samples { bare_blanket, hold }

@@ -1,0 +1,67 @@
+// Draws the ring, which is where the chameleon will be in two seconds. It holds a swatch of the
+// cloth that's under the chameleon now, so on a cruising stride the two patterns line up.
+import browser
+import ./camera { Area }
+import ./pen { Pen, circle, disc, placed, stroke, trace }
+import ./plaid { draw_blanket }
+import ../rules/game { Game }
+import ../rules/stride { Repeats }
+import ../rules/units { Vector, delay }
+
+const radius = 50.0
+const in_step = "#b8f56a"
+const out_of_step = "#fffaf0"
+const outline = "rgb(15 18 12 / 0.75)"
+
+pub fn draw_ring(pen: Pen, game: Game, twill: CanvasPattern) {
+  here = game.pose().place.in_mm()
+  if not game.stride.is_still() {
+    reach = game.stride.reach()
+    color = if game.stride.repeats is none { out_of_step } else { in_step }
+    trace(pen, [here, here + reach])
+    stroke(pen, outline, 7.0, dashes: [0.1, 12.0])
+    stroke(pen, color, 4.0, dashes: [0.1, 12.0])
+    placed(pen, reach, 0.0, () => draw_swatch(pen, game, here, twill))
+    pen.begin_path()
+    circle(pen, here + reach, radius)
+    stroke(pen, outline, 9.0)
+    stroke(pen, color, 4.5)
+  }
+
+  for cruise in game.found {
+    if cruise.panel_number == game.panel_number() and cruise.repeats != game.stride.repeats {
+      draw_bookmark(pen, here + reach_of(cruise.repeats, game))
+    }
+  }
+
+  if game.shows_hint() and game.stride.repeats is none {
+    draw_hint(pen, here + reach_of(Repeats { along: 2, across: 0 }, game), F64(game.ticks()))
+  }
+}
+
+fn reach_of(repeats: Repeats, game: Game) -> Vector {
+  game.panel().velocity_for(repeats.along, repeats.across).in_mm() * F64(delay)
+}
+
+fn draw_swatch(pen: Pen, game: Game, here: Vector, twill: CanvasPattern) {
+  corner = Vector { x: radius, y: radius }
+  pen.begin_path()
+  circle(pen, here, radius)
+  pen.clip()
+  draw_blanket(pen, game.blanket, Area { low: here - corner, high: here + corner }, twill)
+}
+
+// A stride that has been found is marked, so that it's easy to go back to.
+fn draw_bookmark(pen: Pen, place: Vector) {
+  disc(pen, place, 10.0, outline)
+  disc(pen, place, 7.0, in_step)
+}
+
+fn draw_hint(pen: Pen, place: Vector, ticks: F64) {
+  pulse = (ticks / 70.0).floor_mod(1.0)
+  pen.begin_path()
+  circle(pen, place, 12.0 + 26.0 * pulse)
+  stroke(pen, "rgb(255 255 255 / {1.0 - pulse})", 4.0)
+  disc(pen, place, 12.0, outline)
+  disc(pen, place, 8.5, out_of_step)
+}

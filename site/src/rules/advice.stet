@@ -1,0 +1,61 @@
+// What to tell the player about how the crossing is going.
+import ./cloth { Join }
+import ./game { Game }
+import ./units { Vector }
+
+// A join is mentioned when it's this many millimeters ahead.
+const warning_distance = 420.0
+
+pub type Tone = calm | safe | wary
+
+pub table Advice | tone: Tone | title: Str      | detail: Str {
+  hint           | :calm      | "Hidden"        | "Press the white dot. It's two whole repeats of the tartan ahead."
+  hidden         | :calm      | "Hidden"        | "Press where you want to be in two seconds. Set off while the magpie pecks."
+  settling       | :wary      | "Stopping"      | "Your skin needs two seconds to catch up."
+  blocked        | :wary      | "Blocked"       | "Something is in the way, and it's spoiling your stride."
+  out_of_step    | :wary      | "Out of step"   | "Move the ring until the cloth inside it lines up with the rest."
+  in_step        | :calm      | "In step"       | "Hold this stride while your skin catches up."
+  crossing       | :wary      | "Crossing over" | "Your skin still shows the cloth from the other side."
+  cruising       | :safe      | "Cruising"      | "You're invisible, even in plain sight."
+  seam_ahead     | :safe      | "Cruising"      | "There's a seam ahead, with a new speed past it. Cross it unwatched."
+  fold_ahead     | :safe      | "Cruising"      | "There's a fold ahead, with new headings past it. Cross it unwatched."
+}
+
+pub fn advice_for(game: Game) -> Advice {
+  // The player is never told that they're safe while a patch is showing.
+  claim if game.now().mismatched > 0 {
+    result is not :hint | :hidden | :cruising | :seam_ahead | :fold_ahead
+  }
+
+  if game.stride.is_still() {
+    // The skin can match for a moment as it catches up, and that's not yet safe.
+    has_settled = game.skin.pose_remembered_at(game.ticks()) == game.pose()
+    if game.now().mismatched > 0 or not has_settled { return :settling }
+    return if game.shows_hint() { :hint } else { :hidden }
+  }
+
+  if game.is_blocked() { return :blocked }
+  if game.stride.repeats is none { return :out_of_step }
+  if game.cruise() is none {
+    return if is_astride_a_join(game) { :crossing } else { :in_step }
+  }
+
+  match join_ahead(game) {
+    some(:seam) => :seam_ahead
+    some(:fold) => :fold_ahead
+    else => :cruising
+  }
+}
+
+// Whether the nose and the place where the tail was two seconds ago are on different panels.
+fn is_astride_a_join(game: Game) -> Bool {
+  (earlier, cloth) = (game.skin.pose_remembered_at(game.ticks()), game.blanket.cloth)
+  cloth.panel_number_at(earlier.tail()) != cloth.panel_number_at(game.pose().nose())
+}
+
+fn join_ahead(game: Game) -> Join? {
+  if game.stride.velocity.x <= 0 { return none }
+  ahead = game.pose().place.plus(Vector { x: warning_distance }.in_specks())
+  number = game.blanket.cloth.panel_number_at(ahead)
+  if number == game.panel_number() { none } else { game.blanket.cloth.panels[number].join }
+}

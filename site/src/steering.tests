@@ -1,0 +1,49 @@
+import test_tabs { css, wait }
+import ./playing { aim, open_game, text_of }
+
+with test_tabs
+
+test "a press sets the stride, which is kept when the pointer moves on" {
+  tab = open_game()
+  aim(tab, 60.0, -60.0)
+  tab.point_at(css("canvas"), 900.0, 600.0)
+  wait(400ms)
+  expect text_of(tab, ".pace") == "4.2 cm/s, 45° left"
+  expect text_of(tab, ".advice strong") == "Out of step"
+}
+
+test "a drag finds the cruising speed, and the skin is hidden two seconds later" {
+  tab = open_game()
+  tab.point_at(css("canvas"), 520.0, 400.0)
+  tab.pointer_down()
+  tab.point_at(css("canvas"), 572.0, 405.0)
+  wait(1s)
+  expect text_of(tab, ".pace") == "5.5 cm/s, ahead" and text_of(tab, ".advice strong") == "In step"
+  expect text_of(tab, ".showing") != "0% of skin showing"
+  wait(1400ms)
+  expect text_of(tab, ".showing") == "0% of skin showing"
+  expect text_of(tab, ".advice strong") == "Cruising"
+  tab.pointer_up()
+  tab.click("Stop")
+  wait(400ms)
+  expect text_of(tab, ".pace") == "Standing still" and text_of(tab, ".advice strong") == "Stopping"
+}
+
+test "an arrow key moves the ring for as long as it's held" {
+  tab = open_game()
+  tab.key_down("down")
+  wait(600ms)
+  tab.key_up("down")
+  wait(1s)
+
+  // That's 4 mm for the press and 78 for the hold, to be covered in two seconds.
+  expect text_of(tab, ".pace") == "4.1 cm/s, 90° right"
+}
+
+test "on a phone the way home is up, and a canceled touch leaves the stride as it was" {
+  tab = open_game(is_phone: true)
+  tab.finger_down(css("canvas"), 180.0, 440.0)
+  tab.cancel_touch()
+  wait(400ms)
+  expect text_of(tab, ".pace") == "4.0 cm/s, ahead"
+}
