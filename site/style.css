@@ -4,7 +4,7 @@
 
 html, body { height: 100%; overflow: hidden; overscroll-behavior: none }
 
-main { position: fixed; inset: 0; background: #35592b; outline: none }
+main { position: fixed; inset: 0; background: #3d6630; outline: none }
 
 canvas {
   position: absolute;

@@ -1,8 +1,9 @@
 // Draws the chameleon. Each patch is filled with exactly the color that the rules give it.
 import browser
-import ./pen { Pen, circle, css, disc, fill, stroke }
+import ./shapes { Pen, circle, css, disc, fill, stroke, trace }
 import ../rules/anatomy { Spot, patch_radius }
 import ../rules/body { Pose }
+import ../rules/game { Meal }
 import ../rules/skin { Patch }
 import ../rules/units { Vector }
 
@@ -42,4 +43,19 @@ fn draw_eyes(pen: Pen, pose: Pose, watched: Vector) {
     disc(pen, eye + look * 3.0, 5.2, "#f8e9a8")
     disc(pen, eye + look * 4.2, 3.0, "#15120e")
   }
+}
+
+const tongue_ticks = 18
+
+// Just after a fly is caught, the tongue reels it in.
+pub fn draw_tongue(pen: Pen, pose: Pose, meal: Meal, tick: Int) {
+  since = tick - meal.tick
+  if not 0 <= since < tongue_ticks { return }
+  mouth = pose.nose().in_mm()
+  tip = meal.fly + (mouth - meal.fly) * (F64(since) / F64(tongue_ticks)).powi(2)
+  trace(pen, [mouth, tip])
+  stroke(pen, "#6e1f35", 7.0)
+  stroke(pen, "#ff8aa5", 4.5)
+  disc(pen, tip, 10.0, "#ff8aa5")
+  disc(pen, tip, 6.0, "#16323a")
 }

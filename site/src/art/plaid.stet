@@ -1,7 +1,7 @@
 // Draws the blanket's cloth.
 import browser
 import ./camera { Area }
-import ./pen { Pen, css, placed, scatter, stroke, trace }
+import ./shapes { Pen, css, placed, scatter, stroke, trace }
 import ../rules/blanket { Blanket, half_width }
 import ../rules/cloth { Panel }
 import ../rules/tartan { Crossing, Tartan }

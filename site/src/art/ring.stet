@@ -2,7 +2,7 @@
 // cloth that's under the chameleon now, so on a cruising stride the two patterns line up.
 import browser
 import ./camera { Area }
-import ./pen { Pen, circle, disc, placed, stroke, trace }
+import ./shapes { Pen, circle, disc, placed, stroke, trace }
 import ./plaid { draw_blanket }
 import ../rules/game { Game }
 import ../rules/stride { Repeats }

@@ -1,11 +1,13 @@
 // Puts the drawings together.
 import browser
 import math { pi }
-import ./camera { Camera }
-import ./chameleon { draw_chameleon }
-import ./pen { Pen }
+import ./camera { Area, Camera }
+import ./chameleon { draw_chameleon, draw_tongue }
+import ./garden { draw_hedge, draw_lawn, lawn_color }
+import ./shapes { Pen }
 import ./plaid { draw_blanket }
 import ./ring { draw_ring }
+import ./things { draw_fly, draw_thing }
 import ../rules/game { Game }
 
 // Sizes the canvas for the screen, and sets the pen to draw in the blanket's millimeters.
@@ -19,7 +21,7 @@ pub fn look_through(pen: Pen, camera: Camera) {
   }
 
   pen.reset_transform()
-  pen.fill_style = "#35592b"
+  pen.fill_style = lawn_color
   pen.fill_rect(0, 0, width, height)
   pen.scale(sharpness, sharpness)
   pen.translate(camera.anchor.x, camera.anchor.y)
@@ -31,8 +33,26 @@ pub fn look_through(pen: Pen, camera: Camera) {
 }
 
 pub fn draw_play(pen: Pen, camera: Camera, game: Game, twill: CanvasPattern) {
+  area = camera.visible_area()
   look_through(pen, camera)
-  draw_blanket(pen, game.blanket, camera.visible_area(), twill)
+  draw_lawn(pen, game.blanket, area)
+  draw_blanket(pen, game.blanket, area, twill)
   draw_ring(pen, game, twill)
-  draw_chameleon(pen, game.pose(), game.patches_at(game.ticks()), game.now().magpie.place())
+  draw_moment(pen, game, game.ticks(), area)
+}
+
+// Draws all that's on top of the cloth, as it was at this tick.
+fn draw_moment(pen: Pen, game: Game, tick: Size, area: Area) {
+  (pose, bird) = (game.skin.poses[tick], game.moments[tick].magpie)
+  for fly in game.blanket.flies {
+    if game.meals.all(meal => meal.fly != fly or meal.tick > tick) { draw_fly(pen, fly, F64(tick)) }
+  }
+
+  for meal in game.meals { draw_tongue(pen, pose, meal, tick) }
+  draw_chameleon(pen, pose, game.patches_at(tick), bird.place())
+  for thing in game.blanket.things {
+    if area.is_near(thing.center, 100.0) { draw_thing(pen, thing) }
+  }
+
+  draw_hedge(pen, game.blanket, area)
 }
