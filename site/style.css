@@ -63,3 +63,38 @@ canvas {
 }
 
 .showing { min-width: 10.5em }
+
+.gauges {
+  position: absolute;
+  inset: 12px 12px auto;
+  display: grid;
+  grid-template-columns: minmax(0, 320px) 1fr auto;
+  gap: 8px;
+  align-items: start;
+  font-variant-numeric: tabular-nums;
+  pointer-events: none;
+  user-select: none;
+}
+
+.route, .lookout { display: grid; gap: 6px; align-content: center; min-height: 68px; padding: 8px 16px }
+.route { justify-self: end; width: min(100%, 270px) }
+.route p, .lookout p, .flies { display: flex; gap: 8px; align-items: center; white-space: nowrap }
+.flies { margin-left: auto; gap: 4px }
+.clock { min-width: 3.4em; text-align: right }
+
+.way { position: relative; height: 4px; margin: 8px 4px; border-radius: 2px; background: #565a4e }
+.way span { position: absolute; top: 50%; translate: -50% -50% }
+.join-seam, .join-fold { width: 3px; height: 14px; background: var(--faint) }
+.join-fold { rotate: 25deg }
+.walker { width: 12px; height: 12px; border-radius: 50%; background: var(--safe) }
+
+.activity strong { font-size: 1.1em }
+.activity > span { margin-left: auto; color: var(--faint) }
+.watching .activity { color: var(--wary) }
+.alarmed .activity { color: var(--alarm) }
+.alarmed { outline: 2px solid var(--alarm) }
+
+.suspicion { color: var(--faint); font-size: 0.9em }
+.suspicion .amount { min-width: 2.6em; text-align: right }
+.bar { flex: 1; height: 10px; overflow: hidden; border-radius: 5px; background: #3b3e36 }
+.bar span { display: block; height: 100%; background: var(--alarm) }

@@ -1,4 +1,4 @@
-import ./gauges { Coach }
+import ./gauges { Coach, Lookout, Route }
 import ./stage { Stage }
 import ./steering
 
@@ -17,6 +17,7 @@ view Page() {
     on.keyup={steering.key_up(event)}
   >
     <Stage/>
+    <div class="gauges"><Lookout/><Route/></div>
     <Coach/>
   </main>
 }

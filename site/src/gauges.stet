@@ -1,6 +1,7 @@
 // What's shown over the blanket during a crossing.
 import icons { Icon }
 import ./rules/advice { advice_for }
+import ./rules/game { home_line }
 import ./session
 import ./steering
 import ./wording
@@ -20,3 +21,61 @@ pub view Coach() {
     <button on.click={steering.stop()}><Icon name={icons.hand}/>"Stop"</button>
   </section>
 }
+
+pub view Lookout() {
+  live bird = session.game.now().magpie
+  live left = wording.seconds(@bird.ticks_to_change(session.game.blanket))
+  live suspicion = wording.percent_suspicious(session.game.now().suspicion)
+  live is_alarmed = session.game.now().spotted > 0
+
+  <section
+    class="panel lookout"
+    class.watching={@bird.activity == :watching}
+    class.alarmed={@is_alarmed}
+    aria-label="The magpie"
+  >
+    <p class="activity">
+      if @bird.activity == :watching {
+        <Icon name={icons.eye}/>
+        <strong>
+          if @is_alarmed { "It sees you!" } else { "Watching" }
+        </strong>
+        <span>"for {@left} more"</span>
+      } else {
+        <Icon name={icons.eye_closed}/>
+        <strong>
+          if @bird.activity == :flying { "Flying" } else { "Pecking" }
+        </strong>
+        <span>"looks up in {@left}"</span>
+      }
+    </p>
+    <p class="suspicion">
+      <span>"Suspicion"</span>
+      <span class="bar"><span style.width="{@suspicion}%"></span></span>
+      <span class="amount">"{@suspicion}%"</span>
+    </p>
+  </section>
+}
+
+// The time, the flies, and a line from the start to home with the joins marked on it.
+pub view Route() {
+  live flies = session.game.blanket.flies.size
+
+  <section class="panel route" aria-label="The crossing">
+    <p>
+      <strong>"Blanket {session.game.blanket.number}"</strong>
+      <span class="flies">
+        <Icon name={icons.bug} aria-label="Flies"/>"{session.game.meals.size}/{@flies}"
+      </span>
+      <span class="clock">{wording.seconds(session.game.ticks())}</span>
+    </p>
+    <div class="way" aria-hidden="true">
+      for index, panel in session.game.blanket.cloth.panels key index {
+        <span class="join-{panel.join.name}" style.left="{percent_home(F64(panel.start))}%"></span>
+      }
+      <span class="walker" style.left="{percent_home(session.game.pose().place.in_mm().x)}%"></span>
+    </div>
+  </section>
+}
+
+fn percent_home(x: F64) -> F64 { (100.0 * x / home_line(session.game.blanket)).round_to(1) }

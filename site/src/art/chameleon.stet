@@ -26,6 +26,15 @@ pub fn draw_chameleon(pen: Pen, pose: Pose, patches: [Patch], watched: Vector) {
   draw_eyes(pen, pose, watched)
 }
 
+// A glow under the patches that the magpie has spotted.
+pub fn draw_alarm(pen: Pen, spotted: [Patch]) {
+  for (spread, color) in [(12.0, "rgb(255 50 30 / 0.55)"), (6.5, "#e01800"), (3.8, "#fff25c")] {
+    pen.begin_path()
+    for patch in spotted { circle(pen, patch.place.in_mm(), patch_radius + spread) }
+    fill(pen, color)
+  }
+}
+
 fn draw_eyes(pen: Pen, pose: Pose, watched: Vector) {
   ahead = Vector.toward(F64(pose.posture.heading).to_radians())
   toward_watched = Vector.toward((watched - pose.place.in_mm()).angle())

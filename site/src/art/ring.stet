@@ -13,19 +13,26 @@ const in_step = "#b8f56a"
 const out_of_step = "#fffaf0"
 const outline = "rgb(15 18 12 / 0.75)"
 
-pub fn draw_ring(pen: Pen, game: Game, twill: CanvasPattern) {
+pub fn draw_swatch(pen: Pen, game: Game, twill: CanvasPattern) {
+  if game.stride.is_still() { return }
+  (here, corner) = (game.pose().place.in_mm(), Vector { x: radius, y: radius })
+  placed(pen, game.stride.reach(), 0.0, () => {
+    pen.begin_path()
+    circle(pen, here, radius)
+    pen.clip()
+    draw_blanket(pen, game.blanket, Area { low: here - corner, high: here + corner }, twill)
+  })
+}
+
+pub fn draw_ring(pen: Pen, game: Game) {
   here = game.pose().place.in_mm()
   if not game.stride.is_still() {
-    reach = game.stride.reach()
-    color = if game.stride.repeats is none { out_of_step } else { in_step }
-    trace(pen, [here, here + reach])
-    stroke(pen, outline, 7.0, dashes: [0.1, 12.0])
-    stroke(pen, color, 4.0, dashes: [0.1, 12.0])
-    placed(pen, reach, 0.0, () => draw_swatch(pen, game, here, twill))
-    pen.begin_path()
-    circle(pen, here + reach, radius)
-    stroke(pen, outline, 9.0)
-    stroke(pen, color, 4.5)
+    draw_rim(
+      pen,
+      here,
+      game.stride.reach(),
+      if game.stride.repeats is none { out_of_step } else { in_step },
+    )
   }
 
   for cruise in game.found {
@@ -43,12 +50,17 @@ fn reach_of(repeats: Repeats, game: Game) -> Vector {
   game.panel().velocity_for(repeats.along, repeats.across).in_mm() * F64(delay)
 }
 
-fn draw_swatch(pen: Pen, game: Game, here: Vector, twill: CanvasPattern) {
-  corner = Vector { x: radius, y: radius }
+fn draw_rim(pen: Pen, here: Vector, reach: Vector, color: Str) {
   pen.begin_path()
-  circle(pen, here, radius)
-  pen.clip()
-  draw_blanket(pen, game.blanket, Area { low: here - corner, high: here + corner }, twill)
+  circle(pen, here + reach, radius)
+  stroke(pen, outline, 8.0)
+  stroke(pen, color, 4.0)
+
+  // A dotted line leads from just past the nose to the ring.
+  if reach.length() < 110.0 + radius { return }
+  trace(pen, [here + reach.limited_to(110.0), here + reach - reach.limited_to(radius)])
+  stroke(pen, outline, 7.0, dashes: [0.1, 12.0])
+  stroke(pen, color, 4.0, dashes: [0.1, 12.0])
 }
 
 // A stride that has been found is marked, so that it's easy to go back to.

@@ -1,12 +1,14 @@
 // Puts the drawings together.
 import browser
 import math { pi }
+import ./bird { draw_magpie }
 import ./camera { Area, Camera }
-import ./chameleon { draw_chameleon, draw_tongue }
+import ./chameleon { draw_alarm, draw_chameleon, draw_tongue }
 import ./garden { draw_hedge, draw_lawn, lawn_color }
 import ./shapes { Pen }
 import ./plaid { draw_blanket }
-import ./ring { draw_ring }
+import ./ring { draw_ring, draw_swatch }
+import ./spotlight { draw_spotlight }
 import ./things { draw_fly, draw_thing }
 import ../rules/game { Game }
 
@@ -37,22 +39,27 @@ pub fn draw_play(pen: Pen, camera: Camera, game: Game, twill: CanvasPattern) {
   look_through(pen, camera)
   draw_lawn(pen, game.blanket, area)
   draw_blanket(pen, game.blanket, area, twill)
-  draw_ring(pen, game, twill)
+  draw_swatch(pen, game, twill)
   draw_moment(pen, game, game.ticks(), area)
+  draw_ring(pen, game)
 }
 
 // Draws all that's on top of the cloth, as it was at this tick.
 fn draw_moment(pen: Pen, game: Game, tick: Size, area: Area) {
-  (pose, bird) = (game.skin.poses[tick], game.moments[tick].magpie)
+  (pose, moment) = (game.skin.poses[tick], game.moments[tick])
   for fly in game.blanket.flies {
     if game.meals.all(meal => meal.fly != fly or meal.tick > tick) { draw_fly(pen, fly, F64(tick)) }
   }
 
   for meal in game.meals { draw_tongue(pen, pose, meal, tick) }
-  draw_chameleon(pen, pose, game.patches_at(tick), bird.place())
+  (patches, gaze) = (game.patches_at(tick), moment.magpie.gaze())
+  draw_alarm(pen, patches.filter(patch => gaze.spots(patch, game.blanket.things)))
+  draw_chameleon(pen, pose, patches, gaze.eye)
+  draw_spotlight(pen, moment, game.blanket, area)
   for thing in game.blanket.things {
     if area.is_near(thing.center, 100.0) { draw_thing(pen, thing) }
   }
 
   draw_hedge(pen, game.blanket, area)
+  draw_magpie(pen, moment.magpie, moment.spotted > 0)
 }

@@ -77,13 +77,13 @@ fn fold(edit rng: Rng, before: Panel, start: Int) -> Panel {
   Panel { tartan: before.tartan, grain, join: :fold, start, lean }
 }
 
-// Things stand in columns, far enough apart to walk between. Dishes are near the edges, on one side
+// Things stand in columns, far enough apart to walk between. Dishes are off the middle, on one side
 // and then the other, and tall things are between them.
 fn lay_picnic(edit rng: Rng, length: Int, keeps_middle_clear: Bool) -> List<Thing> {
   (tall, dishes) = (Kind.all.filter(it => it.is_tall), Kind.all.filter(it => not it.is_tall))
   var things = List<Thing>(), side = if rng.chance(0.5) { 1 } else { -1 }, turn = rng.below(3)
   for x in 520..length - 60 by 2 * column_spacing {
-    things.push(thing_at(dishes[turn % 3], x + column_spacing, side * rng.between(230, 290)))
+    things.push(thing_at(dishes[turn % 3], x + column_spacing, side * rng.between(175, 225)))
     out = rng.between(if keeps_middle_clear { 120 } else { 0 }, 190)
     things.push(thing_at(tall[turn % 3], x, if rng.chance(0.6) { side * out } else { -side * out }))
     side = -side
@@ -101,5 +101,5 @@ fn thing_at(kind: Kind, x: Int, y: Int) -> Thing {
 fn place_flies(edit rng: Rng, things: [Thing]) -> List<Vector> {
   dishes = things.filter(thing => not thing.kind.is_tall)
   rng.sample(dishes, min(dishes.size, 3))
-    .map(dish => Vector { x: dish.center.x, y: -dish.center.y * 0.9 })
+    .map(dish => Vector { x: dish.center.x, y: -dish.center.y * 1.25 })
 }

@@ -35,10 +35,10 @@ pub fn Gaze.spots(self, patch: Patch, things: [Thing]) -> Bool {
   patch.is_mismatched() and @can_see(patch.place.in_mm(), things)
 }
 
-// Each mismatched patch in sight adds one in each tick. This is about two seconds of a body that's
-// wrong all over.
-pub const pounce_at = 60_000
-const calming_a_tick = 45
+// Each mismatched patch in sight adds one in each tick. This is about three seconds of a body
+// that's wrong all over.
+pub const pounce_at = 80_000
+const calming_a_tick = 60
 
 pub type Suspicion = Int where 0 <= it <= pounce_at
 

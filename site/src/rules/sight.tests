@@ -25,7 +25,7 @@ test "only the mismatched patches that are in sight count" {
   expect look(edit suspicion, gaze, [matched] + in_sight + unseen, [melon]) == 2
   expect suspicion == 102
   expect look(edit suspicion, gaze, [matched] + unseen, [melon]) == 0
-  expect suspicion == 57
+  expect suspicion == 42
 }
 
 type Coordinate = Int where -1000 <= it <= 1000

@@ -1,0 +1,40 @@
+import test_tabs { wait }
+import ./playing { aim, open_game, text_of }
+
+with test_tabs
+
+test "the magpie's gauge counts down to each look, and a still chameleon leaves it calm" {
+  tab = open_game()
+  expect text_of(tab, ".activity > :not(svg)") == "Pecking|looks up in 5.6 s"
+  wait(7s)
+  expect text_of(tab, ".activity > :not(svg)") == "Watching|for 1.6 s more"
+  expect text_of(tab, ".amount") == "0%" and text_of(tab, ".clock") == "7.4 s"
+}
+
+test "moving out of step under its eye raises suspicion, which fades while it pecks" {
+  tab = open_game()
+  aim(tab, 110.0, 0.0)
+  wait(7s)
+  expect text_of(tab, ".activity strong") == "Watching" and text_of(tab, ".amount") == "0%"
+  aim(tab, 55.0, 0.0)
+  wait(1400ms)
+  expect text_of(tab, ".activity strong") == "It sees you!"
+  wait(400ms)
+  alarmed = suspicion_in(tab)
+  wait(2s)
+
+  // It calms by 60 of 80,000 in each tick.
+  expect alarmed > 20 and suspicion_in(tab) == alarmed - 9
+}
+
+fn suspicion_in(tab: test_tabs.BrowserTab) -> Int {
+  text_of(tab, ".amount").trim_chars("%").to_int() else panic("the suspicion isn't a percentage")
+}
+
+test "a slanting cruise reaches the first fly" {
+  tab = open_game()
+  expect text_of(tab, ".flies") == "0/3"
+  aim(tab, 220.0, 110.0)
+  wait(5s)
+  expect text_of(tab, ".flies") == "1/3"
+}
