@@ -1,0 +1,71 @@
+// How a crossing went: its trail of steps, and the medals that it earned.
+import ./game { Game, Moment }
+import ./sight { Suspicion, pounce_at }
+
+const step_length = 26.0
+
+// A step lasts from tick `first` to tick `last`, with any standing still on the way. It's as
+// visible as its worst tick, which had `mismatched` patches showing.
+pub data Step { first: Size, last: Size, mismatched: Size, was_spotted: Bool }
+
+spec fn sums_up(step: Step, moments: [Moment]) -> Bool {
+  step.first <= step.last < moments.size
+    and every tick in step.first..=step.last { moments[tick].mismatched <= step.mismatched }
+    and any tick in step.first..=step.last { moments[tick].mismatched == step.mismatched }
+    and step.was_spotted == any tick in step.first..=step.last { moments[tick].spotted > 0 }
+}
+
+pub fn trail(game: Game) -> List<Step> {
+  claim every step in result { sums_up(step, game.moments) }
+
+  // No tick is left out.
+  claim result.size > 0 and result[0].first == 0 and result[result.size - 1].last == game.ticks()
+  claim every index in 1..result.size { result[index].first == result[index - 1].last + 1 }
+
+  var steps = List<Step>(), first: Size = 0, footfall = game.skin.poses[0].place.in_mm()
+  for tick, pose in game.skin.poses {
+    if pose.place.in_mm().distance_to(footfall) >= step_length or tick == game.ticks() {
+      steps.push(step_over(game.moments, first, tick))
+      (first, footfall) = (tick + 1, pose.place.in_mm())
+    }
+  }
+
+  steps
+}
+
+fn step_over(moments: [Moment], first: Size, last: Size) -> Step {
+  require first <= last < moments.size
+  claim result.first == first and result.last == last and sums_up(result, moments)
+
+  var mismatched = moments[first].mismatched, was_spotted = false
+  for tick in first..=last {
+    mismatched = max(mismatched, moments[tick].mismatched)
+    if moments[tick].spotted > 0 { was_spotted = true }
+  }
+
+  Step { first, last, mismatched, was_spotted }
+}
+
+pub table Medal | title: Str  | demand: Str {
+  unnoticed     | "Unnoticed" | "Keep suspicion to 20%"
+  smooth        | "Smooth"    | "Make half your steps invisible"
+  well_fed      | "Well fed"  | "Eat every fly"
+}
+
+pub data Report { steps: List<Step>, invisible_steps: Size, peak: Suspicion, medals: List<Medal> }
+
+pub fn Report.new(game: Game) -> Report {
+  claim if game.outcome != :home { result.medals.is_empty() }
+
+  steps = trail(game)
+  invisible_steps = steps.count(step => step.mismatched == 0)
+  peak = game.moments.map(moment => moment.suspicion).max() else panic("a game has a first moment")
+  medals = Medal.all.filter(
+    medal => game.outcome == :home and match medal {
+      :unnoticed => 5 * peak <= pounce_at
+      :smooth => 2 * invisible_steps >= steps.size
+      :well_fed => game.meals.size == game.blanket.flies.size
+    }
+  )
+  Report { steps, invisible_steps, peak, medals }
+}

@@ -1,0 +1,67 @@
+import ./anatomy
+import ./blanket { Blanket }
+import ./samples { bare_blanket, hold }
+import ./units { Vector }
+
+test "a steady cruise shows only in its first two seconds" {
+  var game = Game(Blanket { ..bare_blanket(), flies: [Vector { x: 600.0, y: 300.0 }] })
+  hold(edit game, 100.0, 0.0, 2000)
+  report = Report(game)
+
+  // At 50 mm a second a step takes 32 ticks, so four begin before tick 120, of 1,392.
+  expect report.steps.size == 44 and report.invisible_steps == 40
+  expect report.steps[..5].map(step => step.mismatched > 0) == [true, true, true, true, false]
+  expect report.peak == 0 and report.medals == [:unnoticed, :smooth]
+}
+
+test "a step that was spotted says so, and being caught earns nothing" {
+  var game = Game(bare_blanket())
+  hold(edit game, 50.0, 0.0, 2000)
+  report = Report(game)
+  expect report.steps.all(step => step.was_spotted == (step.last >= 240))
+  expect report.steps.last()?.mismatched == anatomy.spots.size
+  expect report.peak == pounce_at and report.medals.is_empty()
+}
+
+test "a stumble under the magpie's eye loses the medal for going unnoticed" {
+  var game = Game(bare_blanket())
+  hold(edit game, 100.0, 0.0, 300)
+  hold(edit game, 50.0, 0.0, 60)
+  hold(edit game, 100.0, 0.0, 2000)
+  expect game.outcome == :home and Report(game).medals == [:smooth, :well_fed]
+}
+
+// Dashes for home, a little to one side of anything in the way.
+fn dash(game: Game) -> Vector {
+  here = game.pose().place.in_mm()
+  in_the_way = game.blanket.things.first_where(thing => {
+    0.0 < thing.center.x - here.x < 130.0 and (thing.center.y - here.y).abs() < 105.0
+  })
+
+  thing = in_the_way else return Vector { x: 300.0, y: -0.3 * here.y }
+  passes_right = if thing.center.y.abs() > 150.0 {
+    thing.center.y < 0.0
+  } else {
+    here.y > thing.center.y
+  }
+
+  Vector { x: 200.0, y: if passes_right { 220.0 } else { -220.0 } }
+}
+
+test "with patience, each blanket can be crossed without raising any suspicion" {
+  var game = Game(Blanket(each(1, 2, 3, 4, 5, 6, 77, 9999)))
+  while game.outcome == :creeping and game.ticks() < 12_000 {
+    bird = game.now().magpie
+    has_time = bird.activity != :watching and bird.ticks_to_change(game.blanket) > 160
+    game.tick(if has_time { dash(game) } else { Vector {} })
+  }
+
+  expect game.outcome == :home and Report(game).peak == 0
+  expect not Report(game).medals.has(:smooth)
+}
+
+test "after the first blanket, a plain dash for home is caught" {
+  var game = Game(Blanket(each(2..=5)))
+  while game.outcome == :creeping and game.ticks() < 12_000 { game.tick(dash(game)) }
+  expect game.outcome == :caught
+}
