@@ -98,3 +98,52 @@ canvas {
 .suspicion .amount { min-width: 2.6em; text-align: right }
 .bar { flex: 1; height: 10px; overflow: hidden; border-radius: 5px; background: #3b3e36 }
 .bar span { display: block; height: 100%; background: var(--alarm) }
+
+.finish {
+  position: absolute;
+  inset: auto 12px 12px;
+  max-width: 920px;
+  max-height: 62%;
+  margin-inline: auto;
+  padding: 18px 24px;
+  overflow: auto;
+  display: grid;
+  gap: 14px;
+  font-variant-numeric: tabular-nums;
+}
+
+.finish header, .choices { display: flex; flex-wrap: wrap; gap: 8px; align-items: center }
+.finish h1 { margin: 0 auto 0 0; font-size: 1.9rem; color: var(--alarm) }
+.finish h1.home { color: var(--safe) }
+.finish ul, .finish dl, .finish dd { margin: 0; padding: 0; list-style: none }
+
+.replay { display: grid; grid-template-columns: 1fr auto; gap: 4px 16px; color: var(--faint) }
+.replay input { grid-area: 2 / 1 / 3 / 3; width: 100% }
+.legend { display: flex; flex-wrap: wrap; gap: 2px 18px }
+.legend li { display: flex; gap: 6px; align-items: center; margin: 0 }
+.legend i { width: 12px; height: 12px; border-radius: 6px }
+.legend .invisible { background: rgb(92 225 200) }
+.legend .ramp { width: 44px; background: linear-gradient(90deg, rgb(255 236 130), rgb(255 50 60)) }
+.legend .spotted { box-shadow: 0 0 0 2.5px white }
+
+.results { display: flex; flex-wrap: wrap; gap: 6px 20px; justify-content: space-between }
+.results dt { color: var(--faint); font-size: 0.85em; font-weight: normal }
+.results dd { font-size: 1.3em; font-weight: 600 }
+
+.medals { display: grid; grid-template-columns: repeat(3, 1fr); gap: 8px }
+
+.medals li {
+  display: grid;
+  grid-template-columns: auto 1fr;
+  gap: 0 10px;
+  align-items: center;
+  margin: 0;
+  padding: 8px 12px;
+  border-radius: 10px;
+  color: var(--faint);
+  background: rgb(255 255 255 / 0.05);
+}
+
+.medals svg { grid-row: span 2; width: 26px; height: 26px }
+.medals .won { color: #ffdf7e; background: rgb(255 200 70 / 0.16) }
+.medals small { color: inherit }

@@ -1,4 +1,6 @@
+import ./finish { Finish }
 import ./gauges { Coach, Lookout, Route }
+import ./session
 import ./stage { Stage }
 import ./steering
 
@@ -13,11 +15,16 @@ task let_go_on_leaving {
 view Page() {
   <main
     class="dark"
-    on.keydown={steering.key_down(event, stage.screen())}
+    on.keydown={if session.phase == :playing { steering.key_down(event, stage.screen()) }}
     on.keyup={steering.key_up(event)}
   >
     <Stage/>
-    <div class="gauges"><Lookout/><Route/></div>
-    <Coach/>
+    match session.phase {
+      :playing | :ending => {
+        <div class="gauges"><Lookout/><Route/></div>
+        <Coach/>
+      }
+      :finished => if session.summary is some(summary) { <Finish summary={summary}/> }
+    }
   </main>
 }

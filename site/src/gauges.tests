@@ -34,7 +34,9 @@ fn suspicion_in(tab: test_tabs.BrowserTab) -> Int {
 test "a slanting cruise reaches the first fly" {
   tab = open_game()
   expect text_of(tab, ".flies") == "0/3"
-  aim(tab, 220.0, 110.0)
-  wait(5s)
+  aim(tab, 220.0, 0.0)
+  wait(3s)
+  aim(tab, 110.0, 110.0)
+  wait(3s)
   expect text_of(tab, ".flies") == "1/3"
 }

@@ -28,7 +28,33 @@ fn animate(canvas: HTMLCanvasElement) {
     last_frame = now
     steering.follow_keys(seconds, screen())
     session.advance(seconds)
-    scene.draw_play(pen, follower(), session.game, twill)
+    draw(pen, twill)
+  }
+}
+
+fn draw(pen: CanvasRenderingContext2D, twill: CanvasPattern) {
+  summary = session.summary else return scene.draw_play(pen, follower(), session.game, twill)
+  seconds = session.seconds_since_end
+  if session.phase == :ending {
+    return scene.draw_ending(pen, follower(), session.game, seconds / session.ending_seconds, twill)
+  }
+
+  overview =
+    Camera.over(screen(), room_for_trail(), scene.stretch_walked(session.game, summary.steps))
+  is_still = Window.matches_media("(prefers-reduced-motion: reduce)")
+  camera =
+    follower().toward(overview, if is_still { 1.0 } else { seconds - session.ending_seconds })
+  scene.draw_finish(pen, camera, session.game, summary.steps, session.replayed_tick, twill)
+}
+
+// The finish's panel is along the bottom, or on a low screen, down the right side.
+fn room_for_trail() -> Screen {
+  panel = document.query_selector(".finish") else return screen()
+  box = panel.get_bounding_client_rect()
+  if box.top > 40.0 {
+    Screen { ..screen(), height: box.top }
+  } else {
+    Screen { ..screen(), width: box.left }
   }
 }
 

@@ -22,6 +22,30 @@ pub fn Camera.following(screen: Screen, chameleon: Vector) -> Camera {
   Camera { screen, focus: chameleon, anchor, scale: max(min(long / 1300.0, short / 720.0), 0.01) }
 }
 
+// Fits a stretch of the blanket into `room`, which is the top left part of the screen.
+pub fn Camera.over(screen: Screen, room: Screen, stretch: Area) -> Camera {
+  size = stretch.high - stretch.low
+  (across, down) = if screen.is_upright() { (size.y, size.x) } else { (size.x, size.y) }
+  Camera {
+    screen,
+    focus: (stretch.low + stretch.high) / 2.0,
+    anchor: Vector { x: room.width, y: room.height } / 2.0,
+    scale: max(min(room.width / across, room.height / down), 0.01),
+  }
+}
+
+// Eases toward another camera as `share` goes from 0 to 1.
+pub fn Camera.toward(self, other: Camera, share: F64) -> Camera {
+  linear = share.clamp(0.0, 1.0)
+  eased = linear * linear * (3.0 - 2.0 * linear)
+  Camera {
+    screen: @screen,
+    focus: @focus + (other.focus - @focus) * eased,
+    anchor: @anchor + (other.anchor - @anchor) * eased,
+    scale: @scale + (other.scale - @scale) * eased,
+  }
+}
+
 // Turns a direction on the screen into one on the blanket.
 pub fn Screen.on_blanket(self, direction: Vector) -> Vector {
   if @is_upright() { direction.turned_right() } else { direction }

@@ -11,7 +11,7 @@ const leaf_colors = ["#1d4423", "#2a5c2b", "#3b7a34", "#57993f"]
 
 pub fn draw_lawn(pen: Pen, on: Blanket, area: Area) {
   // From far off the tufts would be too small to see, and there would be thousands.
-  if (area.high.x - area.low.x) * (area.high.y - area.low.y) > 3_000_000.0 { return }
+  if (area.high.x - area.low.x) * (area.high.y - area.low.y) > 14_000_000.0 { return }
 
   var daisies = List<Vector>()
   pen.begin_path()

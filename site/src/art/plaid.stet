@@ -31,7 +31,12 @@ pub fn draw_blanket(pen: Pen, on: Blanket, area: Area, twill: CanvasPattern) {
   panels = on.cloth.panels
   draw_fringe(pen, panels[0].tartan)
   for index, panel in panels {
-    ending = panels.get(index + 1).map(next => edge_of(next)) else edge_across(on.length, 0.0)
+    ending = if index + 1 < panels.size {
+      edge_of(panels[index + 1])
+    } else {
+      edge_across(on.length, 0.0)
+    }
+
     (left, right) = edge_of(panel)
     if min(left.x, right.x) > area.high.x or max(ending.0.x, ending.1.x) < area.low.x { continue }
 

@@ -4,16 +4,21 @@ import math { pi }
 import ./bird { draw_magpie }
 import ./camera { Area, Camera }
 import ./chameleon { draw_alarm, draw_chameleon, draw_tongue }
+import ./footprints { draw_trail }
 import ./garden { draw_hedge, draw_lawn, lawn_color }
-import ./shapes { Pen }
+import ./shapes { Pen, circle, stroke }
 import ./plaid { draw_blanket }
 import ./ring { draw_ring, draw_swatch }
 import ./spotlight { draw_spotlight }
 import ./things { draw_fly, draw_thing }
+import ../rules/blanket { half_width }
 import ../rules/game { Game }
+import ../rules/magpie { Magpie }
+import ../rules/report { Step }
+import ../rules/units { Vector }
 
 // Sizes the canvas for the screen, and sets the pen to draw in the blanket's millimeters.
-pub fn look_through(pen: Pen, camera: Camera) {
+fn look_through(pen: Pen, camera: Camera) {
   sharpness = min(window.device_pixel_ratio, 2.0)
   width = (camera.screen.width * sharpness).round().to_int_clamped(1, 16_000)
   height = (camera.screen.height * sharpness).round().to_int_clamped(1, 16_000)
@@ -35,16 +40,81 @@ pub fn look_through(pen: Pen, camera: Camera) {
 }
 
 pub fn draw_play(pen: Pen, camera: Camera, game: Game, twill: CanvasPattern) {
-  area = camera.visible_area()
-  look_through(pen, camera)
-  draw_lawn(pen, game.blanket, area)
-  draw_blanket(pen, game.blanket, area, twill)
+  draw_ground(pen, camera, game, twill)
   draw_swatch(pen, game, twill)
-  draw_moment(pen, game, game.ticks(), area)
+  draw_moment(pen, game, game.ticks(), camera.visible_area())
+  draw_magpie(pen, game.now().magpie, game.now().spotted > 0)
   draw_ring(pen, game)
 }
 
-// Draws all that's on top of the cloth, as it was at this tick.
+// As `share` goes from 0 to 1, a magpie that has caught the chameleon swoops on it.
+pub fn draw_ending(pen: Pen, camera: Camera, game: Game, share: F64, twill: CanvasPattern) {
+  draw_ground(pen, camera, game, twill)
+  draw_moment(pen, game, game.ticks(), camera.visible_area())
+  bird = game.now().magpie
+  if game.outcome == :home { return draw_magpie(pen, bird, false) }
+
+  prey = game.pose().place.in_mm()
+  swoop = Magpie {
+    ..bird,
+    activity: :flying,
+    ticks: (share * 70.0).to_int_clamped(0, 60),
+    duration: 60,
+    last_perch: bird.perch,
+    perch: prey + (bird.perch - prey).limited_to(90.0),
+  }
+
+  draw_magpie(pen, swoop, true)
+}
+
+// The whole trail, over the scene as it was at one tick.
+pub fn draw_finish(
+  pen: Pen,
+  camera: Camera,
+  game: Game,
+  steps: [Step],
+  tick: Size,
+  twill: CanvasPattern,
+) {
+  (area, moment) = (camera.visible_area(), game.moments[tick])
+  draw_ground(pen, camera, game, twill)
+  draw_moment(pen, game, tick, area)
+  pen.fill_style = "rgb(10 14 30 / 0.25)"
+  pen.fill_rect(area.low.x, area.low.y, area.high.x - area.low.x, area.high.y - area.low.y)
+  draw_magpie(pen, moment.magpie, moment.spotted > 0)
+  if tick == game.ticks() { return draw_trail(pen, game, steps, camera.scale) }
+
+  // During a replay the trail has a gap in it, so that it doesn't cover the chameleon.
+  pen.save()
+  pen.begin_path()
+  circle(pen, game.skin.poses[tick].place.in_mm(), 125.0)
+  stroke(pen, "rgb(255 255 255 / 0.85)", 2.0 / camera.scale)
+  pen.rect(area.low.x, area.low.y, area.high.x - area.low.x, area.high.y - area.low.y)
+  pen.clip(:evenodd)
+  draw_trail(pen, game, steps, camera.scale)
+  pen.restore()
+}
+
+// The part of the blanket that the trail is on, with room for the magpie beyond it.
+pub fn stretch_walked(game: Game, steps: [Step]) -> Area {
+  var furthest = 0.0
+  for step in steps {
+    furthest = max(furthest, game.skin.poses[step.last].place.in_mm().x)
+  }
+
+  Area {
+    low: Vector { x: -90.0, y: -half_width - 50.0 },
+    high: Vector { x: min(furthest + 900.0, game.blanket.length + 120.0), y: half_width + 50.0 },
+  }
+}
+
+fn draw_ground(pen: Pen, camera: Camera, game: Game, twill: CanvasPattern) {
+  look_through(pen, camera)
+  draw_lawn(pen, game.blanket, camera.visible_area())
+  draw_blanket(pen, game.blanket, camera.visible_area(), twill)
+}
+
+// Draws all that's on top of the cloth except the magpie, as it was at this tick.
 fn draw_moment(pen: Pen, game: Game, tick: Size, area: Area) {
   (pose, moment) = (game.skin.poses[tick], game.moments[tick])
   for fly in game.blanket.flies {
@@ -61,5 +131,4 @@ fn draw_moment(pen: Pen, game: Game, tick: Size, area: Area) {
   }
 
   draw_hedge(pen, game.blanket, area)
-  draw_magpie(pen, moment.magpie, moment.spotted > 0)
 }

@@ -85,7 +85,9 @@ fn lay_picnic(edit rng: Rng, length: Int, keeps_middle_clear: Bool) -> List<Thin
   for x in 520..length - 60 by 2 * column_spacing {
     things.push(thing_at(dishes[turn % 3], x + column_spacing, side * rng.between(175, 225)))
     out = rng.between(if keeps_middle_clear { 120 } else { 0 }, 190)
-    things.push(thing_at(tall[turn % 3], x, if rng.chance(0.6) { side * out } else { -side * out }))
+    things.push(
+      thing_at(tall[turn % 3], x, if rng.chance(0.35) { side * out } else { -side * out })
+    )
     side = -side
     turn += 1
   }

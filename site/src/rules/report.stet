@@ -48,7 +48,7 @@ fn step_over(moments: [Moment], first: Size, last: Size) -> Step {
 
 pub table Medal | title: Str  | demand: Str {
   unnoticed     | "Unnoticed" | "Keep suspicion to 20%"
-  smooth        | "Smooth"    | "Make half your steps invisible"
+  smooth        | "Smooth"    | "Make 40% of your steps invisible"
   well_fed      | "Well fed"  | "Eat every fly"
 }
 
@@ -63,7 +63,7 @@ pub fn Report.new(game: Game) -> Report {
   medals = Medal.all.filter(
     medal => game.outcome == :home and match medal {
       :unnoticed => 5 * peak <= pounce_at
-      :smooth => 2 * invisible_steps >= steps.size
+      :smooth => 5 * invisible_steps >= 2 * steps.size
       :well_fed => game.meals.size == game.blanket.flies.size
     }
   )

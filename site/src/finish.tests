@@ -1,0 +1,63 @@
+import test_tabs { BrowserTab, TestColor, css, wait }
+import ./playing { aim, open_game, text_of }
+import ./rules/blanket { Blanket }
+import ./rules/game { Game }
+import ./rules/samples { hold }
+
+with test_tabs
+
+// The color of the finish's picture at a place on the middle line of the first blanket. The picture
+// is 1,000 mm from top to bottom, fills the room above the panel, and has x = 965 in its middle.
+fn drawn_along(tab: BrowserTab, x: F64) -> TestColor {
+  room = tab.bounding_box(css(".finish")).y
+  tab.color_at(css("canvas"), 650.0 + (x - 965.0) * room / 1000.0, room / 2.0)
+}
+
+fn percent_showing_after(ticks: Int) -> Text {
+  var game = Game(Blanket(1))
+  hold(edit game, 220.0, 0.0, ticks)
+  patches = game.patches_at(ticks)
+  (100.0 * F64(patches.count(it => it.shown != it.beneath)) / F64(patches.size)).ceil().to_fixed(0)
+}
+
+test "a cruise gets home, and the finish shows where it was visible" {
+  set_time_limit(2m)
+  tab = open_game()
+  aim(tab, 220.0, 0.0)
+  wait(17s)
+  expect text_of(tab, "h1") == "Safe in the hedge"
+
+  // After 0.4 s of standing, it's 1,560 mm at 110 mm a second, in steps of 27.5 mm. The first eight
+  // steps take two seconds.
+  expect text_of(tab, ".results dd") == "14.6 s|49 of 57|0%|1|0 of 3"
+  expect text_of(tab, ".won strong") == "Unnoticed|Smooth"
+  early = drawn_along(tab, 200.0 + 4.0 * 27.5)
+  expect early.r == 255 and early.g < 130
+  expect drawn_along(tab, 200.0 + 30.0 * 27.5) == TestColor { r: 92, g: 225, b: 200, a: 255 }
+
+  tab.type("Replay", "420")
+  expect text_of(tab, ".moment") == "At 7.0 s, 0% showing and 0% seen"
+  tab.type("Replay", "54")
+  expect text_of(tab, ".moment") == "At 0.9 s, {percent_showing_after(30)}% showing and 0% seen"
+
+  tab.press_in("Next blanket", "enter")
+  wait(400ms)
+  expect text_of(tab, ".route strong") == "Blanket 2" and text_of(tab, ".pace") == "Standing still"
+}
+
+test "walking out of step is caught, and trying again starts afresh" {
+  set_time_limit(2m)
+  tab = open_game()
+  aim(tab, 55.0, 0.0)
+  wait(25s)
+  expect text_of(tab, "h1") == "The magpie got you" and not tab.is_visible("Next blanket")
+  expect tab.texts(css(".results dd"))[2..] == ["100%", "0", "0 of 3"]
+    and tab.count(css(".won")) == 0
+
+  // Pressing the trail doesn't set the next crossing's stride.
+  aim(tab, 100.0, -200.0)
+  tab.click("Try again")
+  wait(1s)
+  expect text_of(tab, ".route strong") == "Blanket 1" and text_of(tab, ".clock") == "1.0 s"
+  expect text_of(tab, ".amount") == "0%" and text_of(tab, ".pace") == "Standing still"
+}
