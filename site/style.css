@@ -6,7 +6,7 @@ html, body { height: 100%; overflow: hidden; overscroll-behavior: none }
 
 main { position: fixed; inset: 0; background: #3d6630; outline: none }
 
-canvas {
+.stage {
   position: absolute;
   inset: 0;
   width: 100%;
@@ -26,7 +26,7 @@ canvas {
 
 .panel {
   color: var(--ink);
-  background: rgb(22 25 20 / 0.92);
+  background: rgb(22 25 20 / 0.96);
   border-radius: 14px;
   box-shadow: 0 4px 20px rgb(0 0 0 / 0.35), inset 0 0 0 1px rgb(255 255 255 / 0.1);
 }
@@ -147,3 +147,40 @@ canvas {
 .medals svg { grid-row: span 2; width: 26px; height: 26px }
 .medals .won { color: #ffdf7e; background: rgb(255 200 70 / 0.16) }
 .medals small { color: inherit }
+
+.title {
+  position: absolute;
+  top: 50%;
+  left: max(12px, 3vw);
+  translate: 0 -50%;
+  width: min(420px, 46vw);
+  max-height: calc(100% - 24px);
+  padding: 26px 28px;
+  overflow: auto;
+  display: grid;
+  gap: 16px;
+}
+
+.title h1 { margin: 0; font-size: 3.1rem; line-height: 1; color: var(--safe) }
+.title h1 span { display: block; color: var(--ink); font-style: italic; font-weight: normal }
+.title > p { font-size: 1.08em; line-height: 1.5 }
+.title .choices button { flex: 1; min-height: 44px }
+
+.lessons { display: grid; gap: 2px; margin: 0 -8px; padding: 0; list-style: none }
+.lessons li { margin: 0 }
+
+.lessons button {
+  display: flex;
+  gap: 12px;
+  align-items: center;
+  justify-content: start;
+  width: 100%;
+  padding: 5px 8px;
+  border-radius: 8px;
+  text-align: left;
+}
+
+.lessons button:hover { background: rgb(255 255 255 / 0.1) }
+.lessons canvas { flex: none; width: 128px; height: 36px; border-radius: 5px }
+
+.any { display: grid; grid-template-columns: minmax(0, 1fr) auto auto; gap: 8px; align-items: start; margin: 0 }

@@ -3,6 +3,7 @@ import ./gauges { Coach, Lookout, Route }
 import ./session
 import ./stage { Stage }
 import ./steering
+import ./title { Title }
 
 // A key that's let go in another window is never reported.
 task let_go_on_leaving {
@@ -20,6 +21,7 @@ view Page() {
   >
     <Stage/>
     match session.phase {
+      :title => <Title/>
       :playing | :ending => {
         <div class="gauges"><Lookout/><Route/></div>
         <Coach/>

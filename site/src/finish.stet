@@ -15,6 +15,7 @@ pub view Finish(summary: Report) {
         if @is_home { "Safe in the hedge" } else { "The magpie got you" }
       </h1>
       <div class="choices">
+        <button class="ghost" on.click={session.show_title()}>"All blankets"</button>
         <button
           class.primary={not @is_home}
           autofocus={not @is_home}

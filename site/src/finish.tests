@@ -10,7 +10,7 @@ with test_tabs
 // is 1,000 mm from top to bottom, fills the room above the panel, and has x = 965 in its middle.
 fn drawn_along(tab: BrowserTab, x: F64) -> TestColor {
   room = tab.bounding_box(css(".finish")).y
-  tab.color_at(css("canvas"), 650.0 + (x - 965.0) * room / 1000.0, room / 2.0)
+  tab.color_at(css(".stage"), 650.0 + (x - 965.0) * room / 1000.0, room / 2.0)
 }
 
 fn percent_showing_after(ticks: Int) -> Text {

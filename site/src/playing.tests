@@ -4,7 +4,7 @@ import ./rules/tartan { Color }
 
 // In the wide window a pixel is a millimeter, and the middle of the chameleon's back is at
 // (455, 400). On the phone a pixel is two, and it's at (180, 480).
-pub fn open_game(is_phone: Bool = false) -> BrowserTab {
+pub fn open_title(is_phone: Bool = false) -> BrowserTab {
   tab = open_blank_tab()
   tab.resize(if is_phone { 360 } else { 1300 }, 800)
   if is_phone { tab.add_touch_screen() }
@@ -14,9 +14,17 @@ pub fn open_game(is_phone: Bool = false) -> BrowserTab {
   tab
 }
 
+// Starts a crossing, and plays its first 0.4 s.
+pub fn open_game(blanket: Int = 1, is_phone: Bool = false) -> BrowserTab {
+  tab = open_title(is_phone: is_phone)
+  tab.click("Blanket {blanket}")
+  wait(400ms)
+  tab
+}
+
 // The color of the pixel that begins this many millimeters ahead of the chameleon and to its right.
 pub fn drawn_at(tab: BrowserTab, ahead: F64, right: F64) -> TestColor {
-  tab.color_at(css("canvas"), 455.5 + ahead, 400.5 + right)
+  tab.color_at(css(".stage"), 455.5 + ahead, 400.5 + right)
 }
 
 // The ribs of the twill make the cloth up to 9% darker or lighter.
@@ -30,7 +38,7 @@ pub fn is_exactly(drawn: TestColor, color: Color) -> Bool {
 
 // Puts the ring this many millimeters ahead of the chameleon and to its right.
 pub fn aim(tab: BrowserTab, ahead: F64, right: F64) {
-  tab.point_at(css("canvas"), 455.0 + ahead, 400.0 + right)
+  tab.point_at(css(".stage"), 455.0 + ahead, 400.0 + right)
   tab.pointer_down()
   tab.pointer_up()
 }

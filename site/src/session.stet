@@ -1,5 +1,7 @@
 // The crossing that's being played, and its clock.
+import router
 import ./rules/blanket { Blanket, Number }
+import ./rules/demo
 import ./rules/game { Game }
 import ./rules/report { Report }
 import ./rules/units { ticks_per_second }
@@ -8,9 +10,9 @@ import ./steering
 // After the last tick there's this long for the magpie to pounce, before the trail is shown.
 pub const ending_seconds = 1.0
 
-pub type Phase = playing | ending | finished
+pub type Phase = title | playing | ending | finished
 
-pub var phase = Phase.playing
+pub var phase = Phase.title
 pub var game = Game(Blanket(1))
 pub var summary: Report? = none
 pub var seconds_since_end = 0.0
@@ -22,8 +24,18 @@ pub var replayed_tick = 0
 var spare_ticks = 0.0
 
 pub fn begin(number: Number) {
+  reset(number, :playing)
+  router.replace("?blanket={number}")
+}
+
+pub fn show_title() {
+  reset(1, :title)
+  router.replace("?")
+}
+
+fn reset(number: Number, next: Phase) {
   @game = Game(Blanket(number))
-  @phase = :playing
+  @phase = next
   @summary = none
   @spare_ticks = 0.0
   @seconds_since_end = 0.0
@@ -34,7 +46,14 @@ pub fn replay(tick: Int) { @replayed_tick = tick.clamp(0, @game.ticks()) }
 
 pub fn advance(seconds: F64) {
   match @phase {
-    :playing => play(seconds)
+    :title => {
+      play(seconds)
+      if @game.outcome != :creeping { reset(1, :title) }
+    }
+    :playing => {
+      play(seconds)
+      if @game.outcome != :creeping { end() }
+    }
     :ending | :finished => {
       @seconds_since_end += seconds
       if @seconds_since_end >= ending_seconds { @phase = :finished }
@@ -46,10 +65,8 @@ fn play(seconds: F64) {
   @spare_ticks += seconds * F64(ticks_per_second)
   while @spare_ticks >= 1.0 {
     @spare_ticks -= 1.0
-    @game.tick(steering.aim)
+    @game.tick(if @phase == :title { demo.aim_at(@game.ticks()) } else { steering.aim })
   }
-
-  if @game.outcome != :creeping { end() }
 }
 
 fn end() {

@@ -15,7 +15,9 @@ pub fn screen() -> Screen {
 }
 
 fn follower() -> Camera {
-  Camera.following(screen(), session.game.pose().place.in_mm())
+  chameleon = session.game.pose().place.in_mm()
+  if session.phase == :title { return Camera.beside_title(screen(), chameleon) }
+  Camera.following(screen(), chameleon)
 }
 
 fn animate(canvas: HTMLCanvasElement) {
@@ -60,6 +62,7 @@ fn room_for_trail() -> Screen {
 
 pub view Stage() {
   <canvas
+    class="stage"
     role="img"
     aria-label="A chameleon on a tartan blanket"
     on.pointerdown={steering.press(event, follower())}

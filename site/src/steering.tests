@@ -6,7 +6,7 @@ with test_tabs
 test "a press sets the stride, which is kept when the pointer moves on" {
   tab = open_game()
   aim(tab, 60.0, -60.0)
-  tab.point_at(css("canvas"), 900.0, 600.0)
+  tab.point_at(css(".stage"), 900.0, 600.0)
   wait(400ms)
   expect text_of(tab, ".pace") == "4.2 cm/s, 45° left"
   expect text_of(tab, ".advice strong") == "Out of step"
@@ -14,9 +14,9 @@ test "a press sets the stride, which is kept when the pointer moves on" {
 
 test "a drag finds the cruising speed, and the skin is hidden two seconds later" {
   tab = open_game()
-  tab.point_at(css("canvas"), 520.0, 400.0)
+  tab.point_at(css(".stage"), 520.0, 400.0)
   tab.pointer_down()
-  tab.point_at(css("canvas"), 572.0, 405.0)
+  tab.point_at(css(".stage"), 572.0, 405.0)
   wait(1s)
   expect text_of(tab, ".pace") == "5.5 cm/s, ahead" and text_of(tab, ".advice strong") == "In step"
   expect text_of(tab, ".showing") != "0% of skin showing"
@@ -42,7 +42,7 @@ test "an arrow key moves the ring for as long as it's held" {
 
 test "on a phone the way home is up, and a canceled touch leaves the stride as it was" {
   tab = open_game(is_phone: true)
-  tab.finger_down(css("canvas"), 180.0, 440.0)
+  tab.finger_down(css(".stage"), 180.0, 440.0)
   tab.cancel_touch()
   wait(400ms)
   expect text_of(tab, ".pace") == "4.0 cm/s, ahead"

@@ -22,6 +22,17 @@ pub fn Camera.following(screen: Screen, chameleon: Vector) -> Camera {
   Camera { screen, focus: chameleon, anchor, scale: max(min(long / 1300.0, short / 720.0), 0.01) }
 }
 
+// Keeps the chameleon clear of the title, which is on the left, or on a tall screen at the bottom.
+pub fn Camera.beside_title(screen: Screen, chameleon: Vector) -> Camera {
+  anchor = if screen.is_upright() {
+    Vector { x: screen.width * 0.5, y: screen.height * 0.24 }
+  } else {
+    Vector { x: screen.width * 0.6, y: screen.height * 0.55 }
+  }
+
+  Camera { ..Camera.following(screen, chameleon), anchor }
+}
+
 // Fits a stretch of the blanket into `room`, which is the top left part of the screen.
 pub fn Camera.over(screen: Screen, room: Screen, stretch: Area) -> Camera {
   size = stretch.high - stretch.low

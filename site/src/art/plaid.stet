@@ -3,7 +3,7 @@ import browser
 import ./camera { Area }
 import ./shapes { Pen, css, placed, scatter, stroke, trace }
 import ../rules/blanket { Blanket, half_width }
-import ../rules/cloth { Panel }
+import ../rules/cloth { Cloth, Panel }
 import ../rules/tartan { Crossing, Tartan }
 import ../rules/units { Vector }
 
@@ -50,6 +50,22 @@ pub fn draw_blanket(pen: Pen, on: Blanket, area: Area, twill: CanvasPattern) {
   for panel in panels { draw_join(pen, panel) }
 }
 
+// A strip with a piece of each panel, for choosing a blanket by. The sizes are in pixels.
+pub fn draw_sample(pen: Pen, cloth: Cloth, width: F64, height: F64) {
+  piece = Vector { x: width / F64(cloth.panels.size), y: height } * 3.0
+  twill = make_twill(pen)
+  for index, panel in cloth.panels {
+    pen.save()
+    pen.scale(1.0 / 3.0, 1.0 / 3.0)
+    pen.translate(piece.x * F64(index), 0)
+    pen.begin_path()
+    pen.rect(0, 0, piece.x, piece.y)
+    pen.clip()
+    draw_weave(pen, panel, Area { low: Vector {}, high: piece }, twill)
+    pen.restore()
+  }
+}
+
 fn edge_of(panel: Panel) -> (Vector, Vector) {
   edge_across(F64(panel.start), F64(panel.lean) / 3.0)
 }
@@ -63,7 +79,7 @@ fn edge_across(x: F64, slope: F64) -> (Vector, Vector) {
 
 // Covers at least this area with a panel's tartan. The weft is laid over the warp at half strength,
 // which mixes them just as the rules do.
-pub fn draw_weave(pen: Pen, panel: Panel, area: Area, twill: CanvasPattern) {
+fn draw_weave(pen: Pen, panel: Panel, area: Area, twill: CanvasPattern) {
   warp = Vector { x: F64(panel.grain.cosine), y: F64(panel.grain.sine) } / 5.0
   corners = [
     area.low,

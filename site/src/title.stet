@@ -1,0 +1,76 @@
+// The first screen, where a blanket is chosen.
+import browser
+import icons { Icon }
+import router
+import ./art/plaid
+import ./rules/blanket { Blanket, Number, lessons }
+import ./session
+
+table lesson_name(number: Int) -> Str {
+  1    => "One tartan"
+  2    => "A seam"
+  3    => "A fold"
+  4    => "One of each"
+  else => "A keener magpie"
+}
+
+// A link can name a blanket, so that a friend can try the same one.
+fn linked_number(query: Text?) -> Number? { Number.of(try query?.to_int()) }
+
+pub view Title() {
+  live first: Number = linked_number(router.query("blanket")) else 1
+
+  <section class="panel title">
+    <h1>"Chameleon " <span>"on Tartan"</span></h1>
+    <p>
+      "Your skin shows what was under it " <strong>"two seconds ago"</strong> ". "
+      "Standing still is safe. So is moving exactly one repeat of the tartan in that time. "
+      "Find those hidden strides, and creep past the magpie to the hedge."
+    </p>
+    <div class="choices">
+      <button class="primary" autofocus on.click={session.begin(@first)}>
+        <Icon name={icons.play}/>"Play blanket {@first}"
+      </button>
+    </div>
+    <ul class="lessons">
+      for number in 1..=lessons { <Lesson number={number}/> }
+    </ul>
+    <AnyBlanket/>
+  </section>
+}
+
+view Lesson(number: Number) {
+  <li>
+    <button class="plain" aria-label="Blanket {number}" on.click={session.begin(number)}>
+      <canvas
+        width="256"
+        height="72"
+        aria-hidden="true"
+        on.mount={draw_sample(element, number)}
+      ></canvas>
+      <span>"{number}. {lesson_name(number)}"</span>
+    </button>
+  </li>
+}
+
+fn draw_sample(canvas: HTMLCanvasElement, number: Number) {
+  pen = canvas.get_context("2d") else return
+  plaid.draw_sample(pen, Blanket(number).cloth, F64(canvas.width), F64(canvas.height))
+}
+
+view AnyBlanket() {
+  var number: Number? = none
+
+  <form class="any" on.submit={if @number is some(chosen) { session.begin(chosen) }}>
+    <input
+      aria-label="Blanket number"
+      placeholder="Any from 1 to 9999"
+      inputmode="numeric"
+      value={edit @number}
+    />
+    <button disabled={@number is none}>"Go"</button>
+    <button type="button" on.click={session.begin(lessons + 1 + Random.below(9999 - lessons))}>
+      <Icon name={icons.shuffle}/>"Surprise me"
+    </button>
+  </form>
+}
