@@ -184,3 +184,12 @@ main { position: fixed; inset: 0; background: #3d6630; outline: none }
 .lessons canvas { flex: none; width: 128px; height: 36px; border-radius: 5px }
 
 .any { display: grid; grid-template-columns: minmax(0, 1fr) auto auto; gap: 8px; align-items: start; margin: 0 }
+
+.tools { display: flex; align-items: center; min-height: 68px; padding: 0 8px; pointer-events: auto }
+.tools button { width: 44px; height: 44px }
+
+.help { width: min(560px, 100% - 24px); max-width: none }
+.help h2 { font-size: 1.7rem }
+.help ol { display: grid; gap: 8px; padding-left: 1.3em }
+.help li { margin: 0 }
+.help li strong { color: var(--safe) }

@@ -1,32 +1,40 @@
+// Chameleon on Tartan: the canvas, with the panels for each phase of the game over it.
+import icons { Icon }
+import ./commands
 import ./finish { Finish }
 import ./gauges { Coach, Lookout, Route }
+import ./help { Paused }
 import ./session
 import ./stage { Stage }
 import ./steering
 import ./title { Title }
 
-// A key that's let go in another window is never reported.
-task let_go_on_leaving {
+task pause_on_leaving {
   loop {
-    await Window.wait_for(["blur"])
-    steering.let_go()
+    await Window.wait_for(["blur", "visibilitychange"])
+    session.pause()
   }
 }
 
 view Page() {
-  <main
-    class="dark"
-    on.keydown={if session.phase == :playing { steering.key_down(event, stage.screen()) }}
-    on.keyup={steering.key_up(event)}
-  >
+  <main class="dark" on.keydown={commands.key_down(event)} on.keyup={steering.key_up(event)}>
     <Stage/>
     match session.phase {
       :title => <Title/>
-      :playing | :ending => {
-        <div class="gauges"><Lookout/><Route/></div>
+      :playing | :paused | :ending => {
+        <div class="gauges"><Lookout/><Route/><Tools/></div>
         <Coach/>
       }
       :finished => if session.summary is some(summary) { <Finish summary={summary}/> }
     }
+    if session.phase == :paused { <Paused/> }
   </main>
+}
+
+view Tools() {
+  <div class="panel tools">
+    <button class="ghost icon" aria-label="Pause" on.click={session.pause()}>
+      <Icon name={icons.pause}/>
+    </button>
+  </div>
 }

@@ -19,7 +19,7 @@ pub view Finish(summary: Report) {
         <button
           class.primary={not @is_home}
           autofocus={not @is_home}
-          on.click={session.begin(@number)}
+          on.click={session.start_over()}
         >
           "Try again"
         </button>

@@ -10,7 +10,7 @@ import ./steering
 // After the last tick there's this long for the magpie to pounce, before the trail is shown.
 pub const ending_seconds = 1.0
 
-pub type Phase = title | playing | ending | finished
+pub type Phase = title | playing | paused | ending | finished
 
 pub var phase = Phase.title
 pub var game = Game(Blanket(1))
@@ -20,12 +20,27 @@ pub var seconds_since_end = 0.0
 // The tick that's on show at the finish.
 pub var replayed_tick = 0
 
-// The part of a tick that has passed since the last whole one.
-var spare_ticks = 0.0
+// The part of a tick that has passed since the last whole one. It starts at a half, or on a
+// screen with a frame for each tick, the least jitter would give some frames two ticks and some
+// none.
+var spare_ticks = 0.5
 
 pub fn begin(number: Number) {
   reset(number, :playing)
   router.replace("?blanket={number}")
+}
+
+pub fn start_over() { begin(@game.blanket.number) }
+
+pub fn pause() {
+  if @phase == :playing { @phase = :paused }
+
+  // A key that's let go in a dialog or in another window is never reported.
+  steering.let_go()
+}
+
+pub fn resume() {
+  if @phase == :paused { @phase = :playing }
 }
 
 pub fn show_title() {
@@ -37,7 +52,7 @@ fn reset(number: Number, next: Phase) {
   @game = Game(Blanket(number))
   @phase = next
   @summary = none
-  @spare_ticks = 0.0
+  @spare_ticks = 0.5
   @seconds_since_end = 0.0
   steering.stop()
 }
@@ -54,6 +69,7 @@ pub fn advance(seconds: F64) {
       play(seconds)
       if @game.outcome != :creeping { end() }
     }
+    :paused => return
     :ending | :finished => {
       @seconds_since_end += seconds
       if @seconds_since_end >= ending_seconds { @phase = :finished }

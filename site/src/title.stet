@@ -3,6 +3,7 @@ import browser
 import icons { Icon }
 import router
 import ./art/plaid
+import ./help { HowToPlay }
 import ./rules/blanket { Blanket, Number, lessons }
 import ./session
 
@@ -18,6 +19,7 @@ table lesson_name(number: Int) -> Str {
 fn linked_number(query: Text?) -> Number? { Number.of(try query?.to_int()) }
 
 pub view Title() {
+  var shows_help = false
   live first: Number = linked_number(router.query("blanket")) else 1
 
   <section class="panel title">
@@ -31,12 +33,14 @@ pub view Title() {
       <button class="primary" autofocus on.click={session.begin(@first)}>
         <Icon name={icons.play}/>"Play blanket {@first}"
       </button>
+      <button on.click={@shows_help = true}>"How to play"</button>
     </div>
     <ul class="lessons">
       for number in 1..=lessons { <Lesson number={number}/> }
     </ul>
     <AnyBlanket/>
   </section>
+  if @shows_help { <HowToPlay on.close={@shows_help = false}/> }
 }
 
 view Lesson(number: Number) {

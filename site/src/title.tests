@@ -23,6 +23,7 @@ test "a blanket is chosen from the list, and the address then leads back to it" 
 }
 
 test "a link to a blanket that doesn't exist offers the first" {
+  set_time_limit(2m)
   tab = open_title()
   tab.visit("/?blanket={each("0", "10000", "plaid")}")
   expect tab.is_visible("Play blanket 1")

@@ -29,7 +29,7 @@ pub fn draw_blanket(pen: Pen, on: Blanket, area: Area, twill: CanvasPattern) {
   pen.fill_style = "rgb(10 25 10 / 0.35)"
   pen.fill_rect(-4, -half_width - 3.0, on.length + 16.0, 2.0 * half_width + 18.0)
   panels = on.cloth.panels
-  draw_fringe(pen, panels[0].tartan)
+  if area.low.x < 0.0 { draw_fringe(pen, panels[0].tartan) }
   for index, panel in panels {
     ending = if index + 1 < panels.size {
       edge_of(panels[index + 1])

@@ -1,0 +1,25 @@
+// The keys that work during a crossing.
+import widgets/shortcuts { Command }
+import ./session
+import ./stage
+import ./steering
+
+pub type Order = stop | pause | start_over
+
+pub const all: List<Command<Order>> = [
+  Command { id: Order.stop, label: "Stop", keys: "space" },
+  Command { id: Order.pause, label: "Pause", keys: "p" },
+  Command { id: Order.start_over, label: "Start over", keys: "r" },
+]
+
+var listener = shortcuts.Listener()
+
+pub fn key_down(event: KeyEvent) {
+  if session.phase != :playing { return }
+  match @listener.press(event, all) {
+    some(:stop) => steering.stop()
+    some(:pause) => if not event.repeat { session.pause() }
+    some(:start_over) => session.start_over()
+    none => steering.key_down(event, stage.screen())
+  }
+}

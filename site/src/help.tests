@@ -1,0 +1,59 @@
+import test_tabs { role, wait }
+import ./playing { aim, open_game, open_title, text_of }
+
+with test_tabs
+
+test "a pause stops the clock and keeps the stride" {
+  set_time_limit(2m)
+  tab = open_game()
+  aim(tab, 110.0, 0.0)
+  wait(600ms)
+  tab.press("p")
+  wait(2s)
+  expect tab.is_visible(role(:dialog, "Paused"))
+  tab.press(each("p", "escape", "enter"))
+  wait(1s)
+  expect text_of(tab, ".clock") == "2.0 s" and text_of(tab, ".pace") == "5.5 cm/s, ahead"
+}
+
+test "leaving the tab pauses, and lets go of a key that was held" {
+  tab = open_game()
+  tab.key_down("right")
+  wait(600ms)
+  tab.hide()
+  wait(2s)
+  tab.show()
+  tab.click("Carry on")
+  wait(1s)
+  expect text_of(tab, ".clock") == "2.0 s" and text_of(tab, ".pace") == "4.1 cm/s, ahead"
+}
+
+test "Space stops the chameleon even when Pause has the focus, and R starts over" {
+  tab = open_game(blanket: 3)
+  aim(tab, 80.0, 0.0)
+  tab.click("Pause")
+  tab.click("Carry on")
+  tab.press("space")
+  wait(600ms)
+  expect text_of(tab, ".clock") == "1.0 s" and text_of(tab, ".pace") == "Standing still"
+  tab.press("r")
+  wait(200ms)
+  expect text_of(tab, ".clock") == "0.2 s" and text_of(tab, ".route strong") == "Blanket 3"
+}
+
+test "the pause leads back to the title, where the game's keys do nothing" {
+  tab = open_game(blanket: 3)
+  tab.click("Pause")
+  tab.click("All blankets")
+  tab.press("r")
+  tab.press("p")
+  expect tab.is_visible("Play blanket 1") and not tab.is_visible(role(:dialog, "Paused"))
+}
+
+test "the title explains how to play" {
+  tab = open_title()
+  tab.click("How to play")
+  expect text_of(tab, "dialog li strong").starts_with("Place the ring.")
+  tab.click("Got it")
+  expect text_of(tab, "dialog") == ""
+}
