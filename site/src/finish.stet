@@ -41,6 +41,9 @@ pub view Finish(summary: Report) {
 view Figures(summary: Report) {
   <dl class="results">
     <div><dt>"Time"</dt><dd>{wording.seconds(session.game.ticks())}</dd></div>
+    if session.best_crossings.bests.get(session.game.blanket.number) is some(best) {
+      <div><dt>"Best time"</dt><dd>{wording.seconds(best.ticks)}</dd></div>
+    }
     <div>
       <dt>"Invisible steps"</dt><dd>"{summary.invisible_steps} of {summary.steps.size}"</dd>
     </div>

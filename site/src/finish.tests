@@ -29,7 +29,7 @@ test "a cruise gets home, and the finish shows where it was visible" {
 
   // After 0.4 s of standing, it's 1,560 mm at 110 mm a second, in steps of 27.5 mm. The first eight
   // steps take two seconds.
-  expect text_of(tab, ".results dd") == "14.6 s|49 of 57|0%|1|0 of 3"
+  expect text_of(tab, ".results dd") == "14.6 s|14.6 s|49 of 57|0%|1|0 of 3"
   expect text_of(tab, ".won strong") == "Unnoticed|Smooth"
   early = drawn_along(tab, 200.0 + 4.0 * 27.5)
   expect early.r == 255 and early.g < 130
@@ -43,13 +43,17 @@ test "a cruise gets home, and the finish shows where it was visible" {
   tab.press_in("Next blanket", "enter")
   wait(400ms)
   expect text_of(tab, ".route strong") == "Blanket 2" and text_of(tab, ".pace") == "Standing still"
+
+  tab.visit("/")
+  expect tab.is_visible("Play blanket 2") and text_of(tab, ".best small") == "14.6 s"
+  expect tab.count(css(".best svg")) == 2
 }
 
 test "walking out of step is caught, and trying again starts afresh" {
   set_time_limit(2m)
   tab = open_game()
   aim(tab, 55.0, 0.0)
-  wait(25s)
+  wait(12s)
   expect text_of(tab, "h1") == "The magpie got you" and not tab.is_visible("Next blanket")
   expect tab.texts(css(".results dd"))[2..] == ["100%", "0", "0 of 3"]
     and tab.count(css(".won")) == 0
@@ -60,4 +64,7 @@ test "walking out of step is caught, and trying again starts afresh" {
   wait(1s)
   expect text_of(tab, ".route strong") == "Blanket 1" and text_of(tab, ".clock") == "1.0 s"
   expect text_of(tab, ".amount") == "0%" and text_of(tab, ".pace") == "Standing still"
+
+  tab.visit("/")
+  expect tab.is_visible("Play blanket 1") and tab.count(css(".best")) == 0
 }

@@ -1,8 +1,10 @@
 // The crossing that's being played, and its clock.
 import router
+import storage
 import ./rules/blanket { Blanket, Number }
 import ./rules/demo
 import ./rules/game { Game }
+import ./rules/records { Records }
 import ./rules/report { Report }
 import ./rules/units { ticks_per_second }
 import ./steering
@@ -11,6 +13,9 @@ import ./steering
 pub const ending_seconds = 1.0
 
 pub type Phase = title | playing | paused | ending | finished
+
+live saved = storage.slot("chameleon-records", Records {})
+pub live best_crossings = @saved.value
 
 pub var phase = Phase.title
 pub var game = Game(Blanket(1))
@@ -86,7 +91,10 @@ fn play(seconds: F64) {
 }
 
 fn end() {
+  result = Report(@game)
+  (number, ticks) = (@game.blanket.number, @game.ticks())
+  if @game.outcome == :home { @saved.change(it => it.add(number, ticks, result.medals)) }
   @phase = :ending
-  @summary = Report(@game)
-  @replayed_tick = @game.ticks()
+  @summary = result
+  @replayed_tick = ticks
 }

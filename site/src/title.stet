@@ -6,6 +6,7 @@ import ./art/plaid
 import ./help { HowToPlay }
 import ./rules/blanket { Blanket, Number, lessons }
 import ./session
+import ./wording
 
 table lesson_name(number: Int) -> Str {
   1    => "One tartan"
@@ -20,7 +21,8 @@ fn linked_number(query: Text?) -> Number? { Number.of(try query?.to_int()) }
 
 pub view Title() {
   var shows_help = false
-  live first: Number = linked_number(router.query("blanket")) else 1
+  live first: Number =
+    linked_number(router.query("blanket")) else session.best_crossings.first_uncrossed()
 
   <section class="panel title">
     <h1>"Chameleon " <span>"on Tartan"</span></h1>
@@ -53,6 +55,14 @@ view Lesson(number: Number) {
         on.mount={draw_sample(element, number)}
       ></canvas>
       <span>"{number}. {lesson_name(number)}"</span>
+      if session.best_crossings.bests.get(number) is some(best) {
+        <span class="best">
+          <span>
+            for medal in best.medals { <Icon name={icons.award} aria-label={medal.title}/> }
+          </span>
+          <small>{wording.seconds(best.ticks)}</small>
+        </span>
+      }
     </button>
   </li>
 }

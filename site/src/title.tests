@@ -46,3 +46,12 @@ test "a surprise is never one of the lessons" {
   tab.click("Surprise me")
   expect (text_of(tab, ".route strong").strip_prefix("Blanket ")?.to_int() else 0) > 5
 }
+
+test "records that can't be read don't stop the game" {
+  tab = open_title()
+  tab.store(:local, "chameleon-records", "[not json")
+  tab.reload()
+  tab.click("Play blanket 1")
+  wait(1s)
+  expect text_of(tab, ".route strong") == "Blanket 1"
+}

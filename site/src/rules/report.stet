@@ -1,4 +1,5 @@
 // How a crossing went: its trail of steps, and the medals that it earned.
+import json { Json }
 import ./game { Game, Moment }
 import ./sight { Suspicion, pounce_at }
 
@@ -51,6 +52,8 @@ pub table Medal | title: Str  | demand: Str {
   smooth        | "Smooth"    | "Make 40% of your steps invisible"
   well_fed      | "Well fed"  | "Eat every fly"
 }
+
+pub Medal is Json
 
 pub data Report { steps: List<Step>, invisible_steps: Size, peak: Suspicion, medals: List<Medal> }
 
