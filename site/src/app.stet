@@ -5,6 +5,7 @@ import ./finish { Finish }
 import ./gauges { Coach, Lookout, Route }
 import ./help { Paused }
 import ./session
+import ./sound
 import ./stage { Stage }
 import ./steering
 import ./title { Title }
@@ -33,6 +34,13 @@ view Page() {
 
 view Tools() {
   <div class="panel tools">
+    <button
+      class="ghost icon"
+      aria-label={if sound.is_muted { "Turn sound on" } else { "Turn sound off" }}
+      on.click={sound.toggle()}
+    >
+      <Icon name={if sound.is_muted { icons.volume_x } else { icons.volume_2 }}/>
+    </button>
     <button class="ghost icon" aria-label="Pause" on.click={session.pause()}>
       <Icon name={icons.pause}/>
     </button>

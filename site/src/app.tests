@@ -14,3 +14,12 @@ test "the cloth on the screen has the colors that the rules go by" {
     expect is_cloth_of(drawn_at(tab, ahead, right), beneath)
   }
 }
+
+test "the sound can be turned off, and stays off" {
+  tab = open_game()
+  tab.press("m")
+  tab.reload()
+  tab.click("Play blanket 1")
+  tab.click("Turn sound on")
+  expect tab.is_visible("Turn sound off")
+}

@@ -1,15 +1,17 @@
 // The keys that work during a crossing.
 import widgets/shortcuts { Command }
 import ./session
+import ./sound
 import ./stage
 import ./steering
 
-pub type Order = stop | pause | start_over
+pub type Order = stop | pause | start_over | mute
 
 pub const all: List<Command<Order>> = [
   Command { id: Order.stop, label: "Stop", keys: "space" },
   Command { id: Order.pause, label: "Pause", keys: "p" },
   Command { id: Order.start_over, label: "Start over", keys: "r" },
+  Command { id: Order.mute, label: "Sound on or off", keys: "m" },
 ]
 
 var listener = shortcuts.Listener()
@@ -20,6 +22,7 @@ pub fn key_down(event: KeyEvent) {
     some(:stop) => steering.stop()
     some(:pause) => if not event.repeat { session.pause() }
     some(:start_over) => session.start_over()
+    some(:mute) => if not event.repeat { sound.toggle() }
     none => steering.key_down(event, stage.screen())
   }
 }

@@ -2,11 +2,13 @@
 import router
 import storage
 import ./rules/blanket { Blanket, Number }
+import ./rules/cues { Signs }
 import ./rules/demo
 import ./rules/game { Game }
 import ./rules/records { Records }
 import ./rules/report { Report }
 import ./rules/units { ticks_per_second }
+import ./sound
 import ./steering
 
 // After the last tick there's this long for the magpie to pounce, before the trail is shown.
@@ -71,7 +73,9 @@ pub fn advance(seconds: F64) {
       if @game.outcome != :creeping { reset(1, :title) }
     }
     :playing => {
+      before = Signs(@game)
       play(seconds)
+      for cue in cues.between(before, Signs(@game)) { sound.play(cue) }
       if @game.outcome != :creeping { end() }
     }
     :paused => return
