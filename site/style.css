@@ -124,7 +124,7 @@ main { position: fixed; inset: 0; background: #3d6630; outline: none }
 .legend i { width: 12px; height: 12px; border-radius: 6px }
 .legend .invisible { background: rgb(92 225 200) }
 .legend .ramp { width: 44px; background: linear-gradient(90deg, rgb(255 236 130), rgb(255 50 60)) }
-.legend .spotted { box-shadow: 0 0 0 2.5px white }
+.legend .spotted { border: 2.5px solid white }
 
 .results { display: flex; flex-wrap: wrap; gap: 6px 20px; justify-content: space-between }
 .results dt { color: var(--faint); font-size: 0.85em; font-weight: normal }
@@ -196,3 +196,63 @@ main { position: fixed; inset: 0; background: #3d6630; outline: none }
 
 .best { display: grid; justify-items: end; margin-left: auto; color: var(--faint); font-size: 0.85em }
 .best span { display: flex; color: #ffdf7e }
+
+/* A tall screen, where the way home is up. This has to agree with Screen.is_upright. */
+@media (max-aspect-ratio: 10 / 11) {
+  .title {
+    inset: auto 8px 8px;
+    translate: none;
+    width: auto;
+    max-width: 560px;
+    max-height: 60%;
+    margin-inline: auto;
+    padding: 18px 20px;
+    gap: 12px;
+  }
+
+  .title h1 { font-size: 1.9rem }
+  .title h1 span { display: inline }
+  .title > p { font-size: 1em; line-height: 1.4 }
+}
+
+@media (max-width: 640px) {
+  .gauges { inset: 8px 8px auto; grid-template-columns: minmax(0, 1fr) auto; gap: 4px }
+  .route, .lookout, .tools { min-height: 0; padding: 6px 12px; gap: 2px }
+  .tools { padding: 0 2px; align-self: stretch; gap: 0 }
+  .route { grid-area: 2 / 1 / 3 / 3; width: 100%; grid-template-columns: auto 1fr; gap: 12px }
+  .route .way { align-self: center }
+  .coach { inset: auto 8px 8px; padding: 8px 10px 8px 14px }
+  .advice { min-height: 4.3em; line-height: 1.35 }
+  .advice strong { display: block }
+  .figures { gap: 0 0.8em; font-size: 0.8em }
+  .coach button { grid-area: 1 / 2 }
+  .figures { grid-column: 1 / 3 }
+  .lessons canvas { width: 96px; object-fit: cover }
+}
+
+/* The finish is compact on a phone, to leave the trail some room. */
+@media (max-width: 640px), (max-height: 560px) {
+  .finish { inset: auto 8px 8px; padding: 12px 14px; gap: 10px; font-size: 0.8rem }
+  .finish h1 { font-size: 1.4rem }
+  .finish .choices { width: 100%; gap: 6px }
+  .finish .choices button { flex: 1; padding-inline: 6px }
+  .replay { grid-template-columns: 1fr; gap: 0 }
+  .replay input { grid-area: auto; min-height: 28px }
+  .legend { gap: 0 10px }
+  .results { display: grid; grid-template-columns: repeat(3, 1fr); gap: 2px 8px }
+  .results dd { font-size: 1.1em }
+  .medals { gap: 4px }
+  .medals li { align-content: start; gap: 0 4px; padding: 6px }
+  .medals svg { grid-row: auto; width: 16px; height: 16px }
+  .medals small { grid-column: 1 / 3; font-size: 0.9em; line-height: 1.25 }
+}
+
+@media (max-height: 560px) and (min-aspect-ratio: 10 / 11) {
+  .finish { inset: 8px 8px 8px auto; width: min(370px, 50%); max-height: none; align-content: start }
+  .title { padding: 16px 20px; gap: 10px }
+  .title h1 { font-size: 1.8rem }
+  .title h1 span { display: inline }
+  .gauges { top: 6px }
+  .route, .lookout, .tools { min-height: 50px; padding-block: 2px; gap: 0 }
+  .coach { bottom: 6px; padding-block: 4px; gap: 0 14px; font-size: 0.8rem }
+}

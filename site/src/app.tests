@@ -1,4 +1,5 @@
-import test_tabs
+import test_tabs { BoundingBox, css, wait }
+import ./art/camera { Camera, Screen }
 import ./playing { drawn_at, is_cloth_of, open_game }
 import ./rules/blanket { Blanket }
 import ./rules/units { Vector }
@@ -22,4 +23,20 @@ test "the sound can be turned off, and stays off" {
   tab.click("Play blanket 1")
   tab.click("Turn sound on")
   expect tab.is_visible("Turn sound off")
+}
+
+test "the panels fit a phone, either way up, and leave the chameleon clear" {
+  set_time_limit(2m)
+  tab = open_game()
+  (width, height) = each((360, 640), (740, 360))
+  tab.resize(width, height)
+  wait(400ms)
+  body = Camera.following(Screen { width: F64(width), height: F64(height) }, Vector {}).anchor
+  around = BoundingBox { x: body.x - 60.0, y: body.y - 60.0, width: 120.0, height: 120.0 }
+  boxes = tab.bounding_boxes(css(".panel"))
+  expect boxes.size == 4 and not tab.overflows_horizontally(css(".route"))
+  for index, box in boxes {
+    expect box.x >= 0.0 and box.x + box.width <= F64(width) and box.y + box.height <= F64(height)
+    expect not box.overlaps(around) and boxes[..index].all(other => not box.overlaps(other))
+  }
 }
