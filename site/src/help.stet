@@ -34,6 +34,7 @@ view Instructions() {
     <li>
       <strong>"Place the ring. "</strong>
       "Press or drag on the blanket, or use the arrow keys or WASD. "
+      "A finger can slide it from anywhere. "
       "The ring is where you'll be in two seconds, and you keep walking until you stop."
     </li>
     <li>

@@ -67,8 +67,8 @@ pub view Stage() {
     aria-label="A chameleon on a tartan blanket"
     on.pointerdown={steering.press(event, follower())}
     on.pointermove={steering.drag(event, follower())}
-    on.pointerup={steering.lift(event)}
-    on.pointercancel={steering.lift(event)}
+    on.pointerup={steering.lift(event, follower())}
+    on.pointercancel={steering.cancel(event)}
     on.mount={await animate(element)}
   ></canvas>
 }

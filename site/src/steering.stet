@@ -11,7 +11,13 @@ const mm_a_second = 130.0
 // Where the player wants the chameleon to be in two seconds, from where it is.
 pub var aim = Vector {}
 
-var dragging_pointer: Int? = none
+// A finger that moves fewer pixels than this is tapping.
+const tap_slack = 8.0
+
+// The pointer that's down, and the pixel that its movement has been followed to.
+data Grip { id: Int, last: Vector, is_tap: Bool = true }
+
+var grip: Grip? = none
 var held_keys = Set<Text>()
 
 // These are the keys' places and not their letters, so WASD works on any keyboard layout.
@@ -31,22 +37,45 @@ pub fn stop() {
 // Forgets the keys and the drag, for when their ends might never be heard.
 pub fn let_go() {
   @held_keys = Set<Text>()
-  @dragging_pointer = none
+  @grip = none
 }
 
+// A mouse puts the ring where it points. A finger would hide the ring, so it slides it from
+// anywhere, as on a trackpad, and only a tap puts it under the finger.
 pub fn press(event: PointerEvent, camera: Camera) {
   if event.button != 0 { return }
-  @dragging_pointer = event.id
-  drag(event, camera)
+  @grip = Grip { id: event.id, last: pixel_of(event) }
+  if not event.touch { point_at(event, camera) }
 }
 
 pub fn drag(event: PointerEvent, camera: Camera) {
-  if @dragging_pointer != event.id { return }
-  @aim = camera.offset_at(Vector { x: event.x, y: event.y }).limited_to(stride.longest)
+  held = grip_of(event) else return
+  if not event.touch { return point_at(event, camera) }
+
+  pixel = pixel_of(event)
+  if held.is_tap and pixel.distance_to(held.last) < tap_slack { return }
+  shift_aim(camera.offset_at(pixel) - camera.offset_at(held.last))
+  @grip = Grip { id: event.id, last: pixel, is_tap: false }
 }
 
-pub fn lift(event: PointerEvent) {
-  if @dragging_pointer == event.id { @dragging_pointer = none }
+pub fn lift(event: PointerEvent, camera: Camera) {
+  held = grip_of(event) else return
+  if event.touch and held.is_tap { point_at(event, camera) }
+  @grip = none
+}
+
+pub fn cancel(event: PointerEvent) {
+  if grip_of(event) is not none { @grip = none }
+}
+
+fn grip_of(event: PointerEvent) -> Grip? {
+  if @grip?.id == event.id { @grip } else { none }
+}
+
+fn pixel_of(event: PointerEvent) -> Vector { Vector { x: event.x, y: event.y } }
+
+fn point_at(event: PointerEvent, camera: Camera) {
+  @aim = camera.offset_at(pixel_of(event)).limited_to(stride.longest)
 }
 
 pub fn key_down(event: KeyEvent, screen: Screen) {

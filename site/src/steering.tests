@@ -40,10 +40,26 @@ test "an arrow key moves the ring for as long as it's held" {
   expect text_of(tab, ".pace") == "4.1 cm/s, 90° right"
 }
 
-test "on a phone the way home is up, and a canceled touch leaves the stride as it was" {
+test "on a phone the way home is up, and a tap places the ring" {
   tab = open_game(is_phone: true)
   tab.finger_down(css(".stage"), 180.0, 440.0)
+  tab.finger_up()
+  wait(400ms)
+  expect text_of(tab, ".pace") == "4.0 cm/s, ahead"
+
+  // A touch that the browser takes back is no tap.
+  tab.finger_down(css(".stage"), 60.0, 300.0)
   tab.cancel_touch()
   wait(400ms)
   expect text_of(tab, ".pace") == "4.0 cm/s, ahead"
+}
+
+test "a finger slides the ring from anywhere, without jumping it there" {
+  tab = open_game(is_phone: true)
+  tab.finger_down(css(".stage"), 260.0, 620.0)
+  tab.finger_move(css(".stage"), 260.0, 600.0)
+  tab.finger_move(css(".stage"), 290.0, 590.0)
+  tab.finger_up()
+  wait(400ms)
+  expect text_of(tab, ".pace") == "4.2 cm/s, 45° right"
 }
