@@ -130,6 +130,8 @@ main { position: fixed; inset: 0; background: #3d6630; outline: none }
 .results dt { color: var(--faint); font-size: 0.85em; font-weight: normal }
 .results dd { font-size: 1.3em; font-weight: 600 }
 
+.tip { padding: 10px 14px; border-radius: 10px; color: var(--wary); background: rgb(255 255 255 / 0.05) }
+
 .medals { display: grid; grid-template-columns: repeat(3, 1fr); gap: 8px }
 
 .medals li {

@@ -1,5 +1,6 @@
 // The panel under the trail, at the end of a crossing.
 import icons { Icon }
+import ./rules/advice { advice_for, tip_after }
 import ./rules/blanket { Number }
 import ./rules/report { Medal, Report }
 import ./session
@@ -30,11 +31,15 @@ pub view Finish(summary: Report) {
     </header>
     <Replay/>
     <Figures summary={summary}/>
-    <ul class="medals" aria-label="Medals">
-      for medal in Medal.all {
-        <Award medal={medal} is_won={summary.medals.has(medal)}/>
-      }
-    </ul>
+    if @is_home {
+      <ul class="medals" aria-label="Medals">
+        for medal in Medal.all {
+          <Award medal={medal} is_won={summary.medals.has(medal)}/>
+        }
+      </ul>
+    } else {
+      <p class="tip">{tip_after(advice_for(session.game))}</p>
+    }
   </section>
 }
 

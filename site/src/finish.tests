@@ -56,7 +56,8 @@ test "walking out of step is caught, and trying again starts afresh" {
   wait(12s)
   expect text_of(tab, "h1") == "The magpie got you" and not tab.is_visible("Next blanket")
   expect tab.texts(css(".results dd"))[2..] == ["100%", "0", "0 of 3"]
-    and tab.count(css(".won")) == 0
+    and text_of(tab, ".tip").starts_with("You were out of step.")
+  expect tab.count(css(".won")) == 0
 
   // Pressing the trail doesn't set the next crossing's stride.
   aim(tab, 100.0, -200.0)

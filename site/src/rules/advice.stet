@@ -47,6 +47,15 @@ pub fn advice_for(game: Game) -> Advice {
   }
 }
 
+// What to do differently, given how things stood when the chameleon was caught.
+pub table tip_after(last: Advice) -> Str {
+  :out_of_step => "You were out of step. Hunt for a stride while the magpie pecks, and if you can't find one, stop two seconds before it looks up."
+  :blocked     => "Brushing against something spoils a stride. A slanting one can take you round it."
+  :crossing    => "A seam or a fold shows until your tail is two seconds past it. Wait just short of one, and cross as the magpie looks away."
+  :settling    => "Stopping shows for two seconds too. If you're cruising when the magpie looks up, keep going."
+  else         => "You had the right stride, but your skin hadn't caught up. Change stride as soon as the magpie looks away."
+}
+
 // Whether the nose and the place where the tail was two seconds ago are on different panels.
 fn is_astride_a_join(game: Game) -> Bool {
   (earlier, cloth) = (game.skin.pose_remembered_at(game.ticks()), game.blanket.cloth)

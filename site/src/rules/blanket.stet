@@ -30,7 +30,7 @@ pub fn Blanket.new(number: Number) -> Blanket {
   first_palette = (number - 1) % Palette.all.size
   cloth = sew(edit rng, first_palette, joins_for(edit rng, number))
   length = run_up + cloth.panels.size * panel_length
-  things = lay_picnic(edit rng, length, keeps_middle_clear: number <= 2)
+  things = lay_picnic(edit rng, length, keeps_middle_clear: number <= 3)
   flies = place_flies(edit rng, things)
   Blanket { number, palette: Palette.all[first_palette], cloth, length: F64(length), things, flies }
 }

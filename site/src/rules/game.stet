@@ -82,7 +82,7 @@ pub fn Game.tick(edit self, aim: Vector) {
   before = @now()
   @skin.move_to(pose)
   patches = @skin.patches_at(@blanket.cloth, @moments.size)
-  moment = next_moment(before, @blanket, pose.place.in_mm(), patches)
+  moment = next_moment(before, @blanket, pose, @stride, patches)
   @moments.push(moment)
 
   if @cruise() is some(cruise) and not @found.has(cruise) { @found.push(cruise) }
@@ -94,10 +94,10 @@ pub fn Game.tick(edit self, aim: Vector) {
   }
 }
 
-fn next_moment(before: Moment, on: Blanket, chameleon: Vector, patches: [Patch]) -> Moment {
+fn next_moment(before: Moment, on: Blanket, pose: Pose, pace: Stride, patches: [Patch]) -> Moment {
   var bird = before.magpie
   var suspicion: Suspicion = before.suspicion
-  bird.tick(on, chameleon, before.spotted > 0)
+  bird.tick(on, pose.place.in_mm(), pace.velocity.in_mm(), before.spotted > 0)
   spotted = sight.look(edit suspicion, bird.gaze(), patches, on.things)
   Moment { magpie: bird, suspicion, mismatched: patches.count(it => it.is_mismatched()), spotted }
 }

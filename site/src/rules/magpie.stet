@@ -6,8 +6,10 @@ import ./units { Vector, ticks_per_second }
 
 const flight_ticks = 80
 
-// It looks for a dish at least this many millimeters ahead of the chameleon.
-const lead = 430.0
+// It looks for a dish this many millimeters beyond where the chameleon will be after this many
+// ticks, so that it can't simply be outrun.
+const lead = 400.0
+const foresight = 200.0
 
 pub type Activity = pecking | watching | flying
 
@@ -58,9 +60,9 @@ pub fn Magpie.ticks_to_change(self, on: Blanket) -> Int {
 }
 
 // It stares at the chameleon while it's alarmed, and otherwise scans that part of the blanket.
-pub fn Magpie.tick(edit self, on: Blanket, chameleon: Vector, is_alarmed: Bool) {
+pub fn Magpie.tick(edit self, on: Blanket, chameleon: Vector, velocity: Vector, is_alarmed: Bool) {
   @ticks += 1
-  if @ticks == @duration { @begin_next(on, chameleon) }
+  if @ticks == @duration { @begin_next(on, chameleon + velocity * foresight) }
 
   at_chameleon = (chameleon - @perch).angle()
   goal = match @activity {
@@ -72,13 +74,13 @@ pub fn Magpie.tick(edit self, on: Blanket, chameleon: Vector, is_alarmed: Bool) 
   @facing += ((goal - @facing + pi).floor_mod(tau) - pi) * 0.08
 }
 
-fn Magpie.begin_next(edit self, on: Blanket, chameleon: Vector) {
+fn Magpie.begin_next(edit self, on: Blanket, expected: Vector) {
   @ticks = 0
   match @activity {
     :pecking => (@activity, @duration) = (:watching, watching_ticks(on))
     :flying => (@activity, @duration) = (:pecking, pecking_ticks(on))
     :watching => {
-      (@last_perch, @perch) = (@perch, dish_ahead(on, chameleon))
+      (@last_perch, @perch) = (@perch, dish_ahead(on, expected))
 
       // It looks away for just as long whether or not it moves, so the player can learn the beat.
       (@activity, @duration) = if @perch == @last_perch {

@@ -4,7 +4,7 @@ const near_start = Vector { x: 200.0 }
 
 fn after(ticks: Int, on: Blanket, chameleon: Vector) -> Magpie {
   var bird = Magpie(on, near_start)
-  for _ in 0..ticks { bird.tick(on, chameleon, false) }
+  for _ in 0..ticks { bird.tick(on, chameleon, Vector {}, false) }
   bird
 }
 
@@ -23,7 +23,7 @@ test "the countdown ends just as it looks up or away" (number: Number, speed: u8
   var bird = Magpie(on, near_start)
   for tick in 0..1500 {
     before = copy bird
-    bird.tick(on, Vector { x: F64(tick * speed) / 100.0 }, false)
+    bird.tick(on, Vector { x: F64(tick * speed) / 100.0 }, Vector { x: F64(speed) / 100.0 }, false)
     has_changed = bird.gaze().is_watching != before.gaze().is_watching
     expect has_changed == (before.ticks_to_change(on) == 1)
     expect has_changed or bird.ticks_to_change(on) == before.ticks_to_change(on) - 1
@@ -35,7 +35,14 @@ test "an alarmed magpie keeps its eye on the chameleon" {
   var bird = after(240, on, near_start)
   for tick in 0..299 {
     chameleon = near_start + Vector { x: F64(tick) }
-    bird.tick(on, chameleon, true)
+    bird.tick(on, chameleon, Vector { x: 1.0 }, true)
     expect bird.gaze().can_see(chameleon, [])
   }
+}
+
+test "it flies further ahead of a chameleon that's moving fast" {
+  on = Blanket(2)
+  var bird = after(539, on, near_start)
+  bird.tick(on, Vector { x: 900.0 }, Vector { x: 2.5 }, false)
+  expect bird.perch.x == 2060.0
 }
