@@ -40,3 +40,8 @@ test "the panels fit a phone, either way up, and leave the chameleon clear" {
     expect not box.overlaps(around) and boxes[..index].all(other => not box.overlaps(other))
   }
 }
+
+test "random clicks and keys don't break the page" {
+  set_time_limit(2m)
+  open_game().run_random_steps(40)
+}

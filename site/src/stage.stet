@@ -35,7 +35,11 @@ fn animate(canvas: HTMLCanvasElement) {
 }
 
 fn draw(pen: CanvasRenderingContext2D, twill: CanvasPattern) {
-  summary = session.summary else return scene.draw_play(pen, follower(), session.game, twill)
+  summary = session.summary else {
+    hover = if session.phase == :playing { steering.hover } else { none }
+    return scene.draw_play(pen, follower(), session.game, hover, twill)
+  }
+
   seconds = session.seconds_since_end
   if session.phase == :ending {
     return scene.draw_ending(pen, follower(), session.game, seconds / session.ending_seconds, twill)
@@ -66,7 +70,8 @@ pub view Stage() {
     role="img"
     aria-label="A chameleon on a tartan blanket"
     on.pointerdown={steering.press(event, follower())}
-    on.pointermove={steering.drag(event, follower())}
+    on.pointermove={steering.move(event, follower())}
+    on.pointerleave={steering.leave()}
     on.pointerup={steering.lift(event, follower())}
     on.pointercancel={steering.cancel(event)}
     on.mount={await animate(element)}

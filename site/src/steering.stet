@@ -17,6 +17,9 @@ const tap_slack = 8.0
 // The pointer that's down, and the pixel that its movement has been followed to.
 data Grip { id: Int, last: Vector, is_tap: Bool = true }
 
+// Where a mouse is resting, from the chameleon. A press there would make it the aim.
+pub var hover: Vector? = none
+
 var grip: Grip? = none
 var held_keys = Set<Text>()
 
@@ -38,6 +41,7 @@ pub fn stop() {
 pub fn let_go() {
   @held_keys = Set<Text>()
   @grip = none
+  @hover = none
 }
 
 // A mouse puts the ring where it points. A finger would hide the ring, so it slides it from
@@ -45,10 +49,18 @@ pub fn let_go() {
 pub fn press(event: PointerEvent, camera: Camera) {
   if event.button != 0 { return }
   @grip = Grip { id: event.id, last: pixel_of(event) }
+  @hover = none
   if not event.touch { point_at(event, camera) }
 }
 
-pub fn drag(event: PointerEvent, camera: Camera) {
+pub fn leave() { @hover = none }
+
+pub fn move(event: PointerEvent, camera: Camera) {
+  if @grip is none and not event.touch {
+    offset = camera.offset_at(pixel_of(event))
+    @hover = if offset.length() <= stride.longest { offset } else { none }
+  }
+
   held = grip_of(event) else return
   if not event.touch { return point_at(event, camera) }
 
@@ -84,6 +96,7 @@ pub fn key_down(event: KeyEvent, screen: Screen) {
   event.prevent_default()
   if event.repeat { return }
   @held_keys.add(event.code)
+  @hover = none
   shift_aim(screen.on_blanket(direction) * mm_a_tap)
 }
 

@@ -13,10 +13,20 @@ const in_step = "#b8f56a"
 const out_of_step = "#fffaf0"
 const outline = "rgb(15 18 12 / 0.75)"
 
-pub fn draw_swatch(pen: Pen, game: Game, twill: CanvasPattern) {
-  if game.stride.is_still() { return }
+// A mouse carries a second ring, for trying a stride by eye before taking it.
+pub fn draw_swatches(pen: Pen, game: Game, hover: Vector?, twill: CanvasPattern) {
+  if trial_reach(game, hover) is some(reach) { draw_swatch(pen, game, reach, twill) }
+  if not game.stride.is_still() { draw_swatch(pen, game, game.stride.reach(), twill) }
+}
+
+fn trial_reach(game: Game, hover: Vector?) -> Vector? {
+  reach = try hover
+  if reach.distance_to(game.stride.reach()) < radius { none } else { reach }
+}
+
+fn draw_swatch(pen: Pen, game: Game, reach: Vector, twill: CanvasPattern) {
   (here, corner) = (game.pose().place.in_mm(), Vector { x: radius, y: radius })
-  placed(pen, game.stride.reach(), 0.0, () => {
+  placed(pen, reach, 0.0, () => {
     pen.begin_path()
     circle(pen, here, radius)
     pen.clip()
@@ -24,8 +34,15 @@ pub fn draw_swatch(pen: Pen, game: Game, twill: CanvasPattern) {
   })
 }
 
-pub fn draw_ring(pen: Pen, game: Game) {
+pub fn draw_ring(pen: Pen, game: Game, hover: Vector?) {
   here = game.pose().place.in_mm()
+  if trial_reach(game, hover) is some(reach) {
+    pen.begin_path()
+    circle(pen, here + reach, radius)
+    stroke(pen, outline, 5.0, dashes: [7.0, 10.5])
+    stroke(pen, out_of_step, 2.5, dashes: [7.0, 10.5])
+  }
+
   if not game.stride.is_still() {
     draw_rim(
       pen,

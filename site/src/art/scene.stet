@@ -8,7 +8,7 @@ import ./footprints { draw_trail }
 import ./garden { draw_hedge, draw_lawn, lawn_color }
 import ./shapes { Pen, circle, stroke }
 import ./plaid { draw_blanket }
-import ./ring { draw_ring, draw_swatch }
+import ./ring { draw_ring, draw_swatches }
 import ./spotlight { draw_spotlight }
 import ./things { draw_fly, draw_thing }
 import ../rules/blanket { half_width }
@@ -39,12 +39,12 @@ fn look_through(pen: Pen, camera: Camera) {
   pen.line_join = :round
 }
 
-pub fn draw_play(pen: Pen, camera: Camera, game: Game, twill: CanvasPattern) {
+pub fn draw_play(pen: Pen, camera: Camera, game: Game, hover: Vector?, twill: CanvasPattern) {
   draw_ground(pen, camera, game, twill)
-  draw_swatch(pen, game, twill)
+  draw_swatches(pen, game, hover, twill)
   draw_moment(pen, game, game.ticks(), camera.visible_area())
   draw_magpie(pen, game.now().magpie, game.now().spotted > 0)
-  draw_ring(pen, game)
+  draw_ring(pen, game, hover)
 }
 
 // As `share` goes from 0 to 1, a magpie that has caught the chameleon swoops on it.

@@ -1,0 +1,124 @@
+// These read the canvas back, and compare it with a game that's played here by the same moves.
+import test_tabs { BrowserTab, TestColor, css, wait }
+import ./playing { aim, drawn_at, is_cloth_of, is_exactly, open_game }
+import ./rules/anatomy { patch_radius }
+import ./rules/blanket { Blanket, Number }
+import ./rules/game { Game }
+import ./rules/samples { hold }
+import ./rules/skin { Patch }
+import ./rules/tartan { Color }
+import ./rules/units { Vector }
+
+with test_tabs
+
+// Starts a blanket, and walks straight ahead with this stride for a whole number of frames.
+fn walk_both(number: Number, stride: F64, frames: Int) -> (BrowserTab, Game) {
+  tab = open_game(blanket: number)
+  aim(tab, stride, 0.0)
+  wait(200ms * frames)
+  var game = Game(Blanket(number))
+  hold(edit game, 0.0, 0.0, 24)
+  hold(edit game, stride, 0.0, 12 * frames)
+  (tab, game)
+}
+
+fn drawn_on(tab: BrowserTab, game: Game, place: Vector) -> TestColor {
+  offset = place - game.pose().place.in_mm()
+  drawn_at(tab, offset.x.floor(), offset.y.floor())
+}
+
+// The cloth's color at a place, unless a pixel there could take in the edge of a stripe.
+fn plain_color_at(game: Game, place: Vector) -> Color? {
+  colors = List.filled_by(8, way => {
+    game.blanket.cloth.color_at((place + Vector.toward(F64(way) * 0.785) * 1.6).in_specks())
+  })
+
+  if colors.all(color => color == colors[0]) { colors[0] } else { none }
+}
+
+fn points_between(from: Vector, to: Vector) -> List<Vector> {
+  List.filled_by(30, index => from + (to - from) * (F64(index) / 30.0))
+}
+
+// The middle of a pixel that's wholly inside this patch, and clear of those that are drawn after
+// it. The soft edge of a later patch can round a color by one, even if the two patches agree.
+fn own_pixel(patches: [Patch], index: Size, here: Vector) -> Vector? {
+  center = patches[index].place.in_mm()
+  corner = here + Vector { x: (center.x - here.x).floor(), y: (center.y - here.y).floor() }
+  List
+    .filled_by(49, at => corner + Vector { x: F64(at % 7) - 2.5, y: F64(at / 7) - 2.5 })
+    .first_where(pixel => {
+      pixel.distance_to(center) < patch_radius - 1.0
+        and patches[index + 1..].all(
+          other => other.place.in_mm().distance_to(pixel) > patch_radius + 1.0
+        )
+    })
+}
+
+test "the skin is drawn in exactly the colors of two seconds ago" {
+  (tab, game) = walk_both(1, 250.0, 12)
+  (patches, here) = (game.patches_at(game.ticks()), game.pose().place.in_mm())
+  earlier = game.patches_at(game.ticks() - 120)
+  var late = 0
+  for index, patch in patches {
+    if patch.place.in_mm().distance_to(here) > 25.0 { continue }
+    pixel = own_pixel(patches, index, here) else continue
+    expect is_exactly(drawn_on(tab, game, pixel), earlier[index].beneath)
+    if patch.is_mismatched() { late += 1 }
+  }
+
+  expect late > 15
+}
+
+test "the ring holds the cloth that's under the chameleon, and so does a resting mouse's" {
+  (tab, game) = walk_both(1, 250.0, 2)
+  tab.point_at(css(".stage"), 455.0 - 60.0, 400.0 - 190.0)
+  wait(200ms)
+  var later = copy game
+  hold(edit later, 250.0, 0.0, 12)
+  for reach in [Vector { x: 250.0 }, Vector { x: -60.0, y: -190.0 }] {
+    here = later.pose().place.in_mm()
+    for place in points_between(
+      here - Vector { x: 28.0, y: 28.0 },
+      here + Vector { x: 28.0, y: 20.0 },
+    ) {
+      color = plain_color_at(later, place) else continue
+      expect is_cloth_of(drawn_on(tab, later, place + reach), color)
+    }
+  }
+}
+
+test "cloth that's past a seam or a fold is drawn as the rules have it" {
+  set_time_limit(2m)
+  (number, stride, frames) = each((2, 260.0, 50), (3, 170.0, 55))
+  (tab, game) = walk_both(number, stride, frames)
+  expect game.now().magpie.ticks_to_change(game.blanket) > 75
+    and not game.now().magpie.gaze().is_watching
+
+  // This stretch is past the join, and clear of the picnic and the chameleon.
+  var checked = 0
+  for place in points_between(Vector { x: 1830.0, y: -40.0 }, Vector { x: 1980.0, y: 110.0 }) {
+    color = plain_color_at(game, place) else continue
+    expect game.blanket.cloth.panel_number_at(place.in_specks()) == 1
+    expect is_cloth_of(drawn_on(tab, game, place), color)
+    checked += 1
+  }
+
+  expect checked >= 10
+}
+
+test "the cloth is lit just where the magpie can see it" {
+  set_time_limit(2m)
+  (tab, game) = walk_both(1, 110.0, 29)
+  (gaze, things) = (game.now().magpie.gaze(), game.blanket.things)
+  var lit = 0, shaded = 0
+  for place in points_between(Vector { x: 250.0, y: -85.0 }, Vector { x: 860.0, y: -95.0 }) {
+    color = plain_color_at(game, place) else continue
+    sightings = [-6.0, 6.0].count(x => gaze.can_see(place + Vector { x }, things))
+    if sightings == 1 { continue }
+    expect is_cloth_of(drawn_on(tab, game, place), color) == (sightings == 2)
+    if sightings == 2 { lit += 1 } else { shaded += 1 }
+  }
+
+  expect lit >= 3 and shaded >= 3
+}
