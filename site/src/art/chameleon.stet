@@ -14,10 +14,10 @@ pub fn draw_chameleon(pen: Pen, pose: Pose, patches: [Patch], watched: Vector) {
   // The magpie goes by color alone, so the shadow and the outline are only for the player.
   pen.begin_path()
   for place in places {
-    circle(pen, place + Vector { x: 3.0, y: 4.0 }, patch_radius + 2.5)
+    circle(pen, place + Vector { x: 1.2, y: 1.8 }, patch_radius + 4.6)
   }
 
-  fill(pen, "rgb(0 0 0 / 0.26)")
+  fill(pen, "rgb(0 0 0 / 0.36)")
   pen.begin_path()
   for place in places { circle(pen, place, patch_radius + 1.6) }
   fill(pen, "rgb(255 250 235 / 0.9)")
