@@ -18,11 +18,12 @@ var listener = shortcuts.Listener()
 
 pub fn key_down(event: KeyEvent) {
   if session.phase != :playing { return }
-  match @listener.press(event, all) {
-    some(:stop) => steering.stop()
-    some(:pause) => if not event.repeat { session.pause() }
-    some(:start_over) => session.start_over()
-    some(:mute) => if not event.repeat { sound.toggle() }
-    none => steering.key_down(event, stage.screen())
+  order = @listener.press(event, all) else return steering.key_down(event, stage.screen())
+  if event.repeat { return }
+  match order {
+    :stop => steering.stop()
+    :pause => session.pause()
+    :start_over => session.start_over()
+    :mute => sound.toggle()
   }
 }

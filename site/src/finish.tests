@@ -6,11 +6,14 @@ import ./rules/samples { hold }
 
 with test_tabs
 
-// The color of the finish's picture at a place on the middle line of the first blanket. The picture
-// is 1,000 mm from top to bottom, fills the room above the panel, and has x = 965 in its middle.
-fn drawn_along(tab: BrowserTab, x: F64) -> TestColor {
+const invisible = TestColor { r: 92, g: 225, b: 200, a: 255 }
+const white = TestColor { r: 255, g: 255, b: 255, a: 255 }
+
+// The color of the finish's picture at a place on the first blanket. The picture is 1,000 mm from
+// top to bottom, fills the room above the panel, and has `middle` halfway across.
+fn drawn_along(tab: BrowserTab, x: F64, y: F64 = 0.0, middle: F64 = 965.0) -> TestColor {
   room = tab.bounding_box(css(".finish")).y
-  tab.color_at(css(".stage"), 650.0 + (x - 965.0) * room / 1000.0, room / 2.0)
+  tab.color_at(css(".stage"), 650.0 + (x - middle) * room / 1000.0, room * (0.5 + y / 1000.0))
 }
 
 fn percent_showing_after(ticks: Int) -> Text {
@@ -33,10 +36,16 @@ test "a cruise gets home, and the finish shows where it was visible" {
   expect text_of(tab, ".won strong") == "Unnoticed|Smooth"
   early = drawn_along(tab, 200.0 + 4.0 * 27.5)
   expect early.r == 255 and early.g < 130
-  expect drawn_along(tab, 200.0 + 30.0 * 27.5) == TestColor { r: 92, g: 225, b: 200, a: 255 }
+  expect drawn_along(tab, 200.0 + 30.0 * 27.5) == invisible
 
   tab.type("Replay", "420")
   expect text_of(tab, ".moment") == "At 7.0 s, 0% showing and 0% seen"
+
+  // The trail makes way for the chameleon, which was at x = 926 then.
+  wait(200ms)
+  expect drawn_along(tab, 200.0 + 30.0 * 27.5) != invisible
+  expect drawn_along(tab, 200.0 + 40.0 * 27.5) == invisible
+
   tab.type("Replay", "54")
   expect text_of(tab, ".moment") == "At 0.9 s, {percent_showing_after(30)}% showing and 0% seen"
 
@@ -58,6 +67,11 @@ test "walking out of step is caught, and trying again starts afresh" {
   expect tab.texts(css(".results dd"))[2..] == ["100%", "0", "0 of 3"]
     and text_of(tab, ".tip").starts_with("You were out of step.")
   expect tab.count(css(".won")) == 0
+
+  // It was caught at x = 430, and was first seen at 354. The picture runs from -90 to 1,330.
+  expect text_of(tab, ".moment").starts_with("At 8.8 s, ")
+  expect drawn_along(tab, 411.0, y: 19.5, middle: 620.0) == white
+  expect drawn_along(tab, 253.0, y: 19.5, middle: 620.0) != white
 
   // Pressing the trail doesn't set the next crossing's stride.
   aim(tab, 100.0, -200.0)

@@ -1,4 +1,4 @@
-import test_tabs { wait }
+import test_tabs { BrowserTab, css, wait }
 import ./playing { aim, open_game, text_of }
 
 with test_tabs
@@ -21,13 +21,20 @@ test "moving out of step under its eye raises suspicion, which fades while it pe
   expect text_of(tab, ".activity strong") == "It sees you!"
   wait(400ms)
   alarmed = suspicion_in(tab)
+  expect share_along(tab, ".bar", ".bar span").is_near(F64(alarmed) / 100.0, 0.01)
   wait(2s)
 
   // It calms by 60 of 80,000 in each tick.
   expect alarmed > 20 and suspicion_in(tab) == alarmed - 9
 }
 
-fn suspicion_in(tab: test_tabs.BrowserTab) -> Int {
+// How far along an element its part ends.
+fn share_along(tab: BrowserTab, whole: Str, part: Str) -> F64 {
+  (outer, inner) = (tab.bounding_box(css(whole)), tab.bounding_box(css(part)))
+  (inner.x + inner.width - outer.x) / outer.width
+}
+
+fn suspicion_in(tab: BrowserTab) -> Int {
   text_of(tab, ".amount").trim_chars("%").to_int() else panic("the suspicion isn't a percentage")
 }
 
@@ -39,4 +46,7 @@ test "a slanting cruise reaches the first fly" {
   aim(tab, 110.0, 110.0)
   wait(3s)
   expect text_of(tab, ".flies") == "1/3"
+
+  // It's at x = 695, and home is at 1,760. The marker's edge is 6 of 230 pixels past its middle.
+  expect share_along(tab, ".way", ".walker").is_near(695.0 / 1760.0 + 6.0 / 230.0, 0.01)
 }

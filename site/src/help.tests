@@ -36,8 +36,9 @@ test "Space stops the chameleon even when Pause has the focus, and R starts over
   tab.press("space")
   wait(600ms)
   expect text_of(tab, ".clock") == "1.0 s" and text_of(tab, ".pace") == "Standing still"
-  tab.press("r")
+  tab.key_down("r")
   wait(200ms)
+  tab.key_repeat("r")
   expect text_of(tab, ".clock") == "0.2 s" and text_of(tab, ".route strong") == "Blanket 3"
 }
 

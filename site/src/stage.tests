@@ -122,3 +122,13 @@ test "the cloth is lit just where the magpie can see it" {
 
   expect lit >= 3 and shaded >= 3
 }
+
+test "the white dot is a cruising stride, and is marked in green once it has been found" {
+  tab = open_game()
+  expect drawn_at(tab, 220.0, 0.0) == TestColor { r: 255, g: 250, b: 240, a: 255 }
+  aim(tab, 220.0, 0.0)
+  wait(2400ms)
+  tab.press("space")
+  wait(200ms)
+  expect drawn_at(tab, 220.0, 0.0) == TestColor { r: 184, g: 245, b: 106, a: 255 }
+}
