@@ -65,6 +65,11 @@ pub fn Game.tick(edit self, aim: Vector) {
     @skin.poses == old @skin.poses + [@pose()] and identical(@moments, old @moments + [@now()])
   }
 
+  // The count that the coach and the trail go by is the true one.
+  claim if old @outcome == :creeping {
+    @now().mismatched == @patches_at(@ticks()).count(patch => patch.shown != patch.beneath)
+  }
+
   claim if @now().suspicion > old @now().suspicion {
     any patch in @patches_at(@ticks()) {
       patch.shown != patch.beneath
