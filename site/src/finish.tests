@@ -16,10 +16,12 @@ fn drawn_along(tab: BrowserTab, x: F64, y: F64 = 0.0, middle: F64 = 965.0) -> Te
   tab.color_at(css(".stage"), 650.0 + (x - middle) * room / 1000.0, room * (0.5 + y / 1000.0))
 }
 
-fn percent_showing_after(ticks: Int) -> Text {
+// Plays the same moves as the page, and stops early if the game ends.
+fn percent_showing_after(stride: F64, ticks: Int) -> Text {
   var game = Game(Blanket(1))
-  hold(edit game, 220.0, 0.0, ticks)
-  patches = game.patches_at(ticks)
+  hold(edit game, 0.0, 0.0, 24)
+  hold(edit game, stride, 0.0, ticks)
+  patches = game.patches_at(game.ticks())
   (100.0 * F64(patches.count(it => it.shown != it.beneath)) / F64(patches.size)).ceil().to_fixed(0)
 }
 
@@ -47,7 +49,8 @@ test "a cruise gets home, and the finish shows where it was visible" {
   expect drawn_along(tab, 200.0 + 40.0 * 27.5) == invisible
 
   tab.type("Replay", "54")
-  expect text_of(tab, ".moment") == "At 0.9 s, {percent_showing_after(30)}% showing and 0% seen"
+  expect text_of(tab, ".moment")
+    == "At 0.9 s, {percent_showing_after(220.0, 30)}% showing and 0% seen"
 
   tab.press_in("Next blanket", "enter")
   wait(400ms)
@@ -69,7 +72,8 @@ test "walking out of step is caught, and trying again starts afresh" {
   expect tab.count(css(".won")) == 0
 
   // It was caught at x = 430, and was first seen at 354. The picture runs from -90 to 1,330.
-  expect text_of(tab, ".moment").starts_with("At 8.8 s, ")
+  showing = percent_showing_after(55.0, 1000)
+  expect text_of(tab, ".moment") == "At 8.8 s, {showing}% showing and {showing}% seen"
   expect drawn_along(tab, 411.0, y: 19.5, middle: 620.0) == white
   expect drawn_along(tab, 253.0, y: 19.5, middle: 620.0) != white
 

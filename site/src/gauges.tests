@@ -1,9 +1,12 @@
 import test_tabs { BrowserTab, css, wait }
-import ./playing { aim, open_game, text_of }
+import ./playing { aim, drawn_at, is_cloth_of, open_game, text_of }
+import ./rules/blanket { Blanket }
+import ./rules/units { Vector }
 
 with test_tabs
 
 test "the magpie's gauge counts down to each look, and a still chameleon leaves it calm" {
+  set_time_limit(2m)
   tab = open_game()
   expect text_of(tab, ".activity > :not(svg)") == "Pecking|looks up in 5.6 s"
   wait(7s)
@@ -12,6 +15,7 @@ test "the magpie's gauge counts down to each look, and a still chameleon leaves 
 }
 
 test "moving out of step under its eye raises suspicion, which fades while it pecks" {
+  set_time_limit(2m)
   tab = open_game()
   aim(tab, 110.0, 0.0)
   wait(7s)
@@ -39,6 +43,7 @@ fn suspicion_in(tab: BrowserTab) -> Int {
 }
 
 test "a slanting cruise reaches the first fly" {
+  set_time_limit(2m)
   tab = open_game()
   expect text_of(tab, ".flies") == "0/3"
   aim(tab, 220.0, 0.0)
@@ -49,4 +54,9 @@ test "a slanting cruise reaches the first fly" {
 
   // It's at x = 695, and home is at 1,760. The marker's edge is 6 of 230 pixels past its middle.
   expect share_along(tab, ".way", ".walker").is_near(695.0 / 1760.0 + 6.0 / 230.0, 0.01)
+
+  // The fly was at (740, 277.5), and the chameleon has come 165 mm to the right. Only cloth is
+  // left.
+  beneath = Blanket(1).cloth.color_at(Vector { x: 740.5, y: 277.5 }.in_specks())
+  expect is_cloth_of(drawn_at(tab, 45.0, 112.0), beneath)
 }

@@ -56,6 +56,7 @@ fn own_pixel(patches: [Patch], index: Size, here: Vector) -> Vector? {
 }
 
 test "the skin is drawn in exactly the colors of two seconds ago" {
+  set_time_limit(2m)
   (tab, game) = walk_both(1, 250.0, 12)
   (patches, here) = (game.patches_at(game.ticks()), game.pose().place.in_mm())
   earlier = game.patches_at(game.ticks() - 120)
@@ -71,6 +72,7 @@ test "the skin is drawn in exactly the colors of two seconds ago" {
 }
 
 test "the ring holds the cloth that's under the chameleon, and so does a resting mouse's" {
+  set_time_limit(2m)
   (tab, game) = walk_both(1, 250.0, 2)
   tab.point_at(css(".stage"), 455.0 - 60.0, 400.0 - 190.0)
   wait(200ms)
@@ -90,14 +92,19 @@ test "the ring holds the cloth that's under the chameleon, and so does a resting
 
 test "cloth that's past a seam or a fold is drawn as the rules have it" {
   set_time_limit(2m)
-  (number, stride, frames) = each((2, 260.0, 50), (3, 170.0, 55))
+
+  // Each stretch is past the join, and clear of the picnic and the chameleon. The second would be
+  // short of the fold if that leaned the other way.
+  (number, stride, frames, from, to) = each(
+    (2, 260.0, 50, Vector { x: 1830.0, y: -40.0 }, Vector { x: 1980.0, y: 110.0 }),
+    (3, 170.0, 55, Vector { x: 1465.0, y: 300.0 }, Vector { x: 1550.0, y: 385.0 }),
+  )
   (tab, game) = walk_both(number, stride, frames)
   expect game.now().magpie.ticks_to_change(game.blanket) > 75
     and not game.now().magpie.gaze().is_watching
 
-  // This stretch is past the join, and clear of the picnic and the chameleon.
   var checked = 0
-  for place in points_between(Vector { x: 1830.0, y: -40.0 }, Vector { x: 1980.0, y: 110.0 }) {
+  for place in points_between(from, to) {
     color = plain_color_at(game, place) else continue
     expect game.blanket.cloth.panel_number_at(place.in_specks()) == 1
     expect is_cloth_of(drawn_on(tab, game, place), color)
@@ -124,6 +131,7 @@ test "the cloth is lit just where the magpie can see it" {
 }
 
 test "the white dot is a cruising stride, and is marked in green once it has been found" {
+  set_time_limit(2m)
   tab = open_game()
   expect drawn_at(tab, 220.0, 0.0) == TestColor { r: 255, g: 250, b: 240, a: 255 }
   aim(tab, 220.0, 0.0)
@@ -131,4 +139,17 @@ test "the white dot is a cruising stride, and is marked in green once it has bee
   tab.press("space")
   wait(200ms)
   expect drawn_at(tab, 220.0, 0.0) == TestColor { r: 184, g: 245, b: 106, a: 255 }
+}
+
+test "the chameleon glows only while the magpie sees it showing" {
+  set_time_limit(2m)
+  (frames, is_seen) = each((13, false), (33, true))
+  (tab, game) = walk_both(1, 55.0, frames)
+  expect game.now().mismatched > 0 and (game.now().spotted > 0) == is_seen
+  flank = List.filled_by(6, x => game.pose().place.in_mm() + Vector { x: F64(x) - 2.5, y: -33.5 })
+  looks = flank.filter_map(place => {
+    is_cloth_of(drawn_on(tab, game, place), try plain_color_at(game, place))
+  })
+
+  expect looks.size > 0 and looks.all(is_cloth => is_cloth != is_seen)
 }

@@ -28,7 +28,7 @@ pub fn draw_chameleon(pen: Pen, pose: Pose, patches: [Patch], watched: Vector) {
 
 // A glow under the patches that the magpie has spotted.
 pub fn draw_alarm(pen: Pen, spotted: [Patch]) {
-  for (spread, color) in [(12.0, "rgb(255 50 30 / 0.55)"), (6.5, "#e01800"), (3.8, "#fff25c")] {
+  for (spread, color) in [(15.0, "rgb(255 50 30 / 0.55)"), (9.0, "#e01800"), (6.5, "#fff25c")] {
     pen.begin_path()
     for patch in spotted { circle(pen, patch.place.in_mm(), patch_radius + spread) }
     fill(pen, color)
