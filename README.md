@@ -41,8 +41,8 @@ eyes, tongue, outline and shadow are for the player, and the magpie ignores them
 
 **The magpie's suspicion rises only from mismatched patches that it can see.**
 
-- Proved: in a tick it rises by the number of such patches, up to its limit, and never if there are
-  none. Nobody is caught unless suspicion is at that limit and the magpie is watching.
+- Proved: it never rises in a tick unless there's such a patch, and each look adds just their
+  number, up to its limit. Nobody is caught unless it's at that limit and the magpie is watching.
 - Only tested: what it can see, which is a cone less the shadows of tall things. That's compared
   with walking along the line of sight.
 
