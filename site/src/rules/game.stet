@@ -38,6 +38,19 @@ pub type Game {
   claim @moments.size == @skin.poses.size
   claim if @outcome == :caught { @moments[@moments.size - 1].suspicion == pounce_at }
 
+  // From the start, suspicion has risen by the patches that were spotted and by nothing else.
+  claim @moments[0].suspicion == 0
+  claim every tick in 1..@moments.size { follows_from(@moments[tick - 1], @moments[tick]) }
+
+spec fn follows_from(before: Moment, after: Moment) -> Bool {
+  after.suspicion
+    == if after.spotted > 0 {
+      min(before.suspicion + after.spotted, pounce_at)
+    } else {
+      max(before.suspicion - sight.calming_a_tick, 0)
+    }
+}
+
 pub fn Game.new(take on: Blanket) -> Game {
   claim result.now().suspicion == 0
 
@@ -70,6 +83,18 @@ pub fn Game.tick(edit self, aim: Vector) {
     @now().mismatched == @patches_at(@ticks()).count(patch => patch.shown != patch.beneath)
   }
 
+  // So is the count that suspicion rises by.
+  claim if old @outcome == :creeping {
+    @now().spotted == @patches_at(@ticks()).count(patch => {
+      patch.shown != patch.beneath
+        and @now().magpie.gaze().can_see(patch.place.in_mm(), @blanket.things)
+    })
+  }
+
+  // It never costs more than the patches that show, and nothing while the magpie looks away.
+  claim @now().suspicion <= old @now().suspicion + @now().mismatched
+  claim if @now().magpie.activity != :watching { @now().suspicion <= old @now().suspicion }
+
   claim if @now().suspicion > old @now().suspicion {
     any patch in @patches_at(@ticks()) {
       patch.shown != patch.beneath
@@ -79,6 +104,12 @@ pub fn Game.tick(edit self, aim: Vector) {
 
   // Nobody is caught by a magpie that has its head down or is in the air.
   claim if old @outcome == :creeping and @outcome == :caught { @now().magpie.activity == :watching }
+
+  // Reaching the hedge wins, even in the tick that would have been caught.
+  claim if old @outcome == :creeping {
+    (@outcome == :home) == (@pose().place.in_mm().x >= home_line(@blanket))
+      and (@outcome == :caught) == (@outcome != :home and @now().suspicion == pounce_at)
+  }
 
   if @outcome != :creeping { return }
 

@@ -38,7 +38,7 @@ pub fn Gaze.spots(self, patch: Patch, things: [Thing]) -> Bool {
 // Each mismatched patch in sight adds one in each tick. This is about three seconds of a body
 // that's wrong all over.
 pub const pounce_at = 80_000
-const calming_a_tick = 60
+pub const calming_a_tick = 60
 
 pub type Suspicion = Int where 0 <= it <= pounce_at
 
@@ -51,7 +51,7 @@ pub fn look(edit suspicion: Suspicion, gaze: Gaze, patches: [Patch], things: [Th
   claim if result > 0 {
     suspicion == min(old suspicion + result, pounce_at)
   } else {
-    suspicion <= old suspicion
+    suspicion == max(old suspicion - calming_a_tick, 0)
   }
 
   claim if not gaze.is_watching { suspicion <= old suspicion }
