@@ -1,6 +1,8 @@
 // The things that have been left on the blanket. All of them are round, seen from above.
 import ./units { Vector }
 
+part proofs/picnic
+
 // The tall ones block the magpie's view. The rest are dishes, which it flies between.
 pub table Kind | radius: F64 | is_tall: Bool {
   teapot       | 56.0        | true

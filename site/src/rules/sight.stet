@@ -10,8 +10,31 @@ pub const half_angle = 0.65
 
 pub data Gaze { eye: Vector, facing: F64, is_watching: Bool }
 
+// Whether a thing hides the place that's this far from the eye, in this direction.
+spec fn hides(thing: Thing, eye: Vector, direction: Vector, distance: F64) -> Bool {
+  thing.kind is :teapot | :melon | :hat
+    and thing.distance_along(eye, direction) is some(near_side)
+    and near_side < distance
+}
+
+// This only fails for a place that isn't a number, or is so far away that its square isn't one.
+spec fn can_measure(things: [Thing], eye: Vector, direction: Vector) -> Bool {
+  every thing in things {
+    if thing.distance_along(eye, direction) is some(it) { not it.is_nan() }
+  }
+}
+
 // How far the magpie can see in a direction, which has a length of one.
 pub fn Gaze.reach(self, direction: Vector, things: [Thing]) -> F64 {
+  // It sees past no tall thing, however many are in line, and nothing else cuts its sight short.
+  claim not result > range
+  claim every thing in things { not hides(thing, @eye, direction, result) }
+  claim if can_measure(things, @eye, direction) {
+    result == range or any thing in things {
+      thing.kind.is_tall and thing.distance_along(@eye, direction) == some(result)
+    }
+  }
+
   var nearest = range
   for thing in things {
     if thing.kind.is_tall and thing.distance_along(@eye, direction) is some(distance) {
@@ -23,6 +46,14 @@ pub fn Gaze.reach(self, direction: Vector, things: [Thing]) -> F64 {
 }
 
 pub fn Gaze.can_see(self, place: Vector, things: [Thing]) -> Bool {
+  spec how_far = @eye.distance_to(place)
+  spec way = (place - @eye) / how_far
+  spec is_in_cone = how_far <= range and way.dot(Vector.toward(@facing)) >= half_angle.cos()
+  spec is_hidden = any thing in things { hides(thing, @eye, way, how_far) }
+  spec is_in_sight = @is_watching and (how_far == 0.0 or (is_in_cone and not is_hidden))
+  claim if result { is_in_sight }
+  claim if is_in_sight and can_measure(things, @eye, way) { result }
+
   if not @is_watching { return false }
   distance = @eye.distance_to(place)
   if distance == 0.0 { return true }

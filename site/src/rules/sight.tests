@@ -1,3 +1,4 @@
+import ./blanket { Blanket, Number }
 import ./samples { black, white }
 
 const gaze = Gaze { eye: Vector {}, facing: 0.0, is_watching: true }
@@ -13,6 +14,20 @@ test "a tall thing hides what's behind it, and a dish doesn't" {
   expect gaze.can_see(Vector { x: 500.0, y: 110.0 }, [melon])
   expect gaze.can_see(Vector { x: 230.0 }, [melon])
   expect gaze.can_see(Vector { x: 500.0 }, [pie])
+}
+
+test "of two tall things in line, the nearer one ends the view, whichever is listed first" {
+  hat = Thing { kind: :hat, center: Vector { x: 600.0 } }
+  things: List<Thing> = each([melon, hat], [hat, melon], [pie, hat, melon, hat])
+  expect gaze.reach(Vector { x: 1.0 }, things) == 240.0
+  expect not gaze.can_see(Vector { x: 450.0 }, things)
+}
+
+test "it sees 950 mm, and 37.2 degrees to each side" {
+  expect [949.9, 950.1].map(x => gaze.can_see(Vector { x }, [])) == [true, false]
+  expect [-37.3, -37.2, 37.2, 37.3].map(degrees => {
+    gaze.can_see(Vector.toward(degrees.to_radians()) * 500.0, [])
+  }) == [false, true, true, false]
 }
 
 test "only the mismatched patches that are in sight count" {
@@ -54,4 +69,30 @@ test "sight agrees with walking along the line from the eye" (
   } else {
     expect not is_plainly_in_sight(facing, place, thing, -0.5)
   }
+}
+
+test "from any dish on any blanket, it agrees with walking past the whole picnic" (number: Number) {
+  things = Blanket(number).things
+  tall = things.filter(thing => thing.kind is :teapot | :melon | :hat)
+  var hidden = 0, seen = 0
+  for dish in things.filter(thing => thing.kind is :pie | :berries | :cake) {
+    // The places are in front of each tall thing, beside it and behind it.
+    for cover in tall.filter(thing => thing.center.distance_to(dish.center) < 900.0) {
+      toward = cover.center - dish.center
+      for (share, aside) in [(0.5, 0.0), (1.2, 0.0), (1.4, 0.1), (1.4, -0.35), (2.5, 0.05)] {
+        offset = toward * share + toward.turned_right() * aside
+        around = tall.map(thing => Thing { ..thing, center: thing.center - dish.center })
+        watcher = Gaze { eye: dish.center, facing: toward.angle(), is_watching: true }
+        if watcher.can_see(dish.center + offset, things) {
+          expect around.all(thing => is_plainly_in_sight(watcher.facing, offset, thing, 0.5))
+          seen += 1
+        } else {
+          expect around.any(thing => not is_plainly_in_sight(watcher.facing, offset, thing, -0.5))
+          hidden += 1
+        }
+      }
+    }
+  }
+
+  expect hidden > 0 and seen > 0
 }
