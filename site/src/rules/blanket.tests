@@ -35,6 +35,7 @@ test "things are on the blanket with room between them, and there are flies" (nu
 }
 
 test "the lessons bring in a seam and then a fold" {
-  joins = [1, 2, 3].map(number => Blanket(number).cloth.panels.map(panel => panel.join))
-  expect joins == [[:hem], [:hem, :seam], [:hem, :fold]]
+  joins = [1, 2, 3, 4, 5].map(number => Blanket(number).cloth.panels.map(panel => panel.join))
+  expect joins
+    == [[:hem], [:hem, :seam], [:hem, :fold], [:hem, :seam, :fold], [:hem, :fold, :seam, :fold]]
 }

@@ -41,13 +41,32 @@ pub fn Panel.velocity_for(self, along: Int, across: Int) -> Point {
 
 pub data Cloth { panels: List<Panel> } where panels.size > 0
 
+// Whether a point is on the line where a panel begins, or nearer home than that. It's in thirds of
+// a speck, and is kept apart from `has_begun`, which it checks.
+spec fn is_past_join(panel: Panel, point: Point) -> Bool {
+  3 * point.x >= 3 * panel.start * specks_per_mm + panel.lean * point.y
+}
+
+// A point is on a panel if it's past that panel's join, and short of every later one.
+spec fn is_on_panel(cloth: Cloth, number: Size, point: Point) -> Bool {
+  number < cloth.panels.size
+    and (number == 0 or is_past_join(cloth.panels[number], point))
+    and every later in number + 1..cloth.panels.size {
+      not is_past_join(cloth.panels[later], point)
+    }
+}
+
 pub fn Cloth.panel_number_at(self, point: Point) -> Size {
-  claim result < @panels.size
+  claim result < @panels.size and is_on_panel(self, result, point)
 
   @panels.find_last_where(panel => panel.has_begun(point)) else 0
 }
 
 pub fn Cloth.color_at(self, point: Point) -> Color {
+  claim every number, panel in @panels {
+    if is_on_panel(self, number, point) { result == panel.color_at(point) }
+  }
+
   @panels[@panel_number_at(point)].color_at(point)
 }
 
@@ -56,7 +75,7 @@ pub spec fn is_delay_later(from: Point, velocity: Point, to: Point) -> Bool {
 }
 
 // Between one join and the next, the cloth has the same color any whole number of repeats away.
-pub proof fn repeats_between_joins(cloth: Cloth, from: Point, to: Point, along: i8, across: i8) {
+pub proof fn repeats_between_joins(cloth: Cloth, from: Point, to: Point, along: Int, across: Int) {
   spec panel = cloth.panels[cloth.panel_number_at(from)]
 
   require cloth.panel_number_at(to) == cloth.panel_number_at(from)

@@ -1,3 +1,4 @@
+import ./blanket { Blanket, Number }
 import ./samples { black, check, white }
 import ./units { Vector }
 
@@ -21,6 +22,19 @@ test "a seam is straight across, and a fold leans" {
     at(-5.0, 0.0), at(999.9, 300.0), at(1000.0, -300.0), at(2099.0, -300.0), at(1901.0, 300.0),
   ]
   expect places.map(place => sample().panel_number_at(place)) == [0, 0, 1, 1, 2]
+}
+
+test "on any blanket, each join has one panel just before it and the next just after" (
+  number: Number,
+) {
+  cloth = Blanket(number).cloth
+  for index in 1..cloth.panels.size {
+    panel = cloth.panels[index]
+    for y in [-450.0, 0.0, 450.0] {
+      x = 400.0 + 1100.0 * F64(index) + F64(panel.lean) * y / 3.0
+      expect [x - 0.01, x].map(it => cloth.panel_number_at(at(it, y))) == [index - 1, index]
+    }
+  }
 }
 
 test "each panel shows its own tartan" {

@@ -57,8 +57,8 @@ pub proof fn cruising_is_safe(
   ground: Cloth,
   earlier: Pose,
   now: Pose,
-  along: i8,
-  across: i8,
+  along: Int,
+  across: Int,
 ) {
   spec number = ground.panel_number_at(earlier.place_of(spot))
 

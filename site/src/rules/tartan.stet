@@ -62,6 +62,24 @@ pub proof fn follows_its_stripes(tartan: Tartan, thread: i32, index: Size) {
   }
 }
 
+// Where any two stripes cross, in any repeat, the color is half of each.
+pub proof fn mixes_its_stripes(tartan: Tartan, crossing: Crossing, warp: Size, weft: Size) {
+  require is_in_stripe(tartan, crossing.warp, warp) and is_in_stripe(tartan, crossing.weft, weft)
+
+  spec (one, other) = (tartan.stripes[warp].color, tartan.stripes[weft].color)
+  spec mixed = tartan.color_at(crossing)
+  claim mixed.red == (one.red + other.red) / 2
+    and mixed.green == (one.green + other.green) / 2
+    and mixed.blue == (one.blue + other.blue) / 2
+}
+
+spec fn is_in_stripe(tartan: Tartan, thread: Int, index: Size) -> Bool {
+  index < tartan.stripes.size
+    and 0
+      <= thread.floor_mod(tartan.repeat()) - start_of(tartan.stripes, index)
+      < tartan.stripes[index].width
+}
+
 // Two crossings that are whole repeats apart, along the cloth and across it, have the same color.
 pub proof fn repeats_exactly(
   tartan: Tartan,
