@@ -78,6 +78,24 @@ pub fn Game.tick(edit self, aim: Vector) {
     @skin.poses == old @skin.poses + [@pose()] and identical(@moments, old @moments + [@now()])
   }
 
+  // The stride is fitted to the panel that's under the middle of the back as the tick begins.
+  spec was = old @pose()
+  spec ground = old @blanket.cloth
+  spec underfoot = ground.panels[ground.panel_number_at(was.place)]
+  claim if old @outcome == :creeping { @stride == Stride.toward(aim, underfoot) }
+  claim if old @outcome == :creeping and @stride.repeats is some(repeats) {
+    @stride.velocity == underfoot.velocity_for(repeats.along, repeats.across)
+  }
+
+  // The body takes that stride wherever there's room, and never moves to where there's none.
+  claim if old @outcome == :creeping {
+    ahead = was.place.plus(@stride.velocity)
+    @pose().posture == was.posture.after(@stride.velocity)
+      and if has_room(ahead.in_mm(), @blanket) { @pose().place == ahead }
+  }
+
+  claim @pose().place == was.place or has_room(@pose().place.in_mm(), @blanket)
+
   // The count that the coach and the trail go by is the true one.
   claim if old @outcome == :creeping {
     @now().mismatched == @patches_at(@ticks()).count(patch => patch.shown != patch.beneath)

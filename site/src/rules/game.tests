@@ -1,7 +1,7 @@
 import ./anatomy
 import ./blanket { Number }
 import ./picnic { Thing }
-import ./samples { bare_blanket, hold }
+import ./samples { bare_blanket, check, hold }
 
 test "a chameleon that stands still is never suspected" {
   var game = Game(Blanket(5))
@@ -18,6 +18,36 @@ test "a cruise that begins while the magpie pecks goes all the way home unseen" 
   // It's 1,160 mm at 50 mm a second.
   expect game.ticks() == 1392
   expect game.found == [Cruise { panel_number: 0, repeats: Repeats { along: 1, across: 0 } }]
+}
+
+// Repeats of 100 and 140 mm and then a fold, with the magpie's dish too far away to see from.
+fn three_panels() -> Blanket {
+  var on = Blanket { ..bare_blanket(), length: 4000.0 }
+  on.cloth.panels.push(Panel { tartan: check(140), grain: :straight, join: :seam, start: 500 })
+  on.cloth.panels.push(Panel {
+    tartan: check(140),
+    grain: :turned_right,
+    join: :fold,
+    start: 1400,
+    lean: -1,
+  })
+
+  on.things[0].center.x = 3900.0
+  on
+}
+
+test "past a seam or a fold the old stride no longer clicks, and the new one hides the skin" {
+  var game = Game(three_panels())
+  hold(edit game, 100.0, 0.0, 600)
+  expect game.panel_number() == 1 and game.stride.repeats is none and game.now().mismatched > 0
+  hold(edit game, 143.0, 2.0, 180)
+  expect game.stride.velocity == Point { x: 700 } and game.now().mismatched == 0
+
+  hold(edit game, 143.0, 2.0, 600)
+  expect game.panel_number() == 2 and game.stride.repeats is none and game.now().mismatched > 0
+  hold(edit game, 110.0, 86.0, 180)
+  expect game.stride.velocity == Point { x: 560, y: 420 } and game.now().mismatched == 0
+  expect game.found.map(cruise => cruise.panel_number) == [0, 1, 2]
 }
 
 test "half a repeat in full view is caught" {

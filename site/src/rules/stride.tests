@@ -1,3 +1,4 @@
+import ./cloth { Grain }
 import ./samples { checked_cloth }
 
 fn stride_for(x: F64, y: F64) -> Stride {
@@ -21,4 +22,23 @@ test "past a fold, the cruising strides are on the slant" {
 test "aiming at the body stands still, and aiming far away is no faster than the longest stride" {
   expect stride_for(15.0, -15.0) == Stride {}
   expect stride_for(0.0, 5000.0) == Stride { velocity: Point { y: 1600 } }
+}
+
+test "every cruising stride that's in reach clicks from 11.9 mm away, and not from 12.1" {
+  (repeat, grain) = (each(110, 130, 150, 170), each(Grain.straight, :turned_left, :turned_right))
+  panel = checked_cloth(repeat, grain: grain).panels[0]
+  warp = Vector.toward(F64(grain.sine).atan2(F64(grain.cosine))) * F64(repeat)
+  for along in -3..=3 {
+    for across in -3..=3 {
+      exact = warp * F64(along) + warp.turned_right() * F64(across)
+      if exact.length() == 0.0 or exact.length() > 320.0 { continue }
+      expect Stride.toward(exact, panel).reach().distance_to(exact) < 1e-9
+      for radians in 0..6 {
+        way = Vector.toward(F64(radians))
+        if (exact + way * 12.1).length() > 320.0 { continue }
+        expect Stride.toward(exact + way * 11.9, panel).repeats == Repeats { along, across }
+        expect Stride.toward(exact + way * 12.1, panel).repeats is none
+      }
+    }
+  }
 }
