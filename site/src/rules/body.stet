@@ -4,25 +4,57 @@ import math { tau }
 import ./anatomy { Spot }
 import ./units { Point, Vector, delay, specks_per_mm }
 
+part proofs/body
+
 const most_degrees_a_tick = 6
 const sway_degrees = 9.0
 
 // `heading` is in degrees to the right of the way home, and `bend` is how many degrees the spine
 // curves through in 100 mm. `gait` says how far through a step the legs are, out of `delay`.
-pub data Posture { heading: Int = 0, bend: Int = 0, gait: Int = 0 }
+pub data Posture { heading: Heading = 0, bend: Bend = 0, gait: Gait = 0 }
+
+pub type Heading = Int where 0 <= it < 360
+pub type Gait = Int where 0 <= it < delay
+
+// In an endless turn, the spine relaxes as fast as it bends once it has reached this.
+pub type Bend = Int where -72 <= it <= 72
 
 pub data Pose { place: Point, posture: Posture = Posture {} }
 
 // The posture after one tick of walking at this velocity.
 pub fn Posture.after(self, velocity: Point) -> Posture {
+  claim never panics
+
   if velocity == Point {} { return Posture { ..self, bend: relaxed(@bend) } }
 
-  turn = turn_toward(@heading, velocity.in_mm().angle().to_degrees().round().to_int_clamped())
+  turn = turn_toward(@heading, heading_of(velocity))
   Posture {
     heading: (@heading + turn).floor_mod(360),
     bend: relaxed(@bend + 2 * turn),
     gait: (@gait + steps_per_delay(velocity)) % delay,
   }
+}
+
+// The posture after many ticks of walking at this velocity.
+pub spec fn after_walking(start: Posture, velocity: Point, ticks: Int) -> Posture {
+  if ticks <= 0 { start } else { after_walking(start, velocity, ticks - 1).after(velocity) }
+}
+
+// Within a second of any change, a steady walk repeats itself every two seconds. So does standing.
+pub proof fn comes_round(start: Posture, velocity: Point, ticks: Int) {
+  require ticks >= 60
+  claim after_walking(start, velocity, ticks + delay) == after_walking(start, velocity, ticks)
+
+  settles(start, velocity, ticks)
+  settles(start, velocity, ticks + delay)
+  is_settled_after_a_second(ticks)
+  is_settled_after_a_second(ticks + delay)
+  keeps_time(start, velocity, ticks)
+  keeps_time(start, velocity, ticks + delay)
+}
+
+fn heading_of(velocity: Point) -> Int {
+  velocity.in_mm().angle().to_degrees().round().to_int_clamped(-180, 180)
 }
 
 // This rounds toward zero, so a bend ends exactly straight.
