@@ -42,6 +42,11 @@ pub type Game {
   claim @moments[0].suspicion == 0
   claim every tick in 1..@moments.size { follows_from(@moments[tick - 1], @moments[tick]) }
 
+  // A chameleon that had room where it started has had room ever since.
+  claim every pose in @skin.poses {
+    pose.place == @skin.poses[0].place or has_room(pose.place.in_mm(), @blanket)
+  }
+
 spec fn follows_from(before: Moment, after: Moment) -> Bool {
   after.suspicion
     == if after.spotted > 0 {
@@ -87,14 +92,12 @@ pub fn Game.tick(edit self, aim: Vector) {
     @stride.velocity == underfoot.velocity_for(repeats.along, repeats.across)
   }
 
-  // The body takes that stride wherever there's room, and never moves to where there's none.
+  // The body takes that stride wherever there's room.
   claim if old @outcome == :creeping {
     ahead = was.place.plus(@stride.velocity)
     @pose().posture == was.posture.after(@stride.velocity)
       and if has_room(ahead.in_mm(), @blanket) { @pose().place == ahead }
   }
-
-  claim @pose().place == was.place or has_room(@pose().place.in_mm(), @blanket)
 
   // The count that the coach and the trail go by is the true one.
   claim if old @outcome == :creeping {
@@ -166,7 +169,7 @@ fn step(pose: Pose, velocity: Point, on: Blanket) -> Pose {
   Pose { place: if has_room(aside.in_mm(), on) { aside } else { pose.place }, posture }
 }
 
-fn has_room(place: Vector, on: Blanket) -> Bool {
+pub fn has_room(place: Vector, on: Blanket) -> Bool {
   place.x >= margin
     and place.y.abs() <= blanket.half_width - margin
     and on.things.all(thing => place.distance_to(thing.center) >= thing.kind.radius + elbow_room)
