@@ -4,10 +4,10 @@ import storage
 import ./rules/blanket { Blanket, Number }
 import ./rules/cues { Signs }
 import ./rules/demo
+import ./rules/frames { ticks_due }
 import ./rules/game { Game }
 import ./rules/records { Records }
 import ./rules/report { Report }
-import ./rules/units { ticks_per_second }
 import ./sound
 import ./steering
 
@@ -87,9 +87,7 @@ pub fn advance(seconds: F64) {
 }
 
 fn play(seconds: F64) {
-  @spare_ticks += seconds * F64(ticks_per_second)
-  while @spare_ticks >= 1.0 {
-    @spare_ticks -= 1.0
+  for _ in 0..ticks_due(edit @spare_ticks, seconds) {
     @game.tick(if @phase == :title { demo.aim_at(@game.ticks()) } else { steering.aim })
   }
 }
