@@ -36,6 +36,8 @@ test "a cruise gets home, and the finish shows where it was visible" {
   // steps take two seconds.
   expect text_of(tab, ".results dd") == "14.6 s|14.6 s|49 of 57|0%|1|0 of 3"
   expect text_of(tab, ".won strong") == "Unnoticed|Smooth"
+  expect text_of(tab, ".medals small")
+    == "Keep suspicion to 20%|Make 40% of your steps invisible|Eat every fly"
   early = drawn_along(tab, 200.0 + 4.0 * 27.5)
   expect early.r == 255 and early.g < 130
   expect drawn_along(tab, 200.0 + 30.0 * 27.5) == invisible

@@ -6,7 +6,13 @@ import ./rules/units { ticks_per_second }
 
 // Shares are rounded up, so that 0% means none at all.
 pub fn percent_of_skin(patches: Int) -> Int { (100 * patches).ceil_div(anatomy.spots.size) }
-pub fn percent_suspicious(suspicion: Suspicion) -> Int { (100 * suspicion).ceil_div(pounce_at) }
+
+pub fn percent_suspicious(suspicion: Suspicion) -> Int {
+  // The figure is within a limit, such as a medal's, just when the suspicion itself is.
+  claim every limit in 0..=100 { (result <= limit) == (100 * suspicion <= limit * pounce_at) }
+
+  (100 * suspicion).ceil_div(pounce_at)
+}
 
 pub fn seconds(ticks: Int) -> Text { "{(F64(ticks) / F64(ticks_per_second)).to_fixed(1)} s" }
 

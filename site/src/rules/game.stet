@@ -47,6 +47,12 @@ pub type Game {
     pose.place == @skin.poses[0].place or has_room(pose.place.in_mm(), @blanket)
   }
 
+  // Each meal is a different one of the blanket's flies, so counting them tells if all are eaten.
+  claim every index, meal in @meals {
+    (any fly in @blanket.flies { identical(fly, meal.fly) })
+      and every other in 0..index { @meals[other].fly != meal.fly }
+  }
+
 spec fn follows_from(before: Moment, after: Moment) -> Bool {
   after.suspicion
     == if after.spotted > 0 {

@@ -22,6 +22,17 @@ pub fn Records.add(edit self, number: Number, ticks: Size, medals: [Medal]) {
       and every medal in earlier.medals { kept.medals.has(medal) }
   }
 
+  // And nothing is gained that wasn't earned, on this blanket or on another.
+  claim every other: Int {
+    other == number or @bests.get(other) == old @bests.get(other)
+  }
+
+  claim if @bests.get(number) is some(best) {
+    before = (old @bests.get(number)) else Best { ticks, medals: [] }
+    best.ticks == min(before.ticks, ticks)
+      and every medal in best.medals { medals.has(medal) or before.medals.has(medal) }
+  }
+
   edit best = @bests.get_or_insert(number, Best { ticks, medals: [] })
   best.ticks = min(best.ticks, ticks)
   best.medals.append(medals.filter(medal => not best.medals.has(medal)))

@@ -59,6 +59,17 @@ pub data Report { steps: List<Step>, invisible_steps: Size, peak: Suspicion, med
 
 pub fn Report.new(game: Game) -> Report {
   claim if game.outcome != :home { result.medals.is_empty() }
+  claim result.steps == trail(game)
+  claim result.invisible_steps == result.steps.count(step => step.mismatched == 0)
+  claim every moment in game.moments { moment.suspicion <= result.peak }
+  claim any moment in game.moments { moment.suspicion == result.peak }
+
+  // Getting home wins just the medals whose demands were met, as the page words them.
+  claim if game.outcome == :home {
+    result.medals.has(:unnoticed) == (100 * result.peak <= 20 * pounce_at)
+      and result.medals.has(:smooth) == (100 * result.invisible_steps >= 40 * result.steps.size)
+      and result.medals.has(:well_fed) == (game.meals.size == game.blanket.flies.size)
+  }
 
   steps = trail(game)
   invisible_steps = steps.count(step => step.mismatched == 0)
