@@ -14,12 +14,21 @@ const glimpsed = Color { red: 255, green: 236, blue: 130 }
 const glaring = Color { red: 255, green: 50, blue: 60 }
 
 pub fn color_for(mismatched: Size) -> Color {
+  // A step has the invisible color only if no patch showed, and is red if all of them did.
+  claim (result == invisible) == (mismatched == 0)
+  claim if mismatched == anatomy.spots.size { result == glaring }
+
   if mismatched == 0 { return invisible }
   Color {
     red: blend(glimpsed.red, glaring.red, mismatched),
     green: blend(glimpsed.green, glaring.green, mismatched),
     blue: blend(glimpsed.blue, glaring.blue, mismatched),
   }
+}
+
+pub proof fn more_showing_is_redder(fewer: Size, more: Size) {
+  require 0 < fewer <= more <= anatomy.spots.size
+  claim color_for(more).green <= color_for(fewer).green and color_for(more).red == 255
 }
 
 fn blend(from: u8, to: u8, mismatched: Size) -> u8 {

@@ -25,6 +25,9 @@ pub fn advice_for(game: Game) -> Advice {
   // The player is never told that they're safe while a patch is showing.
   claim if game.now().mismatched > 0 {
     result is not :hint | :hidden | :cruising | :seam_ahead | :fold_ahead
+      and result.title != "Hidden"
+      and result.title != "Cruising"
+      and result.tone != :safe
   }
 
   if game.stride.is_still() {

@@ -20,6 +20,23 @@ test "the advice follows a walk up to a seam and over it" {
   ]
 }
 
+test "a fold is announced as a fold, from 420 mm away" {
+  var on = bare_blanket()
+  on.cloth.panels.push(Panel {
+    tartan: check(100),
+    grain: :turned_left,
+    join: :fold,
+    start: 920,
+    lean: 1,
+  })
+
+  var game = Game(on)
+  hold(edit game, 100.0, 0.0, 359)
+  expect advice_for(game) == :cruising
+  hold(edit game, 100.0, 0.0, 1)
+  expect advice_for(game) == :fold_ahead
+}
+
 test "walking into the edge is blocked" {
   var game = Game(bare_blanket())
   hold(edit game, -100.0, 0.0, 100)
