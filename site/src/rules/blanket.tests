@@ -39,3 +39,25 @@ test "the lessons bring in a seam and then a fold" {
   expect joins
     == [[:hem], [:hem, :seam], [:hem, :fold], [:hem, :seam, :fold], [:hem, :fold, :seam, :fold]]
 }
+
+test "the cloth past a fold lies as the mirror image of the cloth before it" (number: Number) {
+  panels = Blanket(number).cloth.panels
+  for index in 1..panels.size {
+    (before, after) = (panels[index - 1], panels[index])
+    if after.join == :seam {
+      expect after.lean == 0 and after.grain == :straight
+    } else {
+      crease = Vector { x: F64(after.lean), y: 3.0 }
+      (one, other) = (warp_of(before.grain), warp_of(after.grain))
+      expect (one + other).dot(crease) == 0.0 and one.dot(other) == 20.0
+    }
+  }
+}
+
+// This is five long, so a product of 20 is an angle of 37 degrees.
+fn warp_of(grain: Grain) -> Vector { Vector { x: F64(grain.cosine), y: F64(grain.sine) } }
+
+test "after the lessons, some blankets have two joins and the rest have three" {
+  counts = List.filled_by(100, index => Blanket(lessons + 1 + index).cloth.panels.size - 1)
+  expect counts.min() == 2 and counts.max() == 3
+}

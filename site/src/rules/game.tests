@@ -68,6 +68,18 @@ test "the same walk goes unseen behind a melon" {
   expect game.moments.all(moment => moment.suspicion == 0)
 }
 
+test "patches that it can't see don't draw the magpie's eye" {
+  var on = bare_blanket()
+  on.things.push(Thing { kind: :melon, center: Vector { x: 860.0, y: -200.0 } })
+  var game = Game(on)
+  hold(edit game, 50.0, 0.0, 539)
+  var calm = copy game.moments[0].magpie
+  for tick in 1..=539 {
+    calm.tick(on, game.skin.poses[tick].place.in_mm(), game.stride.velocity.in_mm(), false)
+    expect game.moments[tick].magpie == calm
+  }
+}
+
 test "a cruise isn't found by treading on the spot against something" {
   var on = bare_blanket()
   on.things.push(Thing { kind: :melon, center: Vector { x: 300.0 } })

@@ -46,3 +46,17 @@ test "it flies further ahead of a chameleon that's moving fast" {
   bird.tick(on, Vector { x: 900.0 }, Vector { x: 2.5 }, false)
   expect bird.perch.x == 2060.0
 }
+
+test "it's careless on the first blanket, and keener from the last lesson on" {
+  beats = [1, 4, 5, 9999].map(number => {
+    on = Blanket(number)
+    (pecking_ticks(on) / 60, watching_ticks(on) / 60)
+  })
+
+  expect beats == [(6, 3), (4, 5), (4, 6), (4, 6)]
+}
+
+test "it watches from the dish that it has flown to" {
+  bird = after(860, Blanket(2), Vector { x: 900.0 })
+  expect bird.gaze().is_watching and bird.gaze().eye == Vector { x: 1620.0, y: 184.0 }
+}

@@ -31,6 +31,18 @@ test "a stumble under the magpie's eye loses the medal for going unnoticed" {
   expect game.outcome == :home and Report(game).medals == [:smooth, :well_fed]
 }
 
+test "Well fed takes all three flies, and two aren't enough" {
+  (last_y, is_won) = each((60.0, true), (160.0, false))
+  flies: List<Vector> = [
+    Vector { x: 500.0 },
+    Vector { x: 800.0, y: -60.0 },
+    Vector { x: 1200.0, y: last_y },
+  ]
+  var game = Game(Blanket { ..bare_blanket(), flies })
+  hold(edit game, 100.0, 0.0, 2000)
+  expect game.outcome == :home and Report(game).medals.has(:well_fed) == is_won
+}
+
 // Dashes for home, a little to one side of anything in the way.
 fn dash(game: Game) -> Vector {
   here = game.pose().place.in_mm()

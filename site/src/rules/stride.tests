@@ -20,7 +20,8 @@ test "past a fold, the cruising strides are on the slant" {
 }
 
 test "aiming at the body stands still, and aiming far away is no faster than the longest stride" {
-  expect stride_for(15.0, -15.0) == Stride {}
+  expect stride_for(15.0, -15.0) == Stride {} and stride_for(23.9, 0.0) == Stride {}
+  expect stride_for(24.0, 0.0) == Stride { velocity: Point { x: 120 } }
   expect stride_for(0.0, 5000.0) == Stride { velocity: Point { y: 1600 } }
 }
 
