@@ -1,6 +1,6 @@
 // These read the canvas back, and compare it with a game that's played here by the same moves.
 import test_tabs { BrowserTab, TestColor, css, wait }
-import ./playing { aim, drawn_at, is_cloth_of, is_exactly, open_game }
+import ./playing { aim, drawn_at, is_cloth_of, is_exactly, open_game, text_of }
 import ./rules/anatomy { patch_radius }
 import ./rules/blanket { Blanket, Number }
 import ./rules/game { Game }
@@ -10,6 +10,8 @@ import ./rules/tartan { Color }
 import ./rules/units { Vector }
 
 with test_tabs
+
+const green = TestColor { r: 184, g: 245, b: 106, a: 255 }
 
 // Starts a blanket, and walks straight ahead with this stride for a whole number of frames.
 fn walk_both(number: Number, stride: F64, frames: Int) -> (BrowserTab, Game) {
@@ -114,6 +116,42 @@ test "cloth that's past a seam or a fold is drawn as the rules have it" {
   expect checked >= 10
 }
 
+test "all four panels of a blanket with three joins are drawn as the rules have them" {
+  set_time_limit(2m)
+  (tab, game) = walk_both(5, 0.0, 1)
+
+  // A pixel is still a millimeter, and the blanket's origin is now at (2075, 360).
+  tab.resize(6500, 720)
+  wait(200ms)
+  var checked = [0; 4]
+  for x in 1000..4400 by 23 {
+    // This line is clear of the picnic, and each join is shaded for some 50 mm on both sides.
+    place = Vector { x: F64(x) + 0.5, y: 335.5 }
+    sides = [-60.0, 60.0].map(gap => {
+      game.blanket.cloth.panel_number_at((place + Vector { x: gap }).in_specks())
+    })
+
+    if sides[0] != sides[1] { continue }
+    color = plain_color_at(game, place) else continue
+    expect is_cloth_of(tab.color_at(css(".stage"), 2075.0 + place.x, 360.0 + place.y), color)
+    checked[sides[0]] += 1
+  }
+
+  expect checked.all(count => count >= 5)
+}
+
+test "the ring is green on a cruising stride, and past a seam neither it nor a mark is" {
+  set_time_limit(2m)
+  (tab, game) = walk_both(2, 260.0, 15)
+  expect drawn_at(tab, 260.0, 49.0) == green
+  wait(7400ms)
+  expect text_of(tab, ".advice strong") == "Out of step"
+  expect drawn_at(tab, 260.0, 49.0) == TestColor { r: 255, g: 250, b: 240, a: 255 }
+
+  // The stride that it found was two repeats, and two of the new panel's would end here.
+  expect game.found.size == 1 and drawn_at(tab, 340.0, 0.0) != green
+}
+
 test "the cloth is lit just where the magpie can see it" {
   set_time_limit(2m)
   (tab, game) = walk_both(1, 110.0, 29)
@@ -138,7 +176,7 @@ test "the white dot is a cruising stride, and is marked in green once it has bee
   wait(2400ms)
   tab.press("space")
   wait(200ms)
-  expect drawn_at(tab, 220.0, 0.0) == TestColor { r: 184, g: 245, b: 106, a: 255 }
+  expect drawn_at(tab, 220.0, 0.0) == green
 }
 
 test "the chameleon glows only while the magpie sees it showing" {
