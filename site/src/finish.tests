@@ -1,5 +1,5 @@
 import test_tabs { BrowserTab, TestColor, css, wait }
-import ./playing { aim, open_game, text_of }
+import ./playing { aim, open_game, open_title, text_of }
 import ./rules/blanket { Blanket }
 import ./rules/game { Game }
 import ./rules/samples { hold }
@@ -23,6 +23,34 @@ fn percent_showing_after(stride: F64, ticks: Int) -> Text {
   hold(edit game, stride, 0.0, ticks)
   patches = game.patches_at(game.ticks())
   (100.0 * F64(patches.count(it => it.shown != it.beneath)) / F64(patches.size)).ceil().to_fixed(0)
+}
+
+// At tick 54 the back still shows the cloth where it started, under the finish's 25% of dark blue.
+fn expect_replayed_skin(tab: BrowserTab) {
+  wait(200ms)
+  var game = Game(Blanket(1))
+  hold(edit game, 0.0, 0.0, 24)
+  hold(edit game, 220.0, 0.0, 30)
+  (patches, here) = (game.patches_at(54), game.pose().place.in_mm())
+  var checked = 0
+  for patch in patches {
+    place = patch.place.in_mm()
+    around = patches.filter(other => other.place.in_mm().distance_to(place) < 7.0)
+    if (place.x - here.x).abs() > 25.0 or place.y.abs() > 12.0 { continue }
+    if not patch.is_mismatched() or around.any(other => other.shown != patch.shown) { continue }
+    drawn = drawn_along(tab, place.x, y: place.y)
+    for (got, shown, blue) in [
+      (drawn.r, patch.shown.red, 10),
+      (drawn.g, patch.shown.green, 14),
+      (drawn.b, patch.shown.blue, 30),
+    ] {
+      expect F64(got).is_near(0.75 * F64(shown) + 0.25 * F64(blue), 2.0)
+    }
+
+    checked += 1
+  }
+
+  expect checked >= 3
 }
 
 test "a cruise gets home, and the finish shows where it was visible" {
@@ -54,12 +82,48 @@ test "a cruise gets home, and the finish shows where it was visible" {
   expect text_of(tab, ".moment")
     == "At 0.9 s, {percent_showing_after(220.0, 30)}% showing and 0% seen"
 
+  expect_replayed_skin(tab)
+
   tab.press_in("Next blanket", "enter")
   wait(400ms)
   expect text_of(tab, ".route strong") == "Blanket 2" and text_of(tab, ".pace") == "Standing still"
 
   tab.visit("/")
   expect tab.is_visible("Play blanket 2") and text_of(tab, ".best small") == "14.6 s"
+  expect tab.count(css(".best svg")) == 2
+}
+
+test "a slower crossing has its own figures, and adds its medal to that blanket's record" {
+  set_time_limit(2m)
+  tab = open_title()
+  tab.store(:local, "chameleon-records", `{"bests":[[2,{"ticks":1800,"medals":["unnoticed"]}]]}`)
+  tab.reload()
+  wait(400ms)
+  tab.click("Blanket 2")
+
+  // It's seen as it stops by a fly, waits for the magpie to look away, and cruises over the seam.
+  var game = Game(Blanket(2))
+  for (x, y, frames) in [
+    (0.0, 0.0, 2), (260.0, -130.0, 9), (260.0, 0.0, 6), (0.0, 0.0, 28), (260.0, 130.0, 9),
+    (260.0, 0.0, 26), (170.0, 0.0, 86),
+  ] {
+    aim(tab, x, y)
+    wait(200ms * frames)
+    hold(edit game, x, y, 12 * frames)
+  }
+
+  expect game.ticks() == 1920 and game.now().suspicion == 0
+  expect game.moments.map(moment => moment.suspicion).max() == 33_223
+  expect text_of(tab, ".results dd") == "32.0 s|30.0 s|49 of 102|42%|2|1 of 3"
+  expect text_of(tab, ".won strong") == "Smooth"
+
+  // Just past the seam, the magpie sees only some of the patches that show. There are 514 in all.
+  expect (game.moments[966].mismatched, game.moments[966].spotted) == (347, 120)
+  tab.type("Replay", "966")
+  expect text_of(tab, ".moment") == "At 16.1 s, 68% showing and 24% seen"
+
+  tab.visit("/")
+  expect tab.is_visible("Play blanket 1") and text_of(tab, ".best small") == "30.0 s"
   expect tab.count(css(".best svg")) == 2
 }
 
