@@ -45,12 +45,13 @@ pub proof fn comes_round(start: Posture, velocity: Point, ticks: Int) {
   require ticks >= 60
   claim after_walking(start, velocity, ticks + delay) == after_walking(start, velocity, ticks)
 
+  // At both times, the body has finished turning and is straight.
   settles(start, velocity, ticks)
   settles(start, velocity, ticks + delay)
   is_settled_after_a_second(ticks)
-  is_settled_after_a_second(ticks + delay)
+
+  // Between them, the legs take a whole number of steps.
   keeps_time(start, velocity, ticks)
-  keeps_time(start, velocity, ticks + delay)
 }
 
 fn heading_of(velocity: Point) -> Int {

@@ -54,11 +54,7 @@ proof fn is_settled_after_a_second(ticks: Int) {
   require ticks >= 60
   claim most_left_to_turn(ticks) == 0 and most_bend(ticks) == 0
 
-  if ticks > 60 {
-    is_settled_after_a_second(ticks - 1)
-  } else {
-    prove most_left_to_turn(60) == 0 and most_bend(60) == 0
-  }
+  if ticks > 60 { is_settled_after_a_second(ticks - 1) }
 }
 
 proof fn keeps_time(start: Posture, velocity: Point, ticks: Int) {

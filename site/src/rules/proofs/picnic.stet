@@ -21,7 +21,6 @@ pub proof fn a_ray_stops_on_the_rim(thing: Thing, from: Vector, way: Vector) {
 
   if thing.distance_along(from, way) is some(far) {
     prove 0.0 <= thing.kind.radius <= 1000.0
-    prove far.abs() <= 2e5
     prove depth_at(thing, from, way, far).abs() <= 0.001
     depth_along_a_ray(thing, from, way, far)
   }
@@ -64,11 +63,4 @@ proof fn depth_along_a_ray(thing: Thing, from: Vector, way: Vector, far: F64) {
   claim (depth_in(thing, from + way * far) - depth_at(thing, from, way, far)).abs() <= 0.007
 
   prove 0.0 <= thing.kind.radius <= 1000.0
-  prove (far * far * way.dot(way) - far * far).abs() <= 0.001
-
-  spec offset = thing.center - from
-  spec gap = from + way * far - thing.center
-  prove (
-    gap.dot(gap) - (far * far * way.dot(way) - 2.0 * far * offset.dot(way) + offset.dot(offset))
-  ).abs() <= 0.005
 }
