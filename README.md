@@ -34,39 +34,71 @@ disc, and takes the color under its center. The chameleon stood still before the
 eyes, tongue, outline and shadow are for the player, and the magpie ignores them.
 
 - Proved: the rule itself, for every patch at every tick, and that a tick never rewrites the past.
-- Proved: a patch matches if the body is in the same pose as two seconds ago. It also matches if the
-  body is in the same posture, whole repeats further on, and the patch hasn't crossed a join.
-- Only tested: where the patches are on a bent body, and that a steady walk comes round to the same
-  posture every two seconds.
+- Proved: no time is lost between the screen's frames and the ticks, at 60 ticks a second.
+- Only tested: where the patches are on a bent body, and that the page passes on each frame's real
+  length, at 5, 25, 60 and 144 frames a second. A frame counts for a quarter of a second at most.
+
+**Standing still is safe, and so is holding a cruising stride.** Both are proved of a game that's
+played on from any moment. They begin three seconds after the change, since the body may need one
+to finish turning.
+
+- Proved: for as long as it stands, no patch shows, none is spotted and it isn't caught. That
+  supposes that it had room where the crossing began, which is tested on all 9,999 blankets.
+- Proved: while it holds a stride that has clicked, every patch matches that's on the same panel and
+  was two seconds ago. If they all are, none is spotted and it isn't caught. That lasts until
+  something is in the way, or the middle of its back reaches a join.
+- Proved: a stride that clicks is whole repeats of the panel that's under the middle of the back as
+  the tick begins, and the body takes that stride wherever there's room.
+- Only tested: which aims click, what counts as being in the way, and sliding round it.
 
 **The magpie's suspicion rises only from mismatched patches that it can see.**
 
-- Proved: it never rises in a tick unless there's such a patch, and each look adds just their
-  number, up to its limit. Nobody is caught unless it's at that limit and the magpie is watching.
-- Only tested: what it can see, which is a cone less the shadows of tall things. That's compared
-  with walking along the line of sight.
+- Proved: it starts at zero. Each tick adds just the number of such patches, up to its limit, and
+  if there are none it fades. It never rises unless the magpie is watching. The chameleon is caught
+  just when suspicion reaches the limit, unless it gets home in that tick.
+- Proved: the magpie sees just what's in its cone and behind no teapot, melon or hat, however many
+  are in line. It could only see less than that if a distance weren't a number.
+- Proved, to within rounding: a line of sight is stopped on a thing's rim, and doesn't pass through
+  the thing before that. This is for an eye outside the thing, and a direction of length one.
+- Only tested: that the direction to a patch is such a one, the cone's size, and where and when the
+  magpie looks. Sight as a whole is compared with walking along the line, past whole picnics.
 
 **Each tartan repeats its stripe list exactly between seams.** A fold ends a stretch as a seam does.
 
-- Proved: in every repeat, each stripe has its own place, width and color. Between two joins, the
-  cloth has the same color whole repeats away (up to 127 each way), whether it's straight or turned.
-- Only tested: where the joins are, and how two stripes mix where they cross.
+- Proved: in every repeat, each stripe has its own place, width and color, and two that cross give
+  half of each. Between two joins, the cloth has the same color any whole number of repeats away,
+  whether it's straight or turned.
+- Proved: a place has the cloth of the last join that it's past, however many there are.
+- Only tested: where a blanket's joins are put, which tartans it gets, and the angle of a fold.
 
-It's also proved that a stride that clicks is whole repeats of the panel that it was fitted to, that
-the advice is never "Hidden" or "Cruising" while a patch shows, that the trail leaves out no tick and
-gives each step its worst one, and that a new record never loses a medal or a better time. The
-proofs are about calls that return, and don't rule out a panic.
+**The finish and the advice tell the truth.**
 
-Nothing about drawing or input is proved. Page tests play with a mouse, keys and a finger, and read
-back the figures and the canvas: the cloth, the skin, the ring, the magpie's light and the trail.
-Eight blankets are tested to be crossable with no suspicion at all. It isn't known that every medal
-can be won on every blanket. The tests check when each sound is due, but not how it sounds.
+- Proved: the trail leaves out no tick, and gives each step its worst one. The color for a step is
+  the invisible one just when no patch showed, and otherwise is never paler for showing more.
+- Proved: getting home wins Unnoticed just when suspicion never passed 20%, Smooth just when at
+  least 40% of the steps were invisible, and Well fed just when there were as many meals as flies.
+  Each meal is a different fly. Being caught wins nothing.
+- Proved: adding a crossing to the records loses no medal or better time, adds none but its own, and
+  leaves the other blankets alone.
+- Proved: the advice is never "Hidden" or "Cruising" while a patch shows.
+- Only tested: how long a step is, when a fly is in reach, the rest of the advice, and that the page
+  shows these figures and saves the right crossing.
+
+The proofs are about calls that return, and don't rule out a panic, as a place too far away to count
+in whole numbers would cause. Each index and sum that isn't proved safe is checked at run time.
+
+Nothing else about drawing or input is proved. Page tests play with a mouse, keys and a finger, and
+read back the figures and the canvas: every panel of the cloth, the skin, the ring, the magpie's
+light, the trail and the replay. Eight blankets are tested to be crossable with no suspicion at all.
+It isn't known that every medal can be won on every blanket. The tests check when each sound is due,
+but not how it sounds.
 
 ## The code
 
 - site/src/rules/ is the game, with no vars or views. Places are whole numbers of 1/600 mm, so a
   repeat is exact. The three rules are in skin.stet, sight.stet, and tartan.stet with cloth.stet,
-  and game.stet plays a tick.
+  and game.stet plays a tick. promises.stet proves that standing and cruising are safe, and proofs/
+  has the longer lemmas.
 - site/src/art/ draws on the canvas.
 - The rest of site/src/ is the page. session.stet and steering.stet have most of its state.
 
