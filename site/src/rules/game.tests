@@ -10,6 +10,17 @@ test "a chameleon that stands still is never suspected" {
   expect game.found.is_empty()
 }
 
+test "stopping in mid-turn, two seconds before the magpie looks up, is in time" {
+  var game = Game(bare_blanket())
+
+  // The magpie looks up at tick 240.
+  hold(edit game, 0.0, 0.0, 112)
+  hold(edit game, 0.0, 100.0, 8)
+  hold(edit game, 0.0, 0.0, 180)
+  expect game.now().magpie.activity == :watching
+  expect game.moments.map(moment => moment.suspicion).max() == 0
+}
+
 test "a cruise that begins while the magpie pecks goes all the way home unseen" {
   var game = Game(bare_blanket())
   hold(edit game, 104.0, 3.0, 2000)
