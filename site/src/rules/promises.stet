@@ -8,14 +8,15 @@ import ./skin
 import ./stride { Repeats, Stride }
 import ./units { Point, Vector, delay }
 
-// The body takes up to a second to settle, and then the skin takes two to catch up.
+// The skin takes two seconds to catch up, and before that a walking body takes up to one to turn.
+const two_seconds = 120
 const three_seconds = 180
 
-// Standing still is safe, from three seconds after stopping and for as long as it lasts.
+// Standing still is safe, from two seconds after stopping and for as long as it lasts.
 pub fn after_standing(start: Game, ticks: Size) -> Game {
   require has_room(start.skin.poses[0].place.in_mm(), start.blanket)
   claim result.ticks() == start.ticks() + ticks or result.outcome != :creeping
-  claim if result.ticks() >= start.ticks() + three_seconds {
+  claim if result.ticks() >= start.ticks() + two_seconds {
     all_match(result) and is_unnoticed(result)
   }
 
