@@ -39,8 +39,8 @@ eyes, tongue, outline and shadow are for the player, and the magpie ignores them
   length, at 5, 25, 60 and 144 frames a second. A frame counts for a quarter of a second at most.
 
 **Standing still is safe, and so is holding a cruising stride.** Both are proved of a game that's
-played on from any moment. They begin three seconds after the change, since the body may need one
-to finish turning.
+played on from any moment. Standing is safe two seconds after the stop, since the body freezes as
+it is. A stride is safe after three, since the body may need one to finish turning.
 
 - Proved: for as long as it stands, no patch shows, none is spotted and it isn't caught. That
   supposes that it had room where the crossing began, which is tested on all 9,999 blankets.

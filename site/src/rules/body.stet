@@ -25,7 +25,8 @@ pub data Pose { place: Point, posture: Posture = Posture {} }
 pub fn Posture.after(self, velocity: Point) -> Posture {
   claim never panics
 
-  if velocity == Point {} { return Posture { ..self, bend: relaxed(@bend) } }
+  // It freezes even in mid-turn, since a spine that went on straightening would show.
+  if velocity == Point {} { return self }
 
   turn = turn_toward(@heading, heading_of(velocity))
   Posture {
@@ -40,9 +41,15 @@ pub spec fn after_walking(start: Posture, velocity: Point, ticks: Int) -> Postur
   if ticks <= 0 { start } else { after_walking(start, velocity, ticks - 1).after(velocity) }
 }
 
-// Within a second of any change, a steady walk repeats itself every two seconds. So does standing.
+pub proof fn stays_frozen(start: Posture, ticks: Int) {
+  claim after_walking(start, Point {}, ticks) == start
+
+  if ticks > 0 { stays_frozen(start, ticks - 1) }
+}
+
+// Within a second of any change, a steady walk repeats itself every two seconds.
 pub proof fn comes_round(start: Posture, velocity: Point, ticks: Int) {
-  require ticks >= 60
+  require velocity != Point {} and ticks >= 60
   claim after_walking(start, velocity, ticks + delay) == after_walking(start, velocity, ticks)
 
   // At both times, the body has finished turning and is straight.

@@ -32,7 +32,7 @@ test "within a second of any change, a steady walk repeats itself every two seco
   velocity = Point { x: after.0, y: after.1 }
   changed = walked(Posture {}, Point { x: before.0, y: before.1 }, ticks_before)
   settled = walked(changed, velocity, 60)
-  expect settled.bend == 0
+  expect if velocity == Point {} { settled == changed } else { settled.bend == 0 }
   expect walked(settled, velocity, delay) == settled
 }
 

@@ -83,7 +83,7 @@ fn after_holding(start: Game, aim: Vector, ticks: Size) -> Game {
   claim result.ticks() == start.ticks() + ticks or not can_go_on(start, result, pace)
   claim if pace == Point {} { result.pose().place == start.pose().place }
   claim if result.ticks() > start.ticks() and all_match(result) { is_unnoticed(result) }
-  claim if result.ticks() >= start.ticks() + three_seconds { has_come_round(result, pace) }
+  claim if result.ticks() >= start.ticks() + ticks_to_hide(pace) { has_come_round(result, pace) }
 
   velocity = Stride.toward(aim, start.panel()).velocity
   var later = copy start
@@ -98,12 +98,21 @@ fn after_holding(start: Game, aim: Vector, ticks: Size) -> Game {
 
   spec done = later.ticks() - start.ticks()
   prove is_on_course(start, later, velocity, done)
-  prove if done >= three_seconds { has_come_round(later, velocity) } by {
+  prove if done >= ticks_to_hide(velocity) { has_come_round(later, velocity) } by {
     prove is_on_course(start, later, velocity, done - delay)
-    body.comes_round(start.pose().posture, velocity, done - delay)
+    if velocity == Point {} {
+      body.stays_frozen(start.pose().posture, done - delay)
+      body.stays_frozen(start.pose().posture, done)
+    } else {
+      body.comes_round(start.pose().posture, velocity, done - delay)
+    }
   }
 
   later
+}
+
+spec fn ticks_to_hide(velocity: Point) -> Int {
+  if velocity == Point {} { two_seconds } else { three_seconds }
 }
 
 spec fn is_on_course(start: Game, later: Game, velocity: Point, since: Int) -> Bool {

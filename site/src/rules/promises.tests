@@ -11,14 +11,14 @@ test "every blanket has room where the chameleon starts" {
   }
 }
 
-test "three seconds after any walk, standing still hides every patch" (
+test "two seconds after any walk, standing still hides every patch" (
   number: Number,
   aim: (Reach, Reach),
 ) {
   var game = Game(Blanket(number))
   hold(edit game, F64(aim.0), F64(aim.1), 100)
-  later = after_standing(game, 180)
-  expect later.ticks() == 280 and later.now().mismatched == 0
+  later = after_standing(game, 120)
+  expect later.ticks() == 220 and later.now().mismatched == 0
 }
 
 test "on the first blanket, one repeat hides every patch from two seconds on, all the way home" {

@@ -21,23 +21,20 @@ spec fn most_bend(ticks: Int) -> Int {
 spec fn turn_for(left: Int) -> Int { min(left.ceil_div(7), most_degrees_a_tick) }
 
 spec fn left_to_turn(posture: Posture, velocity: Point) -> Int {
-  if velocity == Point {} { return 0 }
   ((heading_of(velocity) - posture.heading + 180).floor_mod(360) - 180).abs()
 }
 
 proof fn turns_and_bends(posture: Posture, velocity: Point, left: Int, bend: Int) {
+  require velocity != Point {}
   require left_to_turn(posture, velocity) <= left <= 180 and posture.bend.abs() <= bend <= 72
   claim left_to_turn(posture.after(velocity), velocity) <= left - turn_for(left)
   claim posture.after(velocity).bend.abs() <= (bend + 2 * turn_for(left)) * 6 / 7
 }
 
 proof fn settles(start: Posture, velocity: Point, ticks: Int) {
-  require ticks >= 0
+  require velocity != Point {} and ticks >= 0
   claim left_to_turn(after_walking(start, velocity, ticks), velocity) <= most_left_to_turn(ticks)
   claim after_walking(start, velocity, ticks).bend.abs() <= most_bend(ticks)
-  claim if velocity == Point {} {
-    after_walking(start, velocity, ticks).heading == start.heading
-  }
 
   if ticks > 0 {
     settles(start, velocity, ticks - 1)
@@ -58,9 +55,9 @@ proof fn is_settled_after_a_second(ticks: Int) {
 }
 
 proof fn keeps_time(start: Posture, velocity: Point, ticks: Int) {
-  require ticks >= 0
+  require velocity != Point {} and ticks >= 0
 
-  spec steps = if velocity == Point {} { 0 } else { steps_per_delay(velocity) }
+  spec steps = steps_per_delay(velocity)
   claim after_walking(start, velocity, ticks).gait == (start.gait + ticks * steps) % delay
 
   if ticks > 0 { keeps_time(start, velocity, ticks - 1) }
