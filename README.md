@@ -17,9 +17,9 @@ It's written in Stet. Stet's pages are experimental, and this one has only been 
   seconds, and you keep walking until you stop. Space stops, P pauses, R starts over and M mutes.
 - **Line up the cloth.** The ring holds a swatch of what's under you. Within 12 mm of a match it
   clicks into place and turns green, and once your skin has caught up you're invisible.
-- **Pick your moment.** Any change of stride shows for two seconds, so make it while the magpie
-  pecks, or behind a hat, a melon or a teapot. About three seconds in full view gets you caught, and
-  suspicion fades while it sees nothing.
+- **Pick your moment.** Setting off or stopping shows for two seconds, and a turn for up to three.
+  So change stride while the magpie pecks, or behind a hat, a melon or a teapot. About three seconds
+  in full view gets you caught, and suspicion fades while it sees nothing.
 - **Mind the joins.** A seam changes the repeat's length, and a fold turns it by 37°.
 
 The finish shows your trail, with each step colored by the most skin that showed during it, and a

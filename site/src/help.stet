@@ -44,8 +44,8 @@ view Instructions() {
     </li>
     <li>
       <strong>"Pick your moment. "</strong>
-      "Any change of stride shows for two seconds, and so does stopping. "
-      "Make it while the magpie pecks, or in the shadow of a hat, a melon or a teapot."
+      "Setting off or stopping shows for two seconds, and a turn for up to three. "
+      "Change stride while the magpie pecks, or in the shadow of a hat, a melon or a teapot."
     </li>
     <li>
       <strong>"Mind the joins. "</strong>

@@ -56,7 +56,7 @@ pub table tip_after(last: Advice) -> Str {
   :blocked     => "Brushing against something spoils a stride. A slanting one can take you round it."
   :crossing    => "A seam or a fold shows until your tail is two seconds past it. Wait just short of one, and cross as the magpie looks away."
   :settling    => "Stopping shows for two seconds too. If you're cruising when the magpie looks up, keep going."
-  else         => "You had the right stride, but your skin hadn't caught up. Any change shows for two seconds, even a brush against the picnic."
+  else         => "You had the right stride, but your skin hadn't caught up. Any change shows for two or three seconds, even a brush against the picnic."
 }
 
 // Whether the nose and the place where the tail was two seconds ago are on different panels.

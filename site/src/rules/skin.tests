@@ -42,6 +42,16 @@ test "three seconds at any cruising speed hide every patch" (
   expect mismatched_now(skin, ground) == 0
 }
 
+test "setting off shows for two seconds, and an about-turn for nearly three" {
+  ground = checked_cloth(100)
+  (speed, ticks) = each((500, 120), (-500, 171))
+  var skin = Skin(Pose { place: Point {} })
+  walk(edit skin, Point { x: speed }, ticks - 1)
+  expect mismatched_now(skin, ground) > 0
+  walk(edit skin, Point { x: speed }, 1)
+  expect mismatched_now(skin, ground) == 0
+}
+
 test "half a repeat shows every patch" {
   ground = checked_cloth(100)
   var skin = Skin(Pose { place: Point {} })
