@@ -1,3 +1,4 @@
+import ./blanket { Blanket }
 import ./cloth { Panel }
 import ./samples { bare_blanket, check, hold }
 
@@ -41,4 +42,29 @@ test "walking into the edge is blocked" {
   var game = Game(bare_blanket())
   hold(edit game, -100.0, 0.0, 100)
   expect advice_for(game) == :blocked
+}
+
+// The titles that the player reads while holding an aim, each one once for each time it comes up.
+fn titles_holding(edit game: Game, x: F64, y: F64, ticks: Int) -> List<Text> {
+  var titles = List<Text>()
+  for _ in 0..ticks {
+    hold(edit game, x, y, 1)
+    title = advice_for(game).title
+    if titles.last() != title { titles.push(title) }
+  }
+
+  titles
+}
+
+test "after treading on the spot, a stop isn't called hidden until the skin has caught up" {
+  var game = Game(bare_blanket())
+  hold(edit game, -100.0, 0.0, 220)
+  expect titles_holding(edit game, 0.0, 0.0, 150) == ["Stopping", "Hidden"]
+}
+
+test "a second at two repeats doesn't count as a cruise at one" {
+  var game = Game(Blanket(1))
+  hold(edit game, 220.0, 0.0, 59)
+  expect titles_holding(edit game, 110.0, 0.0, 119) == ["In step"] and game.found.is_empty()
+  expect titles_holding(edit game, 110.0, 0.0, 30) == ["Cruising"]
 }
