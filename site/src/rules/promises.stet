@@ -1,5 +1,6 @@
 // The brief's two promises, proved of a game that `Game.tick` plays on from any moment at all. A
 // claim can't play a tick itself, so these functions do that for it. The page doesn't call them.
+import ./advice { advice_for }
 import ./anatomy { spots }
 import ./body { Pose, after_walking }
 import ./cloth { is_delay_later }
@@ -12,24 +13,28 @@ import ./units { Point, Vector, delay }
 const two_seconds = 120
 const three_seconds = 180
 
-// Standing still is safe, from two seconds after stopping and for as long as it lasts.
+// Standing still is safe, from two seconds after stopping and for as long as it lasts. Once the
+// coach has said "Hidden", there's no wait at all.
 pub fn after_standing(start: Game, ticks: Size) -> Game {
   require has_room(start.skin.poses[0].place.in_mm(), start.blanket)
+
+  spec wait = if advice_for(start).title == "Hidden" { 1 } else { two_seconds }
   claim result.ticks() == start.ticks() + ticks or result.outcome != :creeping
-  claim if result.ticks() >= start.ticks() + two_seconds {
-    all_match(result) and is_unnoticed(result)
-  }
+  claim if result.ticks() >= start.ticks() + wait { all_match(result) and is_unnoticed(result) }
 
   after_holding(start, Vector {}, ticks)
 }
 
-// So is holding a stride that has clicked, except for the patches that are crossing a join.
+// So is holding a stride that has clicked, except for the patches that are crossing a join. It
+// takes three seconds, or none once the coach has said "Cruising" of that stride.
 pub fn after_cruising(start: Game, aim: Vector, ticks: Size) -> Game {
   require Stride.toward(aim, start.panel()).repeats is not none
 
   spec pace = Stride.toward(aim, start.panel())
+  spec is_told = advice_for(start).title == "Cruising" and start.stride == pace
+  spec wait = if is_told { 1 } else { three_seconds }
   claim result.ticks() == start.ticks() + ticks or not can_go_on(start, result, pace.velocity)
-  claim if result.ticks() >= start.ticks() + three_seconds {
+  claim if result.ticks() >= start.ticks() + wait {
     match_on_panel(result, start.panel_number())
       and if is_all_on_panel(result, start.panel_number()) { is_unnoticed(result) }
   }
