@@ -31,8 +31,7 @@ pub fn advice_for(game: Game) -> Advice {
   }
 
   if game.stride.is_still() {
-    // The skin can match for a moment as it catches up, and that's not yet safe.
-    has_settled = game.skin.pose_remembered_at(game.ticks()) == game.pose()
+    has_settled = game.skin.has_caught_up(game.stride.velocity)
     if game.now().mismatched > 0 or not has_settled { return :settling }
     return if game.shows_hint() { :hint } else { :hidden }
   }

@@ -90,6 +90,11 @@ pub fn Posture.offset_of(self, spot: Spot) -> Vector {
     + Vector.toward(heading + curve).turned_right() * spot.place.y
 }
 
+// The pose after one tick of walking at this velocity, with nothing in the way.
+pub fn Pose.after(self, velocity: Point) -> Pose {
+  Pose { place: @place.plus(velocity), posture: @posture.after(velocity) }
+}
+
 pub fn Pose.place_of(self, spot: Spot) -> Point {
   @place.plus(@posture.offset_of(spot).in_specks())
 }

@@ -6,7 +6,7 @@ import ./magpie { Magpie }
 import ./sight { Suspicion, pounce_at }
 import ./skin { Patch, Skin }
 import ./stride { Repeats, Stride }
-import ./units { Point, Vector, delay }
+import ./units { Point, Vector }
 
 // The middle of the back stays this far from the blanket's edges, so the tail is always on cloth.
 const margin = 130.0
@@ -201,10 +201,7 @@ pub fn Game.is_blocked(self) -> Bool {
 // The cruising stride that the chameleon has just made a whole one of, if no patch is showing.
 pub fn Game.cruise(self) -> Cruise? {
   repeats = try @stride.repeats
-  (from, to) = (@skin.pose_remembered_at(@ticks()).place, @pose().place)
-  is_whole =
-    to.x - from.x == delay * @stride.velocity.x and to.y - from.y == delay * @stride.velocity.y
-  if not is_whole or @now().mismatched > 0 { return none }
+  if @now().mismatched > 0 or not @skin.has_caught_up(@stride.velocity) { return none }
   Cruise { panel_number: @panel_number(), repeats }
 }
 

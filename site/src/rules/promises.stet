@@ -17,12 +17,23 @@ const three_seconds = 180
 // coach has said "Hidden", there's no wait at all.
 pub fn after_standing(start: Game, ticks: Size) -> Game {
   require has_room(start.skin.poses[0].place.in_mm(), start.blanket)
-
-  spec wait = if advice_for(start).title == "Hidden" { 1 } else { two_seconds }
   claim result.ticks() == start.ticks() + ticks or result.outcome != :creeping
-  claim if result.ticks() >= start.ticks() + wait { all_match(result) and is_unnoticed(result) }
+  claim if result.ticks() >= start.ticks() + two_seconds {
+    all_match(result) and is_unnoticed(result)
+  }
 
-  after_holding(start, Vector {}, ticks)
+  claim if advice_for(start) returns told {
+    if told.title == "Hidden" and result.ticks() > start.ticks() {
+      all_match(result) and is_unnoticed(result)
+    }
+  }
+
+  prove Stride.toward(Vector {}, start.panel()).velocity == Point {}
+  later = after_holding(start, Vector {}, ticks)
+  prove if later.ticks() >= start.ticks() + two_seconds { later.pose() == earlier(later) }
+  prove if advice_for(start).title == "Hidden" { later.pose() == earlier(later) }
+  prove if later.pose() == earlier(later) { all_match(later) }
+  later
 }
 
 // So is holding a stride that has clicked, except for the patches that are crossing a join. It
@@ -40,7 +51,7 @@ pub fn after_cruising(start: Game, aim: Vector, ticks: Size) -> Game {
   }
 
   later = after_holding(start, aim, ticks)
-  proof if later.ticks() >= start.ticks() + three_seconds and pace.repeats is some(repeats) {
+  proof if later.ticks() >= start.ticks() + wait and pace.repeats is some(repeats) {
     hides_on_panel(later, start.panel_number(), repeats)
   }
 
@@ -89,6 +100,7 @@ fn after_holding(start: Game, aim: Vector, ticks: Size) -> Game {
   claim if pace == Point {} { result.pose().place == start.pose().place }
   claim if result.ticks() > start.ticks() and all_match(result) { is_unnoticed(result) }
   claim if result.ticks() >= start.ticks() + ticks_to_hide(pace) { has_come_round(result, pace) }
+  claim if start.skin.has_caught_up(pace) { has_come_round(result, pace) }
 
   velocity = Stride.toward(aim, start.panel()).velocity
   var later = copy start
@@ -96,9 +108,12 @@ fn after_holding(start: Game, aim: Vector, ticks: Size) -> Game {
     invariant identical(later.blanket, start.blanket) and later.ticks() == start.ticks() + held
     invariant if held > 0 and all_match(later) { is_unnoticed(later) }
     invariant every since in 0..=held { is_on_course(start, later, velocity, since) }
+    invariant if start.skin.has_caught_up(velocity) { later.skin.has_caught_up(velocity) }
 
     if not can_go_on(start, later, velocity) { break }
+    spec before = later.skin
     later.tick(aim)
+    proof if before.has_caught_up(velocity) { skin.stays_caught_up(before, later.skin, velocity) }
   }
 
   spec done = later.ticks() - start.ticks()

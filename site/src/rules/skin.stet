@@ -27,6 +27,26 @@ pub fn Skin.move_to(edit self, pose: Pose) {
 
 pub fn Skin.pose_remembered_at(self, tick: Size) -> Pose { @poses[max(tick - delay, 0)] }
 
+// Whether the last two seconds were all spent at this velocity, and ended in the posture that they
+// began in. Their two ends can agree by chance, and then the skin matches for just a moment.
+pub fn Skin.has_caught_up(self, velocity: Point) -> Bool {
+  last = @poses.size - 1
+  (earlier, now) = (@pose_remembered_at(last), @poses[last])
+  for tick in last - delay..last {
+    if @poses[max(tick + 1, 0)] != @poses[max(tick, 0)].after(velocity) { return false }
+  }
+
+  now.posture == earlier.posture
+    and now.place.x == earlier.place.x + delay * velocity.x
+    and now.place.y == earlier.place.y + delay * velocity.y
+}
+
+pub proof fn stays_caught_up(before: Skin, after: Skin, velocity: Point) {
+  require before.has_caught_up(velocity)
+  require after.poses == before.poses + [before.poses[before.poses.size - 1].after(velocity)]
+  claim after.has_caught_up(velocity)
+}
+
 pub fn Skin.patches_at(self, cloth: Cloth, tick: Size) -> List<Patch> {
   require tick < @poses.size
   spec two_seconds_before = if tick < 120 { 0 } else { tick - 120 }
