@@ -68,3 +68,11 @@ test "a second at two repeats doesn't count as a cruise at one" {
   expect titles_holding(edit game, 110.0, 0.0, 119) == ["In step"] and game.found.is_empty()
   expect titles_holding(edit game, 110.0, 0.0, 30) == ["Cruising"]
 }
+
+test "a walk along a seam, with two feet across it, is never just in step" {
+  var on = bare_blanket()
+  on.cloth.panels.push(Panel { tartan: check(70), grain: :straight, join: :seam, start: 230 })
+  var game = Game(on)
+  expect titles_holding(edit game, 0.0, 100.0, 230) == ["Crossing over"]
+  expect game.now().mismatched > 0
+}
