@@ -50,6 +50,14 @@ pub fn after_cruising(start: Game, aim: Vector, ticks: Size) -> Game {
       and if is_all_on_panel(result, start.panel_number()) { is_unnoticed(result) }
   }
 
+  // By then, the coach has stopped saying that the skin only needs time.
+  claim if advice_for(result) returns told {
+    if result.ticks() >= start.ticks() + three_seconds
+        and result.panel_number() == start.panel_number() {
+      told != :in_step
+    }
+  }
+
   later = after_holding(start, aim, ticks)
   proof if later.ticks() >= start.ticks() + wait and pace.repeats is some(repeats) {
     hides_on_panel(later, start.panel_number(), repeats)
