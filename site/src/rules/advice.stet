@@ -1,4 +1,5 @@
 // What to tell the player about how the crossing is going.
+import ./anatomy { spots }
 import ./cloth { Join }
 import ./game { Game }
 import ./units { Vector }
@@ -15,7 +16,7 @@ pub table Advice | tone: Tone | title: Str      | detail: Str {
   blocked        | :wary      | "Blocked"       | "Something is in the way, and it's spoiling your stride."
   out_of_step    | :wary      | "Out of step"   | "Move the ring until the cloth inside it lines up with the rest."
   in_step        | :calm      | "In step"       | "Hold this stride while your skin catches up."
-  crossing       | :wary      | "Crossing over" | "Your skin still shows the cloth from the other side."
+  crossing       | :wary      | "Crossing over" | "You'll show until all of you is two seconds clear of the join."
   cruising       | :safe      | "Cruising"      | "You're invisible, even in plain sight."
   seam_ahead     | :safe      | "Cruising"      | "There's a seam ahead, with a new speed past it. Cross it unwatched."
   fold_ahead     | :safe      | "Cruising"      | "There's a fold ahead, with new headings past it. Cross it unwatched."
@@ -58,10 +59,14 @@ pub table tip_after(last: Advice) -> Str {
   else         => "You had the right stride, but your skin hadn't caught up. Any change shows for two or three seconds, even a brush against the picnic."
 }
 
-// Whether the nose and the place where the tail was two seconds ago are on different panels.
+// Whether any patch is off the panel that's underfoot, or was two seconds ago.
 fn is_astride_a_join(game: Game) -> Bool {
   (earlier, cloth) = (game.skin.pose_remembered_at(game.ticks()), game.blanket.cloth)
-  cloth.panel_number_at(earlier.tail()) != cloth.panel_number_at(game.pose().nose())
+  (now, underfoot) = (game.pose(), game.panel_number())
+  spots.any(spot => {
+    cloth.panel_number_at(now.place_of(spot)) != underfoot
+      or cloth.panel_number_at(earlier.place_of(spot)) != underfoot
+  })
 }
 
 fn join_ahead(game: Game) -> Join? {

@@ -100,4 +100,3 @@ pub fn Pose.place_of(self, spot: Spot) -> Point {
 }
 
 pub fn Pose.nose(self) -> Point { @place_of(Spot { place: Vector { x: 95.0 } }) }
-pub fn Pose.tail(self) -> Point { @place_of(Spot { place: Vector { x: -125.0 } }) }

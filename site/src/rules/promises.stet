@@ -5,7 +5,7 @@ import ./anatomy { spots }
 import ./body { Pose, after_walking }
 import ./cloth { is_delay_later }
 import ./game { Game, has_room }
-import ./skin
+import ./skin { is_repeating }
 import ./stride { Repeats, Stride }
 import ./units { Point, Vector, delay }
 
@@ -107,21 +107,27 @@ fn after_holding(start: Game, aim: Vector, ticks: Size) -> Game {
   claim result.ticks() == start.ticks() + ticks or not can_go_on(start, result, pace)
   claim if pace == Point {} { result.pose().place == start.pose().place }
   claim if result.ticks() > start.ticks() and all_match(result) { is_unnoticed(result) }
-  claim if result.ticks() >= start.ticks() + ticks_to_hide(pace) { has_come_round(result, pace) }
-  claim if start.skin.has_caught_up(pace) { has_come_round(result, pace) }
+  claim if result.ticks() > start.ticks() { result.stride == Stride.toward(aim, start.panel()) }
+  claim if result.ticks() >= start.ticks() + ticks_to_hide(pace)
+      or is_repeating(start.skin.poses, pace) {
+    is_repeating(result.skin.poses, pace)
+  }
 
   velocity = Stride.toward(aim, start.panel()).velocity
   var later = copy start
   for held in 0..ticks {
     invariant identical(later.blanket, start.blanket) and later.ticks() == start.ticks() + held
+    invariant if held > 0 { later.stride == Stride.toward(aim, start.panel()) }
     invariant if held > 0 and all_match(later) { is_unnoticed(later) }
     invariant every since in 0..=held { is_on_course(start, later, velocity, since) }
-    invariant if start.skin.has_caught_up(velocity) { later.skin.has_caught_up(velocity) }
+    invariant if is_repeating(start.skin.poses, velocity) {
+      is_repeating(later.skin.poses, velocity)
+    }
 
     if not can_go_on(start, later, velocity) { break }
-    spec before = later.skin
+    spec before = later.skin.poses
     later.tick(aim)
-    proof if before.has_caught_up(velocity) { skin.stays_caught_up(before, later.skin, velocity) }
+    proof if is_repeating(before, velocity) { skin.keeps_repeating(before, later.pose(), velocity) }
   }
 
   spec done = later.ticks() - start.ticks()
@@ -134,6 +140,13 @@ fn after_holding(start: Game, aim: Vector, ticks: Size) -> Game {
     } else {
       body.comes_round(start.pose().posture, velocity, done - delay)
     }
+  }
+
+  prove every tick in start.ticks()..later.ticks() {
+    skin.is_a_tick_later(later.skin.poses[tick], velocity, later.skin.poses[tick + 1])
+  } by {
+    prove is_on_course(start, later, velocity, tick - start.ticks())
+    prove is_on_course(start, later, velocity, tick + 1 - start.ticks())
   }
 
   later

@@ -30,6 +30,8 @@ pub fn Skin.pose_remembered_at(self, tick: Size) -> Pose { @poses[max(tick - del
 // Whether the last two seconds were all spent at this velocity, and ended in the posture that they
 // began in. Their two ends can agree by chance, and then the skin matches for just a moment.
 pub fn Skin.has_caught_up(self, velocity: Point) -> Bool {
+  claim result == is_repeating(@poses, velocity)
+
   last = @poses.size - 1
   (earlier, now) = (@pose_remembered_at(last), @poses[last])
   for tick in last - delay..last {
@@ -41,10 +43,26 @@ pub fn Skin.has_caught_up(self, velocity: Point) -> Bool {
     and now.place.y == earlier.place.y + delay * velocity.y
 }
 
-pub proof fn stays_caught_up(before: Skin, after: Skin, velocity: Point) {
-  require before.has_caught_up(velocity)
-  require after.poses == before.poses + [before.poses[before.poses.size - 1].after(velocity)]
-  claim after.has_caught_up(velocity)
+// Proofs use this in place of `has_caught_up`, since its sums can't overflow.
+pub spec fn is_repeating(poses: [Pose], velocity: Point) -> Bool {
+  last = poses.size - 1
+  poses.size > 0
+    and poses[last].posture == poses[max(last - delay, 0)].posture
+    and cloth.is_delay_later(poses[max(last - delay, 0)].place, velocity, poses[last].place)
+    and every tick in last - delay..last {
+      is_a_tick_later(poses[max(tick, 0)], velocity, poses[max(tick + 1, 0)])
+    }
+}
+
+pub spec fn is_a_tick_later(from: Pose, velocity: Point, to: Pose) -> Bool {
+  to.posture == from.posture.after(velocity)
+    and to.place.x == from.place.x + velocity.x
+    and to.place.y == from.place.y + velocity.y
+}
+
+pub proof fn keeps_repeating(poses: [Pose], next: Pose, velocity: Point) {
+  require is_repeating(poses, velocity) and is_a_tick_later(poses[poses.size - 1], velocity, next)
+  claim is_repeating(poses + [next], velocity)
 }
 
 pub fn Skin.patches_at(self, cloth: Cloth, tick: Size) -> List<Patch> {
