@@ -16,6 +16,23 @@ test "a tall thing hides what's behind it, and a dish doesn't" {
   expect gaze.can_see(Vector { x: 500.0 }, [pie])
 }
 
+test "a head that's under the magpie's own dish, or under another, raises no suspicion" {
+  cake = Thing { kind: :cake, center: Vector {} }
+  var suspicion: Suspicion = 0
+  expect look(
+    edit suspicion,
+    gaze,
+    [wrong_at(0.0, 0.0), wrong_at(59.0, 0.0), wrong_at(243.0, 0.0)],
+    [cake, pie],
+  ) == 0
+  expect look(
+    edit suspicion,
+    gaze,
+    [wrong_at(61.0, 0.0), wrong_at(241.0, 0.0), wrong_at(359.0, 0.0)],
+    [cake, pie],
+  ) == 3
+}
+
 test "of two tall things in line, the nearer one ends the view, whichever is listed first" {
   hat = Thing { kind: :hat, center: Vector { x: 600.0 } }
   things: List<Thing> = each([melon, hat], [hat, melon], [pie, hat, melon, hat])
