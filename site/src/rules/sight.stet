@@ -54,6 +54,11 @@ pub fn Gaze.can_see(self, place: Vector, things: [Thing]) -> Bool {
   claim if result { is_in_sight }
   claim if is_in_sight and can_measure(things, @eye, way) { result }
 
+  // The picnic is drawn over the chameleon, and what the player sees covered is never seen.
+  claim if result {
+    every thing in things { not place.distance_to(thing.center) < thing.kind.radius }
+  }
+
   if not @is_watching { return false }
   distance = @eye.distance_to(place)
   if distance == 0.0 { return true }
