@@ -56,8 +56,9 @@ it is. A stride is safe after three, since the body may need one to finish turni
 - Proved: it starts at zero. Each tick adds just the number of such patches, up to its limit, and
   if there are none it fades. It never rises unless the magpie is watching. The chameleon is caught
   just when suspicion reaches the limit, unless it gets home in that tick.
-- Proved: the magpie sees just what's in its cone and behind no teapot, melon or hat, however many
-  are in line. It could only see less than that if a distance weren't a number.
+- Proved: the magpie sees just what's in its cone, under no part of the picnic, and behind no
+  teapot, melon or hat, however many are in line. It could only see less than that if a distance
+  weren't a number. The hedge hides nothing, though its leaves are drawn over the chameleon.
 - Proved, to within rounding: a line of sight is stopped on a thing's rim, and doesn't pass through
   the thing before that. This is for an eye outside the thing, and a direction of length one.
 - Only tested: that the direction to a patch is such a one, the cone's size, and where and when the

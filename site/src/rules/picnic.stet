@@ -3,7 +3,8 @@ import ./units { Vector }
 
 part proofs/picnic
 
-// The tall ones block the magpie's view. The rest are dishes, which it flies between.
+// The tall ones block the magpie's view. The rest are dishes, which it flies between, and which
+// hide only what's under them.
 pub table Kind | radius: F64 | is_tall: Bool {
   teapot       | 56.0        | true
   melon        | 60.0        | true
@@ -14,6 +15,8 @@ pub table Kind | radius: F64 | is_tall: Bool {
 }
 
 pub data Thing { kind: Kind, center: Vector }
+
+pub fn Thing.covers(self, place: Vector) -> Bool { place.distance_to(@center) < @kind.radius }
 
 // How far a ray goes before it meets this thing. `direction` has a length of one.
 pub fn Thing.distance_along(self, from: Vector, direction: Vector) -> F64? {

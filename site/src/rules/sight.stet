@@ -50,16 +50,16 @@ pub fn Gaze.can_see(self, place: Vector, things: [Thing]) -> Bool {
   spec way = (place - @eye) / how_far
   spec is_in_cone = how_far <= range and way.dot(Vector.toward(@facing)) >= half_angle.cos()
   spec is_hidden = any thing in things { hides(thing, @eye, way, how_far) }
-  spec is_in_sight = @is_watching and (how_far == 0.0 or (is_in_cone and not is_hidden))
+  spec is_covered = any thing in things { place.distance_to(thing.center) < thing.kind.radius }
+  spec is_in_sight =
+    @is_watching and not is_covered and (how_far == 0.0 or (is_in_cone and not is_hidden))
   claim if result { is_in_sight }
   claim if is_in_sight and can_measure(things, @eye, way) { result }
 
   // The picnic is drawn over the chameleon, and what the player sees covered is never seen.
-  claim if result {
-    every thing in things { not place.distance_to(thing.center) < thing.kind.radius }
-  }
+  claim if result { not is_covered }
 
-  if not @is_watching { return false }
+  if not @is_watching or things.any(thing => thing.covers(place)) { return false }
   distance = @eye.distance_to(place)
   if distance == 0.0 { return true }
   direction = (place - @eye) / distance

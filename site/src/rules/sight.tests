@@ -100,11 +100,15 @@ test "from any dish on any blanket, it agrees with walking past the whole picnic
         offset = toward * share + toward.turned_right() * aside
         around = tall.map(thing => Thing { ..thing, center: thing.center - dish.center })
         watcher = Gaze { eye: dish.center, facing: toward.angle(), is_watching: true }
+        clearance =
+          things.map(thing => (dish.center + offset).distance_to(thing.center) - thing.kind.radius)
         if watcher.can_see(dish.center + offset, things) {
+          expect clearance.all(gap => gap >= 0.0)
           expect around.all(thing => is_plainly_in_sight(watcher.facing, offset, thing, 0.5))
           seen += 1
         } else {
-          expect around.any(thing => not is_plainly_in_sight(watcher.facing, offset, thing, -0.5))
+          expect clearance.any(gap => gap < 0.0)
+            or around.any(thing => not is_plainly_in_sight(watcher.facing, offset, thing, -0.5))
           hidden += 1
         }
       }
