@@ -153,3 +153,16 @@ test "walking out of step is caught, and trying again starts afresh" {
   tab.visit("/")
   expect tab.is_visible("Play blanket 1") and tab.count(css(".best")) == 0
 }
+
+test "holding Space to stop, too late, doesn't skip the finish" {
+  set_time_limit(2m)
+  tab = open_game()
+  aim(tab, 55.0, 0.0)
+  wait(8s)
+  tab.key_down("space")
+  wait(2s)
+  expect tab.is_focused("Try again")
+  tab.key_repeat("space")
+  tab.key_up("space")
+  expect text_of(tab, "h1") == "The magpie got you"
+}
