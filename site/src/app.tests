@@ -41,6 +41,22 @@ test "the panels fit a phone, either way up, and leave the chameleon clear" {
   }
 }
 
+test "a key that's held from one screen to the next presses nothing there, until it's pressed anew" {
+  set_time_limit(3m)
+  tab = open_game()
+  key = each("space", "enter")
+  clicks: List<Text> =
+    each(["Pause"], ["Pause", "All blankets"], ["Pause", "All blankets", "How to play"])
+  tab.key_down(key)
+  for label in clicks { tab.click(label) }
+  before = tab.screen()
+  tab.key_repeat(key)
+  tab.key_up(key)
+  expect tab.screen() == before
+  tab.press(key)
+  expect tab.screen() != before
+}
+
 test "random clicks and keys don't break the page" {
   set_time_limit(2m)
   open_game().run_random_steps(40)
