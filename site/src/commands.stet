@@ -16,7 +16,14 @@ pub const all: List<Command<Order>> = [
 
 var listener = shortcuts.Listener()
 
+// The repeats of a Space that's still down from an earlier screen would press whichever button has
+// just taken the focus. A dialog keeps its keys to itself, so each one has to call this too.
+pub fn ignore_held_space(event: KeyEvent) {
+  if event.key == " " and event.repeat { event.prevent_default() }
+}
+
 pub fn key_down(event: KeyEvent) {
+  ignore_held_space(event)
   if session.phase != :playing { return }
   order = @listener.press(event, all) else return steering.key_down(event, stage.screen())
   if event.repeat { return }

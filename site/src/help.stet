@@ -9,7 +9,10 @@ pub view Paused() {
     class="help dark"
     aria-label="Paused"
     on.close={session.resume()}
-    on.keydown={if event.key == "p" and not event.repeat { session.resume() }}
+    on.keydown={
+      commands.ignore_held_space(event)
+      if event.key == "p" and not event.repeat { session.resume() }
+    }
   >
     <h2>"Paused"</h2>
     <div class="choices">
@@ -22,7 +25,12 @@ pub view Paused() {
 }
 
 pub view HowToPlay(on.close) {
-  <dialog.Dialog class="help dark" aria-label="How to play" on.close={on.close()}>
+  <dialog.Dialog
+    class="help dark"
+    aria-label="How to play"
+    on.close={on.close()}
+    on.keydown={commands.ignore_held_space(event)}
+  >
     <h2>"How to play"</h2>
     <Instructions/>
     <div class="choices"><button class="primary" on.click={on.close()}>"Got it"</button></div>
