@@ -16,6 +16,15 @@ test "a pause stops the clock and keeps the stride" {
   expect text_of(tab, ".clock") == "2.0 s" and text_of(tab, ".pace") == "5.5 cm/s, ahead"
 }
 
+test "the browser's own shortcuts with P leave the game paused" {
+  tab = open_game()
+  tab.press("p")
+  for keys in ["ctrl+p", "meta+p", "alt+p"] {
+    tab.press(keys)
+    expect tab.is_visible(role(:dialog, "Paused"))
+  }
+}
+
 test "leaving the tab pauses, and lets go of a key that was held" {
   tab = open_game()
   tab.key_down("right")
