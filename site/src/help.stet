@@ -11,7 +11,7 @@ pub view Paused() {
     on.close={session.resume()}
     on.keydown={
       commands.ignore_held_space(event)
-      if event.key == "p" and not event.repeat { session.resume() }
+      if shortcuts.keys_of(event) == "p" and not event.repeat { session.resume() }
     }
   >
     <h2>"Paused"</h2>
