@@ -22,10 +22,12 @@ pub fn ignore_held_space(event: KeyEvent) {
   if event.key == " " and event.repeat { event.prevent_default() }
 }
 
+fn order_for(edit keys: shortcuts.Listener, event: KeyEvent) -> Order? { keys.press(event, all) }
+
 pub fn key_down(event: KeyEvent) {
   ignore_held_space(event)
   if session.phase != :playing { return }
-  order = @listener.press(event, all) else return steering.key_down(event, stage.screen())
+  order = order_for(edit @listener, event) else return steering.key_down(event, stage.screen())
   if event.repeat { return }
   match order {
     :stop => steering.stop()
