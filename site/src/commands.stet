@@ -22,7 +22,13 @@ pub fn ignore_held_space(event: KeyEvent) {
   if event.key == " " and event.repeat { event.prevent_default() }
 }
 
-fn order_for(edit keys: shortcuts.Listener, event: KeyEvent) -> Order? { keys.press(event, all) }
+fn order_for(edit keys: shortcuts.Listener, event: KeyEvent) -> Order? {
+  // A key in one of the steering places only steers, whatever letter the keyboard's layout gives
+  // it.
+  claim if steering.direction_of(event.code) is not none { result is none }
+
+  keys.press(event, all)
+}
 
 pub fn key_down(event: KeyEvent) {
   ignore_held_space(event)

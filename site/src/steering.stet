@@ -24,7 +24,7 @@ var grip: Grip? = none
 var held_keys = Set<Text>()
 
 // These are the keys' places and not their letters, so WASD works on any keyboard layout.
-table direction_of(code: Str) -> Vector? {
+pub table direction_of(code: Str) -> Vector? {
   "ArrowLeft" or "KeyA"  => Vector { x: -1.0 }
   "ArrowRight" or "KeyD" => Vector { x: 1.0 }
   "ArrowUp" or "KeyW"    => Vector { y: -1.0 }
