@@ -88,6 +88,7 @@ it is. A stride is safe after three, since the body may need one to finish turni
 The proofs are about calls that return, and don't rule out a panic, as a place too far away to count
 in whole numbers would cause. Each index and sum that isn't proved safe is checked at run time.
 
+It's proved that a steering key never stops, pauses, mutes or starts over, on any keyboard layout.
 Nothing else about drawing or input is proved. Page tests play with a mouse, keys and a finger, and
 read back the figures and the canvas: every panel of the cloth, the skin, the ring, the magpie's
 light, the trail and the replay. Eight blankets are tested to be crossable with no suspicion at all.
@@ -104,7 +105,8 @@ but not how it sounds.
 - The rest of site/src/ is the page. session.stet and steering.stet have most of its state.
 
 It uses Stet's look, icons, dialog and shortcuts. The steering keys are handled by hand, since a
-shortcut can't be held down. These parts were left out:
+shortcut can't be held down. They go by their places on the keyboard and come first, so on Colemak R
+steers, and starting over is done from the pause. These parts were left out:
 
 - Toasts would cover the blanket, and one line of advice is always there anyway.
 - extra/gestures and extra/zoomable pan and zoom a picture, but here a drag steers and the camera

@@ -2,6 +2,6 @@
 
 test "on a Colemak keyboard, the key that steers down types an R and doesn't start over" {
   var keys = shortcuts.Listener()
-  expect order_for(edit keys, KeyEvent { key: "r", code: "KeyS" }) is none
-  expect order_for(edit keys, KeyEvent { key: "p", code: "KeyR" }) == :pause
+  expect order_for(edit keys, KeyEvent { key: "r", code: "KeyS" }, all) is none
+  expect order_for(edit keys, KeyEvent { key: "p", code: "KeyR" }, all) == :pause
 }
