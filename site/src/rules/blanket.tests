@@ -22,14 +22,18 @@ test "every stripe is wide enough to see" (number: Number) {
   }
 }
 
-test "things are on the blanket with room between them, and there are flies" (number: Number) {
-  blanket = Blanket(number)
-  expect blanket.flies.size == 3
-  for index, thing in blanket.things {
-    expect thing.center.y.abs() + thing.kind.radius < half_width
-    expect blanket.flies.all(fly => fly.distance_to(thing.center) > thing.kind.radius + 60.0)
-    for other in blanket.things[..index] {
-      expect thing.center.distance_to(other.center) > thing.kind.radius + other.kind.radius + 90.0
+// The gaps are wider than the chameleon needs, so nothing can wall off a fly or the way home.
+test "on every blanket, things have room between them, and the flies are clear of them" {
+  set_time_limit(2m)
+  for number in 1..=9999 {
+    blanket = Blanket(number)
+    expect blanket.flies.size == 3
+    for index, thing in blanket.things {
+      expect thing.center.y.abs() + thing.kind.radius < half_width
+      expect blanket.flies.all(fly => fly.distance_to(thing.center) > thing.kind.radius + 60.0)
+      for other in blanket.things[..index] {
+        expect thing.center.distance_to(other.center) > thing.kind.radius + other.kind.radius + 90.0
+      }
     }
   }
 }
