@@ -52,9 +52,11 @@ pub proof fn comes_round(start: Posture, velocity: Point, ticks: Int) {
   require velocity != Point {} and ticks >= 60
   claim after_walking(start, velocity, ticks + delay) == after_walking(start, velocity, ticks)
 
-  // At both times, the body has finished turning and is straight.
+  // At both times, the body has no more left to turn or unbend than an about-turn would have.
   settles(start, velocity, ticks)
   settles(start, velocity, ticks + delay)
+
+  // By now, that's nothing at all.
   is_settled_after_a_second(ticks)
 
   // Between them, the legs take a whole number of steps.

@@ -50,7 +50,7 @@ pub fn after_cruising(start: Game, aim: Vector, ticks: Size) -> Game {
       and if is_all_on_panel(result, start.panel_number()) { is_unnoticed(result) }
   }
 
-  // By then, the coach has stopped saying that the skin only needs time.
+  // After three seconds, the coach has stopped saying that the skin only needs time.
   claim if advice_for(result) returns told {
     if result.ticks() >= start.ticks() + three_seconds
         and result.panel_number() == start.panel_number() {
@@ -140,13 +140,6 @@ fn after_holding(start: Game, aim: Vector, ticks: Size) -> Game {
     } else {
       body.comes_round(start.pose().posture, velocity, done - delay)
     }
-  }
-
-  prove every tick in start.ticks()..later.ticks() {
-    skin.is_a_tick_later(later.skin.poses[tick], velocity, later.skin.poses[tick + 1])
-  } by {
-    prove is_on_course(start, later, velocity, tick - start.ticks())
-    prove is_on_course(start, later, velocity, tick + 1 - start.ticks())
   }
 
   later

@@ -43,7 +43,7 @@ pub fn Skin.has_caught_up(self, velocity: Point) -> Bool {
     and now.place.y == earlier.place.y + delay * velocity.y
 }
 
-// Proofs use this in place of `has_caught_up`, since its sums can't overflow.
+// Proofs use this in place of `has_caught_up`, whose sums could overflow.
 pub spec fn is_repeating(poses: [Pose], velocity: Point) -> Bool {
   last = poses.size - 1
   poses.size > 0
