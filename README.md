@@ -11,6 +11,15 @@ that time. Find those hidden strides, and creep across a picnic blanket while a 
 
 It's written in Stet. Stet's pages are experimental, and this one has only been tried in Chromium.
 
+## Open questions for the owner
+
+- Should the hedge hide the skin that's under its leaves? Today it doesn't, so the magpie can spot a
+  head that the player sees covered, just short of home.
+- Should the keys be able to try a stride without taking it? A resting mouse carries a second ring,
+  and a press jumps to any stride. The keys can only slide the real ring there.
+- Should the coach warn of a join that's behind or to one side? It only looks toward home.
+- Where the trail crosses itself, should the worse step be on top? Today the later one is.
+
 ## How to play
 
 - **Place the ring** with the mouse, a finger, the arrow keys or WASD. It's where you'll be in two
@@ -81,9 +90,12 @@ it is. A stride is safe after three, since the body may need one to finish turni
   Each meal is a different fly. Being caught wins nothing.
 - Proved: adding a crossing to the records loses no medal or better time, adds none but its own, and
   leaves the other blankets alone.
-- Proved: the advice is never "Hidden" or "Cruising" while a patch shows.
-- Only tested: how long a step is, when a fly is in reach, the rest of the advice, and that the page
-  shows these figures and saves the right crossing.
+- Proved: the advice is never "Hidden" or "Cruising" while a patch shows. Once it says so, standing
+  on or holding the same stride is safe at once, as far as the promises above go.
+- Proved: after three seconds of one clicked stride on one panel, with nothing in the way, the
+  advice is no longer "In step", which asks the player to wait.
+- Only tested: how long a step is, when a fly is in reach, that "Hidden" and "Cruising" do come, the
+  rest of the advice, and that the page shows these figures and saves the right crossing.
 
 The proofs are about calls that return, and don't rule out a panic, as a place too far away to count
 in whole numbers would cause. Each index and sum that isn't proved safe is checked at run time.
@@ -91,9 +103,9 @@ in whole numbers would cause. Each index and sum that isn't proved safe is check
 It's proved that a steering key never stops, pauses, mutes or starts over, on any keyboard layout.
 Nothing else about drawing or input is proved. Page tests play with a mouse, keys and a finger, and
 read back the figures and the canvas: every panel of the cloth, the skin, the ring, the magpie's
-light, the trail and the replay. Eight blankets are tested to be crossable with no suspicion at all.
-It isn't known that every medal can be won on every blanket. The tests check when each sound is due,
-but not how it sounds.
+light, the trail and the replay. Eight blankets are tested to be crossable with no suspicion at all,
+and all 9,999 to have room to walk between their things. It isn't known that every medal can be won
+on every blanket. The tests check when each sound is due, but not how it sounds.
 
 ## The code
 
