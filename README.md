@@ -15,15 +15,13 @@ It's written in Stet. Stet's pages are experimental, and this one has only been 
 
 - Should the hedge hide the skin that's under its leaves? Today it doesn't, so the magpie can spot a
   head that the player sees covered, just short of home.
-- Should the keys be able to try a stride without taking it? A resting mouse carries a second ring,
-  and a press jumps to any stride. The keys can only slide the real ring there.
 - Should the coach warn of a join that's behind or to one side? It only looks toward home.
-- Where the trail crosses itself, should the worse step be on top? Today the later one is.
 
 ## How to play
 
 - **Place the ring** with the mouse, a finger, the arrow keys or WASD. It's where you'll be in two
   seconds, and you keep walking until you stop. Space stops, P pauses, R starts over and M mutes.
+  The keys steer the real ring. Only a mouse carries a second one, to try a stride before taking it.
 - **Line up the cloth.** The ring holds a swatch of what's under you. Within 12 mm of a match it
   clicks into place and turns green, and once your skin has caught up you're invisible.
 - **Pick your moment.** Setting off or stopping shows for two seconds, and a turn for up to three.
@@ -32,9 +30,12 @@ It's written in Stet. Stet's pages are experimental, and this one has only been 
 - **Mind the joins.** A seam changes the repeat's length, and a fold turns it by 37°.
 
 The finish shows your trail, with each step colored by the most skin that showed during it, and a
-slider that replays the crossing. Getting home can win three medals, which are kept in the browser
-with your best time. There are 9,999 blankets, each made from its number, and the first five are
-lessons. `?blanket=77` links to one.
+slider that replays the crossing. Where the trail crosses itself, the later step is on top. A worse
+step is larger, so it still shows round the edge.
+
+Getting home can win three medals, which are kept in the browser with your best time. There are
+9,999 blankets, each made from its number, and the first five are lessons. `?blanket=77` links to
+one. The game doesn't promise that every medal can be won on all of them.
 
 ## The rules that it keeps
 
@@ -104,8 +105,8 @@ It's proved that a steering key never stops, pauses, mutes or starts over, on an
 Nothing else about drawing or input is proved. Page tests play with a mouse, keys and a finger, and
 read back the figures and the canvas: every panel of the cloth, the skin, the ring, the magpie's
 light, the trail and the replay. Eight blankets are tested to be crossable with no suspicion at all,
-and all 9,999 to have room to walk between their things. It isn't known that every medal can be won
-on every blanket. The tests check when each sound is due, but not how it sounds.
+and all 9,999 to have room to walk between their things. The tests check when each sound is due, but
+not how it sounds.
 
 ## The code
 
