@@ -1,6 +1,6 @@
 // These read the canvas back, and compare it with a game that's played here by the same moves.
 import test_tabs { BrowserTab, TestColor, css, wait }
-import ./playing { aim, drawn_at, is_cloth_of, is_exactly, open_game, text_of }
+import ./playing { aim, drawn_at, is_cloth_of, is_exactly, open_game, open_title, text_of }
 import ./rules/anatomy { patch_radius }
 import ./rules/blanket { Blanket, Number }
 import ./rules/game { Game }
@@ -166,6 +166,34 @@ test "the cloth is lit just where the magpie can see it" {
   }
 
   expect lit >= 3 and shaded >= 3
+}
+
+// Whether bare lawn behind the hedge, where the magpie is facing, is as dark as some that it isn't.
+// `walked` is how far along the blanket the chameleon is.
+fn is_shaded_behind_hedge(tab: BrowserTab, walked: F64) -> Bool {
+  shaded = drawn_at(tab, 2300.0 - walked, -150.0)
+  shaded.g < 70
+    and [130.0, 200.0, 310.0].all(right => drawn_at(tab, 2240.0 - walked, right) == shaded)
+}
+
+test "the light, and the warning of it, end at the home line and leave the lawn behind it shaded" {
+  set_time_limit(2m)
+  tab = open_title()
+  tab.click("Blanket 1")
+  for (stride, frames) in [(220.0, 68), (0.0, 8), (30.0, 5)] {
+    aim(tab, stride, 0.0)
+    wait(200ms * frames)
+  }
+
+  expect text_of(tab, ".activity > :not(svg)") == "Pecking|looks up in 0.1 s"
+  expect is_shaded_behind_hedge(tab, 1711.0)
+
+  // At tick 1,140 the chameleon is 7 mm short of the line, where the light has its red rim.
+  wait(200ms * 14)
+  expect text_of(tab, ".clock") == "19.0 s" and is_shaded_behind_hedge(tab, 1753.0)
+  expect drawn_at(tab, 7.0, 190.0) == TestColor { r: 255, g: 107, b: 87, a: 255 }
+  by_the_tail = Blanket(1).cloth.color_at(Vector { x: 1643.5, y: 70.5 }.in_specks())
+  expect is_cloth_of(drawn_at(tab, -110.0, 70.0), by_the_tail)
 }
 
 test "the white dot is a cruising stride, and is marked in green once it has been found" {

@@ -133,3 +133,14 @@ test "however it's steered, it stays on the cloth and out of the picnic, and nev
     )
   }
 }
+
+test "a head that's in the hedge still shows, but isn't spotted, so a last slow creep gets home" {
+  var game = Game(Blanket(1))
+  hold(edit game, 220.0, 0.0, 816)
+  hold(edit game, 0.0, 0.0, 96)
+  hold(edit game, 30.0, 0.0, 300)
+  expect (game.moments[1159].mismatched, game.moments[1159].spotted) == (462, 263)
+  expect game.outcome == :home and game.ticks() == 1168
+  peak = game.moments.map(moment => moment.suspicion).max() else panic("a game has moments")
+  expect (100.0 * F64(peak) / F64(pounce_at)).is_near(71.0, 1.0)
+}
