@@ -19,3 +19,11 @@ test "the light ends just where the magpie's sight does" (number: Number, degree
     }
   }
 }
+
+test "no light falls past the home line, from any dish" (number: Number, degrees: Degrees) {
+  on = Blanket(number)
+  for dish in on.things.filter(thing => not thing.kind.is_tall) {
+    gaze = Gaze { eye: dish.center, facing: F64(degrees).to_radians(), is_watching: true }
+    expect field_of_view(gaze, on).all(place => place.x < on.length - 139.999)
+  }
+}

@@ -118,6 +118,13 @@ pub fn Game.tick(edit self, aim: Vector) {
     })
   }
 
+  // Skin that has reached the hedge, 140 mm short of the far end, is never held against the player.
+  claim if old @outcome == :creeping {
+    @now().spotted <= @patches_at(@ticks()).count(patch => {
+      patch.shown != patch.beneath and not (patch.place.in_mm().x >= @blanket.length - 140.0)
+    })
+  }
+
   // It never costs more than the patches that show, and nothing while the magpie looks away.
   claim @now().suspicion <= old @now().suspicion + @now().mismatched
   claim if @now().magpie.activity != :watching { @now().suspicion <= old @now().suspicion }
