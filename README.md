@@ -13,8 +13,6 @@ It's written in Stet. Stet's pages are experimental, and this one has only been 
 
 ## Open questions for the owner
 
-- Should the hedge hide the skin that's under its leaves? Today it doesn't, so the magpie can spot a
-  head that the player sees covered, just short of home.
 - Should the coach warn of a join that's behind or to one side? It only looks toward home.
 
 ## How to play
@@ -28,6 +26,10 @@ It's written in Stet. Stet's pages are experimental, and this one has only been 
   So change stride while the magpie pecks, or behind a hat, a melon or a teapot. About three seconds
   in full view gets you caught, and suspicion fades while it sees nothing.
 - **Mind the joins.** A seam changes the repeat's length, and a fold turns it by 37°.
+- **Get to the hedge.** You're home when the middle of your back reaches the home line, 140 mm short
+  of the blanket's far end. The hedge hides every place on or past that line, and the magpie's light
+  ends there. The leaves' ragged edge is only decoration. Skin in the hedge is never spotted, but it
+  still counts as showing, for the coach, the trail and Smooth.
 
 The finish shows your trail, with each step colored by the most skin that showed during it, and a
 slider that replays the crossing. Where the trail crosses itself, the later step is on top. A worse
@@ -66,13 +68,14 @@ it is. A stride is safe after three, since the body may need one to finish turni
 - Proved: it starts at zero. Each tick adds just the number of such patches, up to its limit, and
   if there are none it fades. It never rises unless the magpie is watching. The chameleon is caught
   just when suspicion reaches the limit, unless it gets home in that tick.
-- Proved: the magpie sees just what's in its cone, under no part of the picnic, and behind no
-  teapot, melon or hat, however many are in line. It could only see less than that if a distance
-  weren't a number. The hedge hides nothing, though its leaves are drawn over the chameleon.
+- Proved: the magpie sees just what's in its cone, short of the home line, under no part of the
+  picnic, and behind no teapot, melon or hat, however many are in line. It could only see less than
+  that if a distance weren't a number. No tick counts a patch in the hedge as spotted.
 - Proved, to within rounding: a line of sight is stopped on a thing's rim, and doesn't pass through
   the thing before that. This is for an eye outside the thing, and a direction of length one.
 - Only tested: that the direction to a patch is such a one, the cone's size, and where and when the
-  magpie looks. Sight as a whole is compared with walking along the line, past whole picnics.
+  magpie looks. Sight as a whole is compared with walking along the line, past whole picnics, and
+  the light is tested to end where sight does.
 
 **Each tartan repeats its stripe list exactly between seams.** A fold ends a stretch as a seam does.
 

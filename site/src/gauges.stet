@@ -1,7 +1,6 @@
 // What's shown over the blanket during a crossing.
 import icons { Icon }
 import ./rules/advice { advice_for }
-import ./rules/game { home_line }
 import ./session
 import ./steering
 import ./wording
@@ -78,4 +77,4 @@ pub view Route() {
   </section>
 }
 
-fn percent_home(x: F64) -> F64 { (100.0 * x / home_line(session.game.blanket)).round_to(1) }
+fn percent_home(x: F64) -> F64 { (100.0 * x / session.game.blanket.home_line()).round_to(1) }

@@ -155,11 +155,11 @@ test "the ring is green on a cruising stride, and past a seam neither it nor a m
 test "the cloth is lit just where the magpie can see it" {
   set_time_limit(2m)
   (tab, game) = walk_both(1, 110.0, 29)
-  (gaze, things) = (game.now().magpie.gaze(), game.blanket.things)
+  gaze = game.now().magpie.gaze()
   var lit = 0, shaded = 0
   for place in points_between(Vector { x: 250.0, y: -85.0 }, Vector { x: 860.0, y: -95.0 }) {
     color = plain_color_at(game, place) else continue
-    sightings = [-6.0, 6.0].count(x => gaze.can_see(place + Vector { x }, things))
+    sightings = [-6.0, 6.0].count(x => gaze.can_see(place + Vector { x }, game.blanket))
     if sightings == 1 { continue }
     expect is_cloth_of(drawn_on(tab, game, place), color) == (sightings == 2)
     if sightings == 2 { lit += 1 } else { shaded += 1 }

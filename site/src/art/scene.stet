@@ -123,7 +123,7 @@ fn draw_moment(pen: Pen, game: Game, tick: Size, area: Area) {
 
   for meal in game.meals { draw_tongue(pen, pose, meal, tick) }
   (patches, gaze) = (game.patches_at(tick), moment.magpie.gaze())
-  draw_alarm(pen, patches.filter(patch => gaze.spots(patch, game.blanket.things)))
+  draw_alarm(pen, patches.filter(patch => gaze.spots(patch, game.blanket)))
   draw_chameleon(pen, pose, patches, gaze.eye)
   draw_spotlight(pen, moment, game.blanket, area)
   for thing in game.blanket.things {

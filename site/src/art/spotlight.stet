@@ -37,6 +37,12 @@ pub fn draw_spotlight(pen: Pen, moment: Moment, on: Blanket, area: Area) {
 fn field_of_view(gaze: Gaze, on: Blanket) -> List<Vector> {
   [gaze.eye] + List.filled_by(rays + 1, ray => {
     direction = Vector.toward(gaze.facing + half_angle * (2.0 * F64(ray) / F64(rays) - 1.0))
-    gaze.eye + direction * gaze.reach(direction, on.things)
+    gaze.eye + direction * light_length(gaze, direction, on)
   })
+}
+
+// Every dish is short of the home line, so only a ray that's going toward home can meet the hedge.
+fn light_length(gaze: Gaze, direction: Vector, on: Blanket) -> F64 {
+  reach = gaze.reach(direction, on.things)
+  if direction.x > 0.0 { min(reach, (on.home_line() - gaze.eye.x) / direction.x) } else { reach }
 }

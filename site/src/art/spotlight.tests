@@ -8,14 +8,15 @@ test "the light ends just where the magpie's sight does" (number: Number, degree
     gaze = Gaze { eye: dish.center, facing: F64(degrees).to_radians(), is_watching: true }
     rim = field_of_view(gaze, on)[1..].map(place => place - gaze.eye)
     for offset in rim[1..rim.size - 1] {
-      expect gaze.can_see(gaze.eye + offset * 0.999, on.things)
-      expect not gaze.can_see(gaze.eye + offset * 1.001, on.things)
+      expect gaze.can_see(gaze.eye + offset * 0.999, on)
+      expect not gaze.can_see(gaze.eye + offset * 1.001, on)
     }
 
     // Its two sides are the edges of the cone.
+    cleared = Blanket { ..on, things: [] }
     for (side, outward) in [(rim[0], -0.001), (rim[rim.size - 1], 0.001)] {
-      expect gaze.can_see(gaze.eye + Vector.toward(side.angle() - outward) * 50.0, [])
-      expect not gaze.can_see(gaze.eye + Vector.toward(side.angle() + outward) * 50.0, [])
+      expect gaze.can_see(gaze.eye + Vector.toward(side.angle() - outward) * 50.0, cleared)
+      expect not gaze.can_see(gaze.eye + Vector.toward(side.angle() + outward) * 50.0, cleared)
     }
   }
 }

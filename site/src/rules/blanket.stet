@@ -12,6 +12,7 @@ pub const half_width = 450.0
 const panel_length = 1100
 const run_up = 800
 const column_spacing = 220
+const hedge_overhang = 140.0
 
 // The first blankets each bring in one new thing.
 pub const lessons: Number = 5
@@ -34,6 +35,11 @@ pub fn Blanket.new(number: Number) -> Blanket {
   flies = place_flies(edit rng, things)
   Blanket { number, palette: Palette.all[first_palette], cloth, length: F64(length), things, flies }
 }
+
+pub fn Blanket.home_line(self) -> F64 { @length - hedge_overhang }
+
+// The hedge begins at the home line, wherever its ragged leaves are drawn.
+pub fn Blanket.is_in_hedge(self, place: Vector) -> Bool { place.x >= @home_line() }
 
 fn joins_for(edit rng: Rng, number: Number) -> List<Join> {
   match number {

@@ -30,6 +30,7 @@ test "on every blanket, things have room between them, and the flies are clear o
     expect blanket.flies.size == 3
     for index, thing in blanket.things {
       expect thing.center.y.abs() + thing.kind.radius < half_width
+      expect not blanket.is_in_hedge(thing.center)
       expect blanket.flies.all(fly => fly.distance_to(thing.center) > thing.kind.radius + 60.0)
       for other in blanket.things[..index] {
         expect thing.center.distance_to(other.center) > thing.kind.radius + other.kind.radius + 90.0

@@ -77,8 +77,6 @@ pub fn Game.panel_number(self) -> Size { @blanket.cloth.panel_number_at(@pose().
 pub fn Game.panel(self) -> read Panel { @blanket.cloth.panels[@panel_number()] }
 pub fn Game.patches_at(self, tick: Size) -> List<Patch> { @skin.patches_at(@blanket.cloth, tick) }
 
-pub fn home_line(on: Blanket) -> F64 { on.length - margin - 10.0 }
-
 // Plays one tick, with the player aiming this far from the chameleon.
 pub fn Game.tick(edit self, aim: Vector) {
   claim if old @outcome != :creeping { identical(self, old self) }
@@ -113,8 +111,7 @@ pub fn Game.tick(edit self, aim: Vector) {
   // So is the count that suspicion rises by.
   claim if old @outcome == :creeping {
     @now().spotted == @patches_at(@ticks()).count(patch => {
-      patch.shown != patch.beneath
-        and @now().magpie.gaze().can_see(patch.place.in_mm(), @blanket.things)
+      patch.shown != patch.beneath and @now().magpie.gaze().can_see(patch.place.in_mm(), @blanket)
     })
   }
 
@@ -131,8 +128,7 @@ pub fn Game.tick(edit self, aim: Vector) {
 
   claim if @now().suspicion > old @now().suspicion {
     any patch in @patches_at(@ticks()) {
-      patch.shown != patch.beneath
-        and @now().magpie.gaze().can_see(patch.place.in_mm(), @blanket.things)
+      patch.shown != patch.beneath and @now().magpie.gaze().can_see(patch.place.in_mm(), @blanket)
     }
   }
 
@@ -141,7 +137,7 @@ pub fn Game.tick(edit self, aim: Vector) {
 
   // Reaching the hedge wins, even in the tick that would have been caught.
   claim if old @outcome == :creeping {
-    (@outcome == :home) == (@pose().place.in_mm().x >= home_line(@blanket))
+    (@outcome == :home) == (@pose().place.in_mm().x >= @blanket.home_line())
       and (@outcome == :caught) == (@outcome != :home and @now().suspicion == pounce_at)
   }
 
@@ -157,7 +153,7 @@ pub fn Game.tick(edit self, aim: Vector) {
 
   if @cruise() is some(cruise) and not @found.has(cruise) { @found.push(cruise) }
   if @fly_in_reach() is some(fly) { @meals.push(Meal { fly, tick: @ticks() }) }
-  if pose.place.in_mm().x >= home_line(@blanket) {
+  if @blanket.is_in_hedge(pose.place.in_mm()) {
     @outcome = :home
   } else if moment.spotted > 0 and moment.suspicion == pounce_at {
     @outcome = :caught
@@ -168,7 +164,7 @@ fn next_moment(before: Moment, on: Blanket, pose: Pose, pace: Stride, patches: [
   var bird = before.magpie
   var suspicion: Suspicion = before.suspicion
   bird.tick(on, pose.place.in_mm(), pace.velocity.in_mm(), before.spotted > 0)
-  spotted = sight.look(edit suspicion, bird.gaze(), patches, on.things)
+  spotted = sight.look(edit suspicion, bird.gaze(), patches, on)
   Moment { magpie: bird, suspicion, mismatched: patches.count(it => it.is_mismatched()), spotted }
 }
 

@@ -36,7 +36,7 @@ test "an alarmed magpie keeps its eye on the chameleon" {
   for tick in 0..299 {
     chameleon = near_start + Vector { x: F64(tick) }
     bird.tick(on, chameleon, Vector { x: 1.0 }, true)
-    expect bird.gaze().can_see(chameleon, [])
+    expect bird.gaze().can_see(chameleon, Blanket { ..on, things: [] })
   }
 }
 

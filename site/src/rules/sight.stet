@@ -1,4 +1,5 @@
 // What the magpie can see, and how that makes it suspicious.
+import ./blanket { Blanket }
 import ./picnic { Thing }
 import ./skin { Patch }
 import ./units { Vector }
@@ -24,7 +25,7 @@ spec fn can_measure(things: [Thing], eye: Vector, direction: Vector) -> Bool {
   }
 }
 
-// How far the magpie can see in a direction, which has a length of one.
+// How far the picnic lets the magpie see in a direction, which has a length of one.
 pub fn Gaze.reach(self, direction: Vector, things: [Thing]) -> F64 {
   // It sees past no tall thing, however many are in line, and nothing else cuts its sight short.
   claim not result > range
@@ -45,30 +46,32 @@ pub fn Gaze.reach(self, direction: Vector, things: [Thing]) -> F64 {
   nearest
 }
 
-pub fn Gaze.can_see(self, place: Vector, things: [Thing]) -> Bool {
+pub fn Gaze.can_see(self, place: Vector, on: Blanket) -> Bool {
   spec how_far = @eye.distance_to(place)
   spec way = (place - @eye) / how_far
   spec is_in_cone = how_far <= range and way.dot(Vector.toward(@facing)) >= half_angle.cos()
-  spec is_hidden = any thing in things { hides(thing, @eye, way, how_far) }
-  spec is_covered = any thing in things { place.distance_to(thing.center) < thing.kind.radius }
+  spec is_hidden = any thing in on.things { hides(thing, @eye, way, how_far) }
+  spec is_covered = place.x >= on.length - 140.0
+    or any thing in on.things { place.distance_to(thing.center) < thing.kind.radius }
   spec is_in_sight =
     @is_watching and not is_covered and (how_far == 0.0 or (is_in_cone and not is_hidden))
   claim if result { is_in_sight }
-  claim if is_in_sight and can_measure(things, @eye, way) { result }
+  claim if is_in_sight and can_measure(on.things, @eye, way) { result }
 
-  // The picnic is drawn over the chameleon, and what the player sees covered is never seen.
+  // The picnic and the hedge are drawn over the chameleon, and what they cover is never seen.
   claim if result { not is_covered }
 
-  if not @is_watching or things.any(thing => thing.covers(place)) { return false }
+  if not @is_watching { return false }
+  if on.is_in_hedge(place) or on.things.any(thing => thing.covers(place)) { return false }
   distance = @eye.distance_to(place)
   if distance == 0.0 { return true }
   direction = (place - @eye) / distance
   direction.dot(Vector.toward(@facing)) >= half_angle.cos()
-    and distance <= @reach(direction, things)
+    and distance <= @reach(direction, on.things)
 }
 
-pub fn Gaze.spots(self, patch: Patch, things: [Thing]) -> Bool {
-  patch.is_mismatched() and @can_see(patch.place.in_mm(), things)
+pub fn Gaze.spots(self, patch: Patch, on: Blanket) -> Bool {
+  patch.is_mismatched() and @can_see(patch.place.in_mm(), on)
 }
 
 // Each mismatched patch in sight adds one in each tick. This is about three seconds of a body
@@ -79,9 +82,9 @@ pub const calming_a_tick = 60
 pub type Suspicion = Int where 0 <= it <= pounce_at
 
 // Updates the suspicion for one tick, and returns how many patches the magpie spotted.
-pub fn look(edit suspicion: Suspicion, gaze: Gaze, patches: [Patch], things: [Thing]) -> Size {
+pub fn look(edit suspicion: Suspicion, gaze: Gaze, patches: [Patch], on: Blanket) -> Size {
   claim result == patches.count(patch => {
-    patch.shown != patch.beneath and gaze.can_see(patch.place.in_mm(), things)
+    patch.shown != patch.beneath and gaze.can_see(patch.place.in_mm(), on)
   })
 
   claim if result > 0 {
@@ -92,7 +95,7 @@ pub fn look(edit suspicion: Suspicion, gaze: Gaze, patches: [Patch], things: [Th
 
   claim if not gaze.is_watching { suspicion <= old suspicion }
 
-  spotted = patches.count(patch => gaze.spots(patch, things))
+  spotted = patches.count(patch => gaze.spots(patch, on))
   suspicion = if spotted > 0 {
     min(suspicion + spotted, pounce_at)
   } else {
