@@ -1,4 +1,4 @@
-import ./blanket { Blanket }
+import ./blanket { Blanket, Number }
 import ./cloth { Panel }
 import ./samples { bare_blanket, check, hold }
 
@@ -75,4 +75,35 @@ test "a walk along a seam, with two feet across it, is never just in step" {
   var game = Game(on)
   expect titles_holding(edit game, 0.0, 100.0, 230) == ["Crossing over"]
   expect game.now().mismatched > 0
+}
+
+// The advice at each tick of a new crossing, in which each aim is held for its ticks.
+fn advice_by_tick(number: Number, moves: [(F64, F64, Int)]) -> List<Advice> {
+  var game = Game(Blanket(number)), heard: List<Advice> = [advice_for(game)]
+  for (x, y, ticks) in moves {
+    for _ in 0..ticks {
+      hold(edit game, x, y, 1)
+      heard.push(advice_for(game))
+    }
+  }
+
+  heard
+}
+
+test "turning back toward a seam is warned of" {
+  heard = advice_by_tick(2, [(260.0, 0.0, 780), (0.0, 0.0, 420), (-170.0, 0.0, 209)])
+  expect heard[1371..1409].all(told => told == :seam_ahead) and heard[1409] == :crossing
+}
+
+test "walking sideways toward a slanting fold is warned of, and away from it isn't" {
+  heard = advice_by_tick(3, [
+    (170.0, 0.0, 660), (0.0, -170.0, 200), (0.0, 0.0, 340), (240.0, 0.0, 150), (0.0, 170.0, 193),
+  ])
+  expect heard[816..=860].all(told => told == :cruising)
+  expect heard[1506..=1543].all(told => told == :fold_ahead)
+}
+
+test "a seam is announced on the way to it, and not once it's being left behind" {
+  heard = advice_by_tick(2, [(260.0, 0.0, 660), (170.0, 0.0, 120)])
+  expect heard.find(:seam_ahead) == 407 and heard[780] == :cruising
 }
