@@ -1,8 +1,8 @@
 // What to tell the player about how the crossing is going.
 import ./anatomy { spots }
-import ./cloth { Join }
+import ./cloth { Join, Panel }
 import ./game { Game }
-import ./units { Vector }
+import ./units { Vector, specks_per_mm }
 
 // A join is mentioned when it's this many millimeters ahead.
 const warning_distance = 420.0
@@ -22,6 +22,22 @@ pub table Advice | tone: Tone | title: Str      | detail: Str {
   fold_ahead     | :safe      | "Cruising"      | "There's a fold ahead, with new headings past it. Cross it unwatched."
 }
 
+// How far toward home a panel's join is from a place, in thirds of a speck.
+spec fn gap_to_join(panel: Panel, x: Int, y: Int) -> Int {
+  3 * panel.start * specks_per_mm + panel.lean * y - 3 * x
+}
+
+// Whether the middle of the back is within 420 mm of a panel's join, and the stride narrows the
+// gap.
+spec fn is_nearing(game: Game, panel: Panel) -> Bool {
+  (here, pace) = (game.pose().place, game.stride.velocity)
+  gap = gap_to_join(panel, here.x, here.y)
+  next_gap = gap_to_join(panel, here.x + pace.x, here.y + pace.y)
+  panel.join != :hem
+    and gap.abs() <= 3 * 420 * specks_per_mm
+    and ((gap > 0 and next_gap < gap) or (gap < 0 and next_gap > gap))
+}
+
 pub fn advice_for(game: Game) -> Advice {
   // The player is never told that they're safe while a patch is showing.
   claim if game.now().mismatched > 0 {
@@ -29,6 +45,19 @@ pub fn advice_for(game: Game) -> Advice {
       and result.title != "Hidden"
       and result.title != "Cruising"
       and result.tone != :safe
+  }
+
+  // A cruise has a warning just when it's nearing a join, whichever way it's going.
+  spec panels = game.blanket.cloth.panels
+  claim if result.title == "Cruising" {
+    (result is :seam_ahead | :fold_ahead) == any panel in panels { is_nearing(game, panel) }
+  }
+
+  // The warning names that join's kind.
+  claim if result is :seam_ahead | :fold_ahead {
+    any panel in panels {
+      is_nearing(game, panel) and (panel.join == :seam) == (result == :seam_ahead)
+    }
   }
 
   if game.stride.is_still() {

@@ -107,3 +107,35 @@ test "a seam is announced on the way to it, and not once it's being left behind"
   heard = advice_by_tick(2, [(260.0, 0.0, 660), (170.0, 0.0, 120)])
   expect heard.find(:seam_ahead) == 407 and heard[780] == :cruising
 }
+
+test "a cruise that runs into a join was warned until then, from either side and at any slant" {
+  set_time_limit(2m)
+  (join, lean, x, y, warning) = each(
+    (Join.seam, 0, 100.0, 0.0, Advice.seam_ahead),
+    (Join.seam, 0, 200.0, 100.0, Advice.seam_ahead),
+    (Join.fold, 1, 100.0, 0.0, Advice.fold_ahead),
+    (Join.fold, 1, 0.0, -100.0, Advice.fold_ahead),
+    (Join.fold, -1, 0.0, 100.0, Advice.fold_ahead),
+    (Join.fold, -1, 100.0, -100.0, Advice.fold_ahead),
+  )
+
+  // Both panels have the same strides but not the same stripes, and the magpie is out of range.
+  var on = Blanket { ..bare_blanket(), length: 3200.0 }
+  on.cloth.panels.push(Panel { tartan: check(50), grain: :straight, join, start: 700, lean })
+  on.things[0].center.x = 3000.0
+
+  // It waits where three and a half seconds of the stride will bring it 110 mm from the join.
+  side = each(-1.0, 1.0)
+  start = Vector { x: 700.0 + side * (110.0 + 1.75 * x), y: side * 1.75 * y }
+  var game = Game(on)
+  hold(edit game, (start.x - 200.0) / 4.0, start.y / 4.0, 480)
+  hold(edit game, 0.0, 0.0, 120)
+  var heard = List<Advice>()
+  while heard.last() != :crossing or not heard.any(told => told.title == "Cruising") {
+    hold(edit game, -side * x, -side * y, 1)
+    heard.push(advice_for(game))
+    expect heard.size < 400
+  }
+
+  expect heard[heard.size - 2] == warning and not heard.has(:cruising)
+}
