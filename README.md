@@ -11,10 +11,6 @@ that time. Find those hidden strides, and creep across a picnic blanket while a 
 
 It's written in Stet. Stet's pages are experimental, and this one has only been tried in Chromium.
 
-## Open questions for the owner
-
-- Should the coach warn of a join that's behind or to one side? It only looks toward home.
-
 ## How to play
 
 - **Place the ring** with the mouse, a finger, the arrow keys or WASD. It's where you'll be in two
@@ -25,7 +21,10 @@ It's written in Stet. Stet's pages are experimental, and this one has only been 
 - **Pick your moment.** Setting off or stopping shows for two seconds, and a turn for up to three.
   So change stride while the magpie pecks, or behind a hat, a melon or a teapot. About three seconds
   in full view gets you caught, and suspicion fades while it sees nothing.
-- **Mind the joins.** A seam changes the repeat's length, and a fold turns it by 37°.
+- **Mind the joins.** A seam changes the repeat's length, and a fold turns it by 37°. While you're
+  cruising, the coach warns of a join that your stride is bringing you nearer to, from either side,
+  once the middle of your back is within 420 mm of it along the blanket's length. The hem is no
+  join.
 - **Get to the hedge.** You're home when the middle of your back reaches the home line, 140 mm short
   of the blanket's far end. The hedge hides every place on or past that line, and the magpie's light
   ends there. The leaves' ragged edge is only decoration. Skin in the hedge is never spotted, but it
@@ -98,6 +97,9 @@ it is. A stride is safe after three, since the body may need one to finish turni
   on or holding the same stride is safe at once, as far as the promises above go.
 - Proved: after three seconds of one clicked stride on one panel, with nothing in the way, the
   advice is no longer "In step", which asks the player to wait.
+- Proved: "Cruising" comes with a warning just when you're nearing a join within 420 mm, whichever
+  way you're going, and the warning names the kind of such a join. That there's never a second one
+  in range is tested on all 9,999 blankets.
 - Only tested: how long a step is, when a fly is in reach, that "Hidden" and "Cruising" do come, the
   rest of the advice, and that the page shows these figures and saves the right crossing.
 

@@ -1,5 +1,5 @@
 import test_tabs { BrowserTab, css, wait }
-import ./playing { aim, drawn_at, is_cloth_of, open_game, text_of }
+import ./playing { aim, drawn_at, is_cloth_of, open_game, open_title, text_of }
 import ./rules/blanket { Blanket }
 import ./rules/units { Vector }
 
@@ -59,4 +59,17 @@ test "a slanting cruise reaches the first fly" {
   // left.
   beneath = Blanket(1).cloth.color_at(Vector { x: 740.5, y: 277.5 }.in_specks())
   expect is_cloth_of(drawn_at(tab, 45.0, 112.0), beneath)
+}
+
+test "the coach warns of a seam on the way back to it" {
+  set_time_limit(2m)
+  tab = open_title()
+  tab.click("Blanket 2")
+  for (stride, frames) in [(260.0, 65), (0.0, 35), (-170.0, 16)] {
+    aim(tab, stride, 0.0)
+    wait(200ms * frames)
+  }
+
+  expect text_of(tab, ".advice > *")
+    == "Cruising|There's a seam ahead, with a new speed past it. Cross it unwatched."
 }

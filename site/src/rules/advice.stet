@@ -2,10 +2,10 @@
 import ./anatomy { spots }
 import ./cloth { Join, Panel }
 import ./game { Game }
-import ./units { Vector, specks_per_mm }
+import ./units { specks_per_mm }
 
-// A join is mentioned when it's this many millimeters ahead.
-const warning_distance = 420.0
+// A join is mentioned from this many millimeters away, measured along the blanket's length.
+const warning_distance = 420
 
 pub type Tone = calm | safe | wary
 
@@ -27,8 +27,7 @@ spec fn gap_to_join(panel: Panel, x: Int, y: Int) -> Int {
   3 * panel.start * specks_per_mm + panel.lean * y - 3 * x
 }
 
-// Whether the middle of the back is within 420 mm of a panel's join, and the stride narrows the
-// gap.
+// Whether the middle of the back is within 420 mm of a panel's join, and the stride narrows that.
 spec fn is_nearing(game: Game, panel: Panel) -> Bool {
   (here, pace) = (game.pose().place, game.stride.velocity)
   gap = gap_to_join(panel, here.x, here.y)
@@ -98,9 +97,9 @@ fn is_astride_a_join(game: Game) -> Bool {
   })
 }
 
+// Joins are too far apart for two to be in range at once.
 fn join_ahead(game: Game) -> Join? {
-  if game.stride.velocity.x <= 0 { return none }
-  ahead = game.pose().place.plus(Vector { x: warning_distance }.in_specks())
-  number = game.blanket.cloth.panel_number_at(ahead)
-  if number == game.panel_number() { none } else { game.blanket.cloth.panels[number].join }
+  (here, velocity) = (game.pose().place, game.stride.velocity)
+  panels = game.blanket.cloth.panels
+  panels.first_where(panel => panel.is_join_ahead(here, velocity, warning_distance))?.join
 }

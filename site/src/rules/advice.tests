@@ -1,6 +1,7 @@
 import ./blanket { Blanket, Number }
 import ./cloth { Panel }
 import ./samples { bare_blanket, check, hold }
+import ./units { Vector }
 
 test "the advice follows a walk up to a seam and over it" {
   var on = bare_blanket()
@@ -138,4 +139,17 @@ test "a cruise that runs into a join was warned until then, from either side and
   }
 
   expect heard[heard.size - 2] == warning and not heard.has(:cruising)
+}
+
+// The middle of the back stays within 320 mm of the blanket's middle line.
+test "on every blanket, no place that can be walked to is in range of two joins" {
+  set_time_limit(2m)
+  for number in 1..=9999 {
+    panels = Blanket(number).cloth.panels
+    for index in 2..panels.size {
+      (one, next) = (panels[index - 1], panels[index])
+      narrowest = F64(next.start - one.start) - F64((next.lean - one.lean).abs()) * 320.0 / 3.0
+      expect narrowest > 2.0 * F64(warning_distance)
+    }
+  }
 }

@@ -18,8 +18,20 @@ pub type Join = hem | seam | fold
 // `lean` for every three to the right.
 pub data Panel { tartan: Tartan, grain: Grain, join: Join, start: Int, lean: Int = 0 }
 
-fn Panel.has_begun(self, point: Point) -> Bool {
-  3 * (point.x - @start * specks_per_mm) >= @lean * point.y
+// How far a point is past the join, along the blanket's length, in thirds of a speck.
+fn Panel.thirds_past_join(self, point: Point) -> Int {
+  3 * (point.x - @start * specks_per_mm) - @lean * point.y
+}
+
+fn Panel.has_begun(self, point: Point) -> Bool { @thirds_past_join(point) >= 0 }
+
+// Whether a point is within this many millimeters of the join, on either side, and moving closer.
+pub fn Panel.is_join_ahead(self, point: Point, velocity: Point, distance: Int) -> Bool {
+  past = @thirds_past_join(point)
+  change = 3 * velocity.x - @lean * velocity.y
+  @join != :hem
+    and past.abs() <= 3 * distance * specks_per_mm
+    and ((past < 0 and change > 0) or (past > 0 and change < 0))
 }
 
 fn Panel.crossing_at(self, point: Point) -> Crossing {

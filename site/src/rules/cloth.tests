@@ -37,6 +37,29 @@ test "on any blanket, each join has one panel just before it and the next just a
   }
 }
 
+test "a join is ahead from either side, but not when it's being left or followed, and a hem never is" {
+  [hem, seam, fold] = sample().panels else panic("the sample has three panels")
+  (on, back, right) = (at(1.0, 0.0), at(-1.0, 0.0), at(0.0, 1.0))
+  for (panel, place, velocity, is_ahead) in [
+    (seam, at(579.99, 0.0), on, false),
+    (seam, at(580.0, 0.0), on, true),
+    (seam, at(1000.0, 0.0), on, false),
+    (seam, at(1420.0, 0.0), back, true),
+    (seam, at(1420.01, 0.0), back, false),
+    (seam, at(900.0, 0.0), back, false),
+    (seam, at(900.0, 0.0), right, false),
+    (hem, at(300.0, 0.0), back, false),
+    // At y = 300 the fold is at x = 1,900.
+    (fold, at(1479.99, 300.0), right, false),
+    (fold, at(1480.0, 300.0), right, true),
+    (fold, at(1800.0, 300.0), at(-1.0, 3.0), false),
+    (fold, at(1800.0, 300.0), at(1.0, -4.0), false),
+    (fold, at(2000.0, 300.0), at(1.0, -4.0), true),
+  ] {
+    expect panel.is_join_ahead(place, velocity, 420) == is_ahead
+  }
+}
+
 test "each panel shows its own tartan" {
   places = [at(30.0, 30.0), at(30.0, -1.0), at(50.0, 50.0), at(1010.0, 10.0), at(1030.0, 30.0)]
   expect places.map(place => sample().color_at(place)) == [black, gray, white, black, white]
