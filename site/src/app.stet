@@ -5,10 +5,12 @@ import ./finish { Finish }
 import ./gauges { Coach, Lookout, Route }
 import ./help { Paused }
 import ./session
-import ./sound
+import ./sound { Speaker, WebAudio }
 import ./stage { Stage }
 import ./steering
 import ./title { Title }
+
+with Speaker = WebAudio {}
 
 task pause_on_leaving {
   loop {

@@ -12,13 +12,31 @@ var audio: AudioContext? = none
 // A note slides from one frequency to another, and starts `after` this many seconds.
 data Note { from: F64, to: F64, after: F64 = 0.0, seconds: F64, volume: F64 = 0.12 }
 
+// The browser's sound is behind a port, so that a test can listen in its place.
+pub port Speaker {
+  wake()
+  play(cue: Cue)
+}
+
 pub fn toggle() { @choice.set(not @is_muted) }
 
 pub fn play(cue: Cue) {
   if @is_muted { return }
-  if @audio is none and window.supports("AudioContext") { @audio = AudioContext() }
-  context = @audio else return
-  for note in notes_for(cue) { sound_note(context, note, cue is :chatter | :caught) }
+  Speaker.wake()
+  Speaker.play(cue)
+}
+
+pub data WebAudio {}
+
+pub WebAudio is Speaker {
+  fn wake(self) {
+    if sound.audio is none and window.supports("AudioContext") { sound.audio = AudioContext() }
+  }
+
+  fn play(self, cue: Cue) {
+    context = sound.audio else return
+    for note in notes_for(cue) { sound_note(context, note, cue is :chatter | :caught) }
+  }
 }
 
 fn notes_for(cue: Cue) -> List<Note> {
