@@ -4,6 +4,7 @@ import ./art/camera { Camera, Screen }
 import ./art/plaid
 import ./art/scene
 import ./session
+import ./sound
 import ./steering
 
 // A hidden tab gets no frames, so a long gap counts as a short one.
@@ -21,6 +22,9 @@ fn follower() -> Camera {
 }
 
 fn animate(canvas: HTMLCanvasElement) {
+  // A browser may refuse to start sound from a frame, so that's always left to a press.
+  claim never uses sound.Speaker.wake
+
   pen = canvas.get_context("2d") else return
   twill = plaid.make_twill(pen)
   var last_frame = await Window.next_frame()
