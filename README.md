@@ -38,6 +38,10 @@ Getting home can win three medals, which are kept in the browser with your best 
 9,999 blankets, each made from its number, and the first five are lessons. `?blanket=77` links to
 one. The game doesn't promise that every medal can be won on all of them.
 
+The sound starts, or wakes if the browser has put it to sleep, during the click, tap or key press
+that begins a crossing, carries on from a pause or turns the sound on. That makes no noise, so a
+note that was due or still ringing while it slept is dropped. Muted, it isn't started at all.
+
 ## The rules that it keeps
 
 **Every skin patch shows exactly the color that lay under it 120 ticks earlier.** A patch is a small
@@ -106,12 +110,16 @@ it is. A stride is safe after three, since the body may need one to finish turni
 The proofs are about calls that return, and don't rule out a panic, as a place too far away to count
 in whole numbers would cause. Each index and sum that isn't proved safe is checked at run time.
 
-It's proved that a steering key never stops, pauses, mutes or starts over, on any keyboard layout.
-Nothing else about drawing or input is proved. Page tests play with a mouse, keys and a finger, and
-read back the figures and the canvas: every panel of the cloth, the skin, the ring, the magpie's
-light, the trail and the replay. Eight blankets are tested to be crossable with no suspicion at all,
-and all 9,999 to have room to walk between their things. The tests check when each sound is due, but
-not how it sounds.
+It's proved that a steering key never stops, pauses, mutes or starts over, on any keyboard layout,
+and that no frame asks for the sound to start. Nothing else about drawing, sound or input is proved.
+Page tests play with a mouse, keys and a finger, and read back the figures and the canvas: every
+panel of the cloth, the skin, the ring, the magpie's light, the trail and the replay. Eight blankets
+are tested to be crossable with no suspicion at all, and all 9,999 to have room to walk between
+their things.
+
+The tests check when each sound is due and, with a fake speaker, which presses start it and that
+muted is silent. They don't check how it sounds, or that a browser really starts it. That has been
+tried by hand in Chromium, and not in Safari.
 
 ## The code
 

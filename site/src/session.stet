@@ -33,6 +33,7 @@ pub var replayed_tick = 0
 var spare_ticks = 0.5
 
 pub fn begin(number: Number) {
+  sound.wake()
   reset(number, :playing)
   router.replace("?blanket={number}")
 }
@@ -47,7 +48,9 @@ pub fn pause() {
 }
 
 pub fn resume() {
-  if @phase == :paused { @phase = :playing }
+  if @phase != :paused { return }
+  sound.wake()
+  @phase = :playing
 }
 
 pub fn show_title() {

@@ -6,37 +6,64 @@ import ./rules/cues { Cue }
 live choice = storage.slot("chameleon-muted", false)
 pub live is_muted = @choice.value
 
-// A browser allows sound only after a click or a key press, so this is made for the first note.
-var audio: AudioContext? = none
+// Every note goes to the speaker by way of `outlet`.
+data Audio { context: AudioContext, outlet: GainNode }
+
+var audio: Audio? = none
 
 // A note slides from one frequency to another, and starts `after` this many seconds.
 data Note { from: F64, to: F64, after: F64 = 0.0, seconds: F64, volume: F64 = 0.12 }
 
 // The browser's sound is behind a port, so that a test can listen in its place.
 pub port Speaker {
+  is_awake() -> Bool
   wake()
   play(cue: Cue)
 }
 
-pub fn toggle() { @choice.set(not @is_muted) }
+pub fn toggle() {
+  @choice.set(not @is_muted)
+  wake()
+}
 
+// A browser may only let sound start during a click, a tap or a key press, so call this from one.
+pub fn wake() {
+  if not @is_muted and not Speaker.is_awake() { Speaker.wake() }
+}
+
+// A sleeping speaker would save its notes up, and play them all at once when it woke.
 pub fn play(cue: Cue) {
-  if @is_muted { return }
-  Speaker.wake()
-  Speaker.play(cue)
+  if not @is_muted and Speaker.is_awake() { Speaker.play(cue) }
 }
 
 pub data WebAudio {}
 
 pub WebAudio is Speaker {
+  fn is_awake(self) -> Bool { sound.audio is some(made) and made.context.state == :running }
+
   fn wake(self) {
-    if sound.audio is none and window.supports("AudioContext") { sound.audio = AudioContext() }
+    if not window.supports("AudioContext") { return }
+    context = sound.audio?.context else AudioContext()
+
+    // A new outlet cuts off the rest of any note that was sounding when it fell asleep.
+    if sound.audio is some(made) { made.outlet.disconnect() }
+    outlet = GainNode(context)
+    outlet.connect(context.destination)
+    sound.audio = Audio { context, outlet }
+    resume(context)
   }
 
   fn play(self, cue: Cue) {
-    context = sound.audio else return
-    for note in notes_for(cue) { sound_note(context, note, cue is :chatter | :caught) }
+    made = sound.audio else return
+    for note in notes_for(cue) { sound_note(made, note, cue is :chatter | :caught) }
   }
+}
+
+// A browser that refuses may fail or may never answer. Either way, the next press asks again.
+action resume(context: AudioContext) {
+  restart if running
+
+  await context.resume() catch _ {}
 }
 
 fn notes_for(cue: Cue) -> List<Note> {
@@ -63,7 +90,8 @@ fn rattle(count: Size) -> List<Note> {
   })
 }
 
-fn sound_note(context: AudioContext, note: Note, is_harsh: Bool) {
+fn sound_note(through: Audio, note: Note, is_harsh: Bool) {
+  context = through.context
   start = context.current_time + note.after
   end = start + note.seconds
   tone = OscillatorNode(context, type: if is_harsh { :sawtooth } else { :triangle })
@@ -73,7 +101,7 @@ fn sound_note(context: AudioContext, note: Note, is_harsh: Bool) {
   volume.gain.set_value_at_time(note.volume, start)
   volume.gain.exponential_ramp_to_value_at_time(0.001, end)
   tone.connect(volume)
-  volume.connect(context.destination)
+  volume.connect(through.outlet)
   tone.start(start)
   tone.stop(end)
 }

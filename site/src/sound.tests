@@ -4,6 +4,7 @@ import ./playing { aim, open_game, open_title, text_of }
 type FakeSpeaker { is_running: Bool = false, heard: List<Cue> = [] }
 
 FakeSpeaker is Speaker {
+  fn is_awake(self) -> Bool { @is_running }
   fn wake(edit self) { @is_running = true }
   fn play(edit self, cue: Cue) { @heard.push(cue) }
 }
@@ -61,7 +62,11 @@ test "each way out of a pause and into a crossing wakes a sound that the browser
     Speaker.is_running = false
     match way {
       "Carry on" | "Start over" => tab.click(way)
-      "outside" => aim(tab, -440.0, 0.0)
+      "outside" => {
+        tab.point_at(css("dialog"), -40.0, 40.0)
+        tab.pointer_down()
+        tab.pointer_up()
+      }
       else => tab.press(way)
     }
 
