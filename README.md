@@ -42,6 +42,31 @@ The sound starts, or wakes if the browser has put it to sleep, during the click,
 that begins a crossing, carries on from a pause or turns the sound on. That makes no noise, so a
 note that was due or still ringing while it slept is dropped. Muted, it isn't started at all.
 
+## Two magpies
+
+The title offers "One magpie", the default, and "Two magpies". The choice applies to every way of
+starting, and lasts until it's changed. `?blanket=77&magpies=2` links to such a crossing, and any
+other value means one. The blanket is the same either way.
+
+- **The mate's beat** is the first magpie's, 140 ticks late, so their watches overlap. It preens
+  instead of pecking, and begins by preening, facing you. Between one watch and the next there's
+  always a lull of at least three seconds, in which neither bird watches.
+- **Its perch** is the center of a teapot, melon or hat. At the start, and each time it looks away,
+  it picks the one that's nearest, along the blanket's length, to where 200 more ticks of your
+  stride would put you, ignoring obstacles. A tie goes to the one nearer the hedge. It flies there
+  in 80 ticks, or stays if it's there already.
+- **Its sight** is the first's. It sees over its own perch, though not under it, and that perch
+  still blocks the first's view. Each bird stares only at skin that it spotted itself.
+- **Suspicion** is one bar. A patch is spotted if either bird sees it, and counts once if both do.
+  The bird that spotted you in the last tick pounces, or the first if both did.
+- **Each has its own light** and dashed warning, and a place looks lit if either can see it. The
+  lookout and the look-up sound treat them as one watch. A bird that's off the screen or behind a
+  panel gets a marker, which points to it and shows whether it's watching.
+- **Two for joy** is a fourth medal, for getting home within par with suspicion never past 20%, in
+  one crossing. Par is a second for each 50 mm of the blanket's length, and equalling it counts.
+- **Records** against two are kept apart from those against one, and a crossing against either never
+  changes the other's. Those that were saved before there was a choice count as against one.
+
 ## The rules that it keeps
 
 **Every skin patch shows exactly the color that lay under it 120 ticks earlier.** A patch is a small
