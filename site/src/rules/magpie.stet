@@ -1,20 +1,29 @@
 // The magpie's round: it pecks at a dish, looks up and watches, and flies to a dish further on.
+// Its mate keeps the same beat a little later, but preens, and perches on the tall things.
 import math { pi, tau }
 import ./blanket { Blanket }
+import ./picnic { Thing }
 import ./sight { Gaze }
 import ./units { Vector, ticks_per_second }
 
 const flight_ticks = 80
 
-// It looks for a dish this many millimeters beyond where the chameleon will be after this many
-// ticks, so that it can't simply be outrun.
+// The first looks for a dish this many millimeters beyond where the chameleon will be after this
+// many ticks, so that it can't simply be outrun. The mate looks as far into the future.
 const lead = 400.0
 const foresight = 200.0
 
-pub type Activity = pecking | watching | flying
+pub type Activity = pecking | preening | watching | flying
+
+// A bird looks up and away `lag` ticks after the first does.
+pub table Role | lag: Int | at_rest: Activity {
+  first        | 0        | :pecking
+  mate         | 140      | :preening
+}
 
 // `ticks` counts from the start of the activity, which lasts for `duration`.
 pub data Magpie {
+  role: Role,
   activity: Activity,
   ticks: Int = 0,
   duration: Int,
@@ -32,15 +41,46 @@ fn pecking_ticks(on: Blanket) -> Int {
   ticks_per_second * (if on.number == 1 { 6 } else { 4 })
 }
 
-pub fn Magpie.new(on: Blanket, chameleon: Vector) -> Magpie {
-  perch = dish_ahead(on, chameleon)
+pub fn Magpie.new(on: Blanket, chameleon: Vector, role: Role = :first) -> Magpie {
+  perch = perch_for(role, on, chameleon)
   facing = (chameleon - perch).angle()
-  Magpie { activity: :pecking, duration: pecking_ticks(on), facing, perch, last_perch: perch }
+  duration = pecking_ticks(on) + role.lag
+  Magpie { role, activity: role.at_rest, duration, facing, perch, last_perch: perch }
+}
+
+fn perch_for(role: Role, on: Blanket, chameleon: Vector) -> Vector {
+  match role {
+    :first => dish_ahead(on, chameleon)
+    :mate => tall_thing_nearest(on, chameleon).center
+  }
 }
 
 fn dish_ahead(on: Blanket, chameleon: Vector) -> Vector {
   dishes = on.things.filter(thing => not thing.kind.is_tall).map(dish => dish.center)
   dishes.first_where(dish => dish.x >= chameleon.x + lead) else dishes[dishes.size - 1]
+}
+
+// This measures in whole specks, so that rounding can't settle a tie.
+fn tall_thing_nearest(on: Blanket, chameleon: Vector) -> Thing {
+  claim any thing in on.things { identical(thing, result) }
+  claim result.kind is :teapot | :melon | :hat
+
+  // No other is nearer along the blanket's length, or as near and closer to the hedge.
+  claim every other in on.things {
+    (here, chosen) = (chameleon.in_specks().x, result.center.in_specks().x)
+    rival = other.center.in_specks().x
+    if other.kind is :teapot | :melon | :hat {
+      (chosen - here).abs() < (rival - here).abs()
+        or ((chosen - here).abs() == (rival - here).abs() and chosen >= rival)
+    }
+  }
+
+  nearest = on.things.filter(thing => thing.kind.is_tall).min_by(thing => {
+    along = thing.center.in_specks().x
+    ((along - chameleon.in_specks().x).abs(), -along)
+  })
+
+  nearest else panic("every blanket has a teapot")
 }
 
 pub fn Magpie.progress(self) -> F64 { F64(@ticks) / F64(@duration) }
@@ -77,14 +117,14 @@ pub fn Magpie.tick(edit self, on: Blanket, chameleon: Vector, velocity: Vector, 
 fn Magpie.begin_next(edit self, on: Blanket, expected: Vector) {
   @ticks = 0
   match @activity {
-    :pecking => (@activity, @duration) = (:watching, watching_ticks(on))
-    :flying => (@activity, @duration) = (:pecking, pecking_ticks(on))
+    :pecking | :preening => (@activity, @duration) = (:watching, watching_ticks(on))
+    :flying => (@activity, @duration) = (@role.at_rest, pecking_ticks(on))
     :watching => {
-      (@last_perch, @perch) = (@perch, dish_ahead(on, expected))
+      (@last_perch, @perch) = (@perch, perch_for(@role, on, expected))
 
       // It looks away for just as long whether or not it moves, so the player can learn the beat.
       (@activity, @duration) = if @perch == @last_perch {
-        (:pecking, flight_ticks + pecking_ticks(on))
+        (@role.at_rest, flight_ticks + pecking_ticks(on))
       } else {
         (:flying, flight_ticks)
       }

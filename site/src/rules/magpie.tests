@@ -1,9 +1,10 @@
 import ./blanket { Number }
+import ./units { Point }
 
 const near_start = Vector { x: 200.0 }
 
-fn after(ticks: Int, on: Blanket, chameleon: Vector) -> Magpie {
-  var bird = Magpie(on, near_start)
+fn after(ticks: Int, on: Blanket, chameleon: Vector, role: Role = :first) -> Magpie {
+  var bird = Magpie(on, near_start, role: role)
   for _ in 0..ticks { bird.tick(on, chameleon, Vector {}, false) }
   bird
 }
@@ -18,9 +19,9 @@ test "it pecks for four seconds, watches for five, and flies on only if the cham
   expect after(620, on, further).place().x == 1620.0
 }
 
-test "the countdown ends just as it looks up or away" (number: Number, speed: u8) {
+test "the countdown ends just as it looks up or away" (number: Number, speed: u8, role: Role) {
   on = Blanket(number)
-  var bird = Magpie(on, near_start)
+  var bird = Magpie(on, near_start, role: role)
   for tick in 0..1500 {
     before = copy bird
     bird.tick(on, Vector { x: F64(tick * speed) / 100.0 }, Vector { x: F64(speed) / 100.0 }, false)
@@ -59,4 +60,56 @@ test "it's careless on the first blanket, and keener from the last lesson on" {
 test "it watches from the dish that it has flown to" {
   bird = after(860, Blanket(2), Vector { x: 900.0 })
   expect bird.gaze().is_watching and bird.gaze().eye == Vector { x: 1620.0, y: 184.0 }
+}
+
+test "the mate preens, keeps the beat 140 ticks late, and flies only to a new perch" {
+  on = Blanket(2)
+  further = Vector { x: 900.0 }
+  expect [0, 379, 380, 679, 680, 759, 760, 999, 1000].map(ticks => {
+    after(ticks, on, further, role: :mate).activity
+  })
+    == [
+      :preening, :preening, :watching, :watching, :flying, :flying, :preening, :preening, :watching,
+    ]
+  expect [680, 999, 1000].map(ticks => after(ticks, on, near_start, role: :mate).activity)
+    == [:preening, :preening, :watching]
+  expect after(760, on, further, role: :mate).place().x == 960.0
+}
+
+test "on every blanket, the mate begins on the first tall thing, facing the chameleon" {
+  for number in 1..=9999 {
+    on = Blanket(number)
+    mate = Magpie(on, near_start, role: :mate)
+    expect on.things.any(thing => thing.kind.is_tall and thing.center == mate.place())
+    expect mate.place().x == 520.0
+    expect Vector.toward(mate.facing).dot(near_start - mate.place())
+      > 0.999 * near_start.distance_to(mate.place())
+  }
+}
+
+// The tall things are 440 mm apart from x = 520, so 740 is halfway between the first two.
+test "the mate goes by where the stride leads, and a tie goes to the perch nearer the hedge" {
+  on = Blanket(2)
+  waiting = after(679, on, near_start, role: :mate)
+  for pace in -1600..=1600 by 7 {
+    for (specks_short, chosen) in [(0, 960.0), (1, 520.0)] {
+      var mate = copy waiting
+      here = Point { x: 740 * 600 - 200 * pace - specks_short, y: 300 * 600 }
+      mate.tick(on, here.in_mm(), Point { x: pace }.in_mm(), false)
+      expect mate.perch.x == chosen
+    }
+  }
+}
+
+test "the mate sees over its own perch but not under it, and that perch blocks the first's view" {
+  on = Blanket(2)
+  melon = Vector { x: 520.0, y: 154.0 }
+  mate = Gaze { ..after(380, on, near_start, role: :mate).gaze(), facing: pi }
+  expect mate.eye == melon
+  expect [0.0, 59.0, 61.0, 300.0].map(x => mate.can_see(melon - Vector { x }, on))
+    == [false, false, true, true]
+
+  dish = after(380, on, near_start).place()
+  first = Gaze { eye: dish, facing: (melon - dish).angle(), is_watching: true }
+  expect [0.5, 1.5].map(share => first.can_see(dish + (melon - dish) * share, on)) == [true, false]
 }
