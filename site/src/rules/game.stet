@@ -2,7 +2,7 @@
 import ./blanket { Blanket }
 import ./body { Pose }
 import ./cloth { Panel }
-import ./magpie { Magpie }
+import ./magpie { Magpie, Magpies }
 import ./sight { Suspicion, pounce_at }
 import ./skin { Patch, Skin }
 import ./stride { Repeats, Stride }
@@ -15,12 +15,26 @@ const tongue_length = 125.0
 
 pub type Outcome = creeping | home | caught
 
-// `mismatched` counts the patches that were wrong, and `spotted` those that the magpie saw.
+// `mismatched` counts the patches that were wrong, and `spotted` those that either bird saw.
 pub data Moment {
   magpie: Magpie,
+  mate: Magpie? = none,
   suspicion: Suspicion = 0,
   mismatched: Size = 0,
   spotted: Size = 0,
+}
+
+pub fn Moment.birds(self) -> List<Magpie> {
+  if @mate is some(mate) { [@magpie, mate] } else { [@magpie] }
+}
+
+pub fn Moment.is_watched(self) -> Bool {
+  @magpie.activity == :watching or (@mate is some(mate) and mate.activity == :watching)
+}
+
+spec fn is_in_sight(moment: Moment, patch: Patch, on: Blanket) -> Bool {
+  moment.magpie.gaze().can_see(patch.place.in_mm(), on)
+    or (moment.mate is some(mate) and mate.gaze().can_see(patch.place.in_mm(), on))
 }
 
 pub data Cruise { panel_number: Size, repeats: Repeats }
@@ -28,6 +42,7 @@ pub data Meal { fly: Vector, tick: Size }
 
 pub type Game {
   pub readonly blanket: Blanket,
+  pub readonly magpies: Magpies,
   pub readonly skin: Skin,
   pub readonly moments: List<Moment>,
   pub readonly stride: Stride = Stride {},
@@ -36,6 +51,7 @@ pub type Game {
   pub readonly outcome: Outcome = :creeping,
 }
   claim @moments.size == @skin.poses.size
+  claim every moment in @moments { (moment.mate is none) == (@magpies == :one) }
   claim if @outcome == :caught { @moments[@moments.size - 1].suspicion == pounce_at }
 
   // From the start, suspicion has risen by the patches that were spotted and by nothing else.
@@ -62,12 +78,14 @@ spec fn follows_from(before: Moment, after: Moment) -> Bool {
     }
 }
 
-pub fn Game.new(take on: Blanket) -> Game {
+pub fn Game.new(take on: Blanket, magpies: Magpies = :one) -> Game {
+  claim result.magpies == magpies
   claim result.now().suspicion == 0
 
   start = Vector { x: 200.0 }
-  moments: List<Moment> = [Moment { magpie: Magpie(on, start) }]
-  Game { blanket: on, skin: Skin(Pose { place: start.in_specks() }), moments }
+  mate = if magpies == :two { some(Magpie(on, start, role: :mate)) } else { none }
+  moments: List<Moment> = [Moment { magpie: Magpie(on, start), mate }]
+  Game { blanket: on, magpies, skin: Skin(Pose { place: start.in_specks() }), moments }
 }
 
 pub fn Game.ticks(self) -> Size { @moments.size - 1 }
@@ -80,7 +98,7 @@ pub fn Game.patches_at(self, tick: Size) -> List<Patch> { @skin.patches_at(@blan
 // Plays one tick, with the player aiming this far from the chameleon.
 pub fn Game.tick(edit self, aim: Vector) {
   claim if old @outcome != :creeping { identical(self, old self) }
-  claim identical(@blanket, old @blanket)
+  claim identical(@blanket, old @blanket) and @magpies == old @magpies
 
   // A tick adds one pose and one moment, and never rewrites the past.
   claim if old @outcome == :creeping {
@@ -111,8 +129,14 @@ pub fn Game.tick(edit self, aim: Vector) {
   // So is the count that suspicion rises by.
   claim if old @outcome == :creeping {
     @now().spotted == @patches_at(@ticks()).count(patch => {
-      patch.shown != patch.beneath and @now().magpie.gaze().can_see(patch.place.in_mm(), @blanket)
+      patch.shown != patch.beneath and is_in_sight(@now(), patch, @blanket)
     })
+  }
+
+  // What the first magpie does follows from itself and the chameleon, as if it were alone.
+  claim if old @outcome == :creeping {
+    (here, pace) = (@pose().place.in_mm(), @stride.velocity.in_mm())
+    identical(@now().magpie, (old @now().magpie).after(@blanket, here, pace, @patches_at(@ticks())))
   }
 
   // Skin that has reached the hedge, 140 mm short of the far end, is never held against the player.
@@ -122,18 +146,18 @@ pub fn Game.tick(edit self, aim: Vector) {
     })
   }
 
-  // It never costs more than the patches that show, and nothing while the magpie looks away.
+  // It never costs more than the patches that show, and nothing while no bird is watching.
   claim @now().suspicion <= old @now().suspicion + @now().mismatched
-  claim if @now().magpie.activity != :watching { @now().suspicion <= old @now().suspicion }
+  claim if not @now().is_watched() { @now().suspicion <= old @now().suspicion }
 
   claim if @now().suspicion > old @now().suspicion {
     any patch in @patches_at(@ticks()) {
-      patch.shown != patch.beneath and @now().magpie.gaze().can_see(patch.place.in_mm(), @blanket)
+      patch.shown != patch.beneath and is_in_sight(@now(), patch, @blanket)
     }
   }
 
   // Nobody is caught by a magpie that has its head down or is in the air.
-  claim if old @outcome == :creeping and @outcome == :caught { @now().magpie.activity == :watching }
+  claim if old @outcome == :creeping and @outcome == :caught { @now().is_watched() }
 
   // Reaching the hedge wins, even in the tick that would have been caught.
   claim if old @outcome == :creeping {
@@ -161,11 +185,15 @@ pub fn Game.tick(edit self, aim: Vector) {
 }
 
 fn next_moment(before: Moment, on: Blanket, pose: Pose, pace: Stride, patches: [Patch]) -> Moment {
-  var bird = before.magpie
+  (here, velocity) = (pose.place.in_mm(), pace.velocity.in_mm())
+  moved = Moment {
+    magpie: before.magpie.after(on, here, velocity, patches),
+    mate: before.mate.map(mate => mate.after(on, here, velocity, patches)),
+  }
+
   var suspicion: Suspicion = before.suspicion
-  bird.tick(on, pose.place.in_mm(), pace.velocity.in_mm(), before.spotted > 0)
-  spotted = sight.look(edit suspicion, bird.gaze(), patches, on)
-  Moment { magpie: bird, suspicion, mismatched: patches.count(it => it.is_mismatched()), spotted }
+  spotted = sight.look(edit suspicion, moved.birds().map(bird => bird.gaze()), patches, on)
+  Moment { ..moved, suspicion, mismatched: patches.count(it => it.is_mismatched()), spotted }
 }
 
 // The chameleon slides along an edge or round a thing, and stops if it's wedged between the two.

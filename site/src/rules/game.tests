@@ -1,7 +1,7 @@
 import ./anatomy
 import ./blanket { Number }
 import ./picnic { Thing }
-import ./samples { bare_blanket, check, hold }
+import ./samples { bare_blanket, check, hold, mate_at, played }
 
 test "a chameleon that stands still is never suspected" {
   var game = Game(Blanket(5))
@@ -86,7 +86,7 @@ test "patches that it can't see don't draw the magpie's eye" {
   hold(edit game, 50.0, 0.0, 539)
   var calm = copy game.moments[0].magpie
   for tick in 1..=539 {
-    calm.tick(on, game.skin.poses[tick].place.in_mm(), game.stride.velocity.in_mm(), false)
+    calm.tick(on, game.skin.poses[tick].place.in_mm(), game.stride.velocity.in_mm())
     expect game.moments[tick].magpie == calm
   }
 }
@@ -143,4 +143,89 @@ test "a head that's in the hedge still shows, but isn't spotted, so a last slow 
   expect game.outcome == :home and game.ticks() == 1168
   peak = game.moments.map(moment => moment.suspicion).max() else panic("a game has moments")
   expect (100.0 * F64(peak) / F64(pounce_at)).is_near(71.0, 1.0)
+}
+
+fn peak_of(game: Game) -> Int? { game.moments.map(moment => moment.suspicion).max() }
+
+// How many patches show, how many each bird sees, and how many are spotted.
+fn counts_at(game: Game, tick: Size) -> List<Int> {
+  moment = game.moments[tick]
+  seen = moment.birds().map(bird => {
+    Int(game.patches_at(tick).count(patch => bird.gaze().spots(patch, game.blanket)))
+  })
+
+  [moment.mismatched] + seen + [moment.spotted]
+}
+
+test "the mate's watches overlap the first's, and leave a lull of three seconds" {
+  game = played(6, :two, [(0.0, 1500)])
+  hat = Thing { kind: :hat, center: Vector { x: 520.0, y: 158.0 } }
+  expect game.blanket.things.has(hat) and peak_of(game) == 0
+  for tick, moment in game.moments {
+    expect moment.magpie.gaze().is_watching == (tick is 240..=599 | 920..=1279)
+    expect mate_at(game, tick).gaze().is_watching == (tick is 380..=739 | 1060..=1419)
+    expect moment.is_watched() == (tick is 240..=739 | 920..=1419)
+    expect mate_at(game, tick).place() == hat.center
+  }
+}
+
+test "a dash as the first magpie looks away is seen by its mate" {
+  dash = [(0.0, 540), (300.0, 60), (0.0, 300)]
+  game = played(1, :two, dash)
+  for tick, moment in game.moments {
+    expect (moment.spotted > 0) == (tick is 541..=679) and not moment.magpie.is_alarmed
+    expect mate_at(game, tick).is_alarmed == (tick is 541..=679)
+  }
+
+  expect game.moments[679].suspicion == 54_194 and peak_of(game) == 54_194
+  expect peak_of(played(1, :one, dash)) == 0
+}
+
+test "the mate sees all the skin that its melon hides from the first" {
+  creep = [(0.0, 380), (60.0, 400)]
+  (game, alone) = (played(2, :two, creep), played(2, :one, creep))
+  melon = Thing { kind: :melon, center: Vector { x: 520.0, y: 154.0 } }
+  expect game.blanket.things.has(melon) and mate_at(game, 450).place() == melon.center
+  expect counts_at(game, 450) == [500, 106, 500, 500]
+  expect game.outcome == :caught and game.ticks() == 575
+  expect counts_at(alone, 450) == [500, 106, 106]
+  expect alone.outcome == :creeping and alone.ticks() == 780
+}
+
+test "a patch that both birds see counts once" {
+  game = played(2, :two, [(260.0, 460), (0.0, 4)])
+  expect counts_at(game, 464) == [308, 194, 280, 308]
+  expect game.now().suspicion == game.moments[463].suspicion + 308
+}
+
+test "the mate flies on to the perch that a stride leads to" {
+  game = played(2, :two, [(315.0, 160), (260.0, 360), (315.0, 240), (170.0, 1000)])
+  expect [679, 680, 759, 760].map(tick => mate_at(game, tick).activity)
+    == [:watching, :flying, :flying, :preening]
+  hat = Thing { kind: :hat, center: Vector { x: 2280.0, y: 141.0 } }
+  expect game.blanket.things.has(hat) and mate_at(game, 760).place() == hat.center
+  expect game.outcome == :home and game.ticks() == 1346 and peak_of(game) == 10_794
+}
+
+test "with a mate beside it, the first magpie does just what it would alone" {
+  on = Blanket(each(1, 2, 6, 77))
+  var game = Game(on, magpies: :two), alone = Game(on)
+
+  // It shows briefly as the first's watch begins, and again from when the mate's does.
+  (first_look, aside) = (game.now().magpie.duration, each(-90.0, 90.0))
+  for (x, y, ticks) in [
+    (0.0, 0.0, first_look - 110),
+    (70.0, aside, 10),
+    (0.0, 0.0, 240),
+    (90.0, aside, 500),
+  ] {
+    hold(edit game, x, y, ticks)
+    hold(edit alone, x, y, ticks)
+  }
+
+  expect game.moments.any(moment => moment.mate?.is_alarmed == true)
+  for tick, moment in game.moments {
+    expect moment.magpie == alone.moments[tick].magpie
+    expect alone.moments[tick].spotted <= moment.spotted <= moment.mismatched
+  }
 }

@@ -4,6 +4,7 @@ import math { pi, tau }
 import ./blanket { Blanket }
 import ./picnic { Thing }
 import ./sight { Gaze }
+import ./skin { Patch }
 import ./units { Vector, ticks_per_second }
 
 const flight_ticks = 80
@@ -13,6 +14,12 @@ const flight_ticks = 80
 const lead = 400.0
 const foresight = 200.0
 
+// How many birds a crossing is against.
+pub table Magpies | title: Str {
+  one             | "One magpie"
+  two             | "Two magpies"
+}
+
 pub type Activity = pecking | preening | watching | flying
 
 // A bird looks up and away `lag` ticks after the first does.
@@ -21,7 +28,8 @@ pub table Role | lag: Int | at_rest: Activity {
   mate         | 140      | :preening
 }
 
-// `ticks` counts from the start of the activity, which lasts for `duration`.
+// `ticks` counts from the start of the activity, which lasts for `duration`. A bird is alarmed if
+// it spotted some skin itself, in the last tick.
 pub data Magpie {
   role: Role,
   activity: Activity,
@@ -30,6 +38,7 @@ pub data Magpie {
   facing: F64,
   perch: Vector,
   last_perch: Vector,
+  is_alarmed: Bool = false,
 }
 
 // The magpie on the first blanket is greedy and careless, and after the lessons it's keener.
@@ -99,15 +108,33 @@ pub fn Magpie.ticks_to_change(self, on: Blanket) -> Int {
   @duration - @ticks + (if @activity == :flying { pecking_ticks(on) } else { 0 })
 }
 
+// The bird a tick later, once it has moved and looked. It takes no notice of the other bird.
+pub fn Magpie.after(
+  self,
+  on: Blanket,
+  chameleon: Vector,
+  velocity: Vector,
+  patches: [Patch],
+) -> Magpie {
+  claim result.is_alarmed == any patch in patches {
+    patch.shown != patch.beneath and result.gaze().can_see(patch.place.in_mm(), on)
+  }
+
+  var bird = copy self
+  bird.tick(on, chameleon, velocity)
+  gaze = bird.gaze()
+  Magpie { ..bird, is_alarmed: patches.any(patch => gaze.spots(patch, on)) }
+}
+
 // It stares at the chameleon while it's alarmed, and otherwise scans that part of the blanket.
-pub fn Magpie.tick(edit self, on: Blanket, chameleon: Vector, velocity: Vector, is_alarmed: Bool) {
+pub fn Magpie.tick(edit self, on: Blanket, chameleon: Vector, velocity: Vector) {
   @ticks += 1
   if @ticks == @duration { @begin_next(on, chameleon + velocity * foresight) }
 
   at_chameleon = (chameleon - @perch).angle()
   goal = match @activity {
     :flying => (@perch - @last_perch).angle()
-    :watching if not is_alarmed => at_chameleon + 0.75 * (tau * @progress()).sin()
+    :watching if not @is_alarmed => at_chameleon + 0.75 * (tau * @progress()).sin()
     else => at_chameleon
   }
 

@@ -5,7 +5,7 @@ const near_start = Vector { x: 200.0 }
 
 fn after(ticks: Int, on: Blanket, chameleon: Vector, role: Role = :first) -> Magpie {
   var bird = Magpie(on, near_start, role: role)
-  for _ in 0..ticks { bird.tick(on, chameleon, Vector {}, false) }
+  for _ in 0..ticks { bird.tick(on, chameleon, Vector {}) }
   bird
 }
 
@@ -24,7 +24,7 @@ test "the countdown ends just as it looks up or away" (number: Number, speed: u8
   var bird = Magpie(on, near_start, role: role)
   for tick in 0..1500 {
     before = copy bird
-    bird.tick(on, Vector { x: F64(tick * speed) / 100.0 }, Vector { x: F64(speed) / 100.0 }, false)
+    bird.tick(on, Vector { x: F64(tick * speed) / 100.0 }, Vector { x: F64(speed) / 100.0 })
     has_changed = bird.gaze().is_watching != before.gaze().is_watching
     expect has_changed == (before.ticks_to_change(on) == 1)
     expect has_changed or bird.ticks_to_change(on) == before.ticks_to_change(on) - 1
@@ -33,10 +33,10 @@ test "the countdown ends just as it looks up or away" (number: Number, speed: u8
 
 test "an alarmed magpie keeps its eye on the chameleon" {
   on = Blanket(2)
-  var bird = after(240, on, near_start)
+  var bird = Magpie { ..after(240, on, near_start), is_alarmed: true }
   for tick in 0..299 {
     chameleon = near_start + Vector { x: F64(tick) }
-    bird.tick(on, chameleon, Vector { x: 1.0 }, true)
+    bird.tick(on, chameleon, Vector { x: 1.0 })
     expect bird.gaze().can_see(chameleon, Blanket { ..on, things: [] })
   }
 }
@@ -44,7 +44,7 @@ test "an alarmed magpie keeps its eye on the chameleon" {
 test "it flies further ahead of a chameleon that's moving fast" {
   on = Blanket(2)
   var bird = after(539, on, near_start)
-  bird.tick(on, Vector { x: 900.0 }, Vector { x: 2.5 }, false)
+  bird.tick(on, Vector { x: 900.0 }, Vector { x: 2.5 })
   expect bird.perch.x == 2060.0
 }
 
@@ -95,7 +95,7 @@ test "the mate goes by where the stride leads, and a tie goes to the perch neare
     for (specks_short, chosen) in [(0, 960.0), (1, 520.0)] {
       var mate = copy waiting
       here = Point { x: 740 * 600 - 200 * pace - specks_short, y: 300 * 600 }
-      mate.tick(on, here.in_mm(), Point { x: pace }.in_mm(), false)
+      mate.tick(on, here.in_mm(), Point { x: pace }.in_mm())
       expect mate.perch.x == chosen
     }
   }

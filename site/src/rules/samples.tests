@@ -1,7 +1,8 @@
 // Cloth and blankets that are simple enough to work out answers on by hand.
-import ./blanket { Blanket }
+import ./blanket { Blanket, Number }
 import ./cloth { Cloth, Grain, Panel }
 import ./game { Game }
+import ./magpie { Magpie, Magpies }
 import ./picnic { Thing }
 import ./tartan { Color, Stripe, Tartan }
 import ./units { Vector }
@@ -32,4 +33,15 @@ pub fn bare_blanket() -> Blanket {
 
 pub fn hold(edit game: Game, x: F64, y: F64, ticks: Int) {
   for _ in 0..ticks { game.tick(Vector { x, y }) }
+}
+
+// A new crossing, after walking straight ahead with each stride for its number of ticks.
+pub fn played(number: Number, magpies: Magpies, strides: [(F64, Int)]) -> Game {
+  var game = Game(Blanket(number), magpies: magpies)
+  for (stride, ticks) in strides { hold(edit game, stride, 0.0, ticks) }
+  game
+}
+
+pub fn mate_at(game: Game, tick: Size) -> Magpie {
+  game.moments[tick].mate else panic("this crossing is against one magpie")
 }

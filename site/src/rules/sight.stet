@@ -70,6 +70,11 @@ pub fn Gaze.can_see(self, place: Vector, on: Blanket) -> Bool {
     and distance <= @reach(direction, on.things)
 }
 
+// The mate stands on the center of a tall thing, and that thing casts no shadow for it.
+pub proof fn sees_over_its_perch(perch: Thing, direction: Vector, distance: F64) {
+  claim not hides(perch, perch.center, direction, distance)
+}
+
 pub fn Gaze.spots(self, patch: Patch, on: Blanket) -> Bool {
   patch.is_mismatched() and @can_see(patch.place.in_mm(), on)
 }
@@ -81,10 +86,11 @@ pub const calming_a_tick = 60
 
 pub type Suspicion = Int where 0 <= it <= pounce_at
 
-// Updates the suspicion for one tick, and returns how many patches the magpie spotted.
-pub fn look(edit suspicion: Suspicion, gaze: Gaze, patches: [Patch], on: Blanket) -> Size {
+// Updates the suspicion for one tick, and returns how many patches were spotted. One that's in
+// two birds' sight counts once.
+pub fn look(edit suspicion: Suspicion, gazes: [Gaze], patches: [Patch], on: Blanket) -> Size {
   claim result == patches.count(patch => {
-    patch.shown != patch.beneath and gaze.can_see(patch.place.in_mm(), on)
+    patch.shown != patch.beneath and any gaze in gazes { gaze.can_see(patch.place.in_mm(), on) }
   })
 
   claim if result > 0 {
@@ -93,9 +99,9 @@ pub fn look(edit suspicion: Suspicion, gaze: Gaze, patches: [Patch], on: Blanket
     suspicion == max(old suspicion - calming_a_tick, 0)
   }
 
-  claim if not gaze.is_watching { suspicion <= old suspicion }
+  claim if gazes.all(gaze => not gaze.is_watching) { suspicion <= old suspicion }
 
-  spotted = patches.count(patch => gaze.spots(patch, on))
+  spotted = patches.count(patch => gazes.any(gaze => gaze.spots(patch, on)))
   suspicion = if spotted > 0 {
     min(suspicion + spotted, pounce_at)
   } else {

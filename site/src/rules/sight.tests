@@ -24,13 +24,13 @@ test "a head that's under the magpie's own dish, or under another, raises no sus
   var suspicion: Suspicion = 0
   expect look(
     edit suspicion,
-    gaze,
+    [gaze],
     [wrong_at(0.0, 0.0), wrong_at(59.0, 0.0), wrong_at(243.0, 0.0)],
     laid_with([cake, pie]),
   ) == 0
   expect look(
     edit suspicion,
-    gaze,
+    [gaze],
     [wrong_at(61.0, 0.0), wrong_at(241.0, 0.0), wrong_at(359.0, 0.0)],
     laid_with([cake, pie]),
   ) == 3
@@ -66,9 +66,9 @@ test "only the mismatched patches that are in sight count" {
     wrong_at(100.0, 80.0), wrong_at(-100.0, 0.0), wrong_at(500.0, 0.0), wrong_at(900.0, 400.0),
   ]
   var suspicion: Suspicion = 100
-  expect look(edit suspicion, gaze, [matched] + in_sight + unseen, laid_with([melon])) == 2
+  expect look(edit suspicion, [gaze], [matched] + in_sight + unseen, laid_with([melon])) == 2
   expect suspicion == 102
-  expect look(edit suspicion, gaze, [matched] + unseen, laid_with([melon])) == 0
+  expect look(edit suspicion, [gaze], [matched] + unseen, laid_with([melon])) == 0
   expect suspicion == 42
 }
 
@@ -100,23 +100,28 @@ test "sight agrees with walking along the line from the eye" (
   }
 }
 
-test "from any dish on any blanket, it agrees with walking past the whole picnic" (number: Number) {
+test "from any perch on any blanket, it agrees with walking past the whole picnic" (
+  number: Number,
+) {
   on = Blanket(number)
   things = on.things
   tall = things.filter(thing => thing.kind is :teapot | :melon | :hat)
   var hidden = 0, seen = 0
-  for dish in things.filter(thing => thing.kind is :pie | :berries | :cake) {
+  for perch in things {
+    // The mate sees over the thing that it stands on.
+    others = tall.filter(thing => thing != perch)
+
     // The places are in front of each tall thing, beside it and behind it.
-    for cover in tall.filter(thing => thing.center.distance_to(dish.center) < 900.0) {
-      toward = cover.center - dish.center
+    for cover in others.filter(thing => thing.center.distance_to(perch.center) < 900.0) {
+      toward = cover.center - perch.center
       for (share, aside) in [(0.5, 0.0), (1.2, 0.0), (1.4, 0.1), (1.4, -0.35), (2.5, 0.05)] {
         offset = toward * share + toward.turned_right() * aside
-        around = tall.map(thing => Thing { ..thing, center: thing.center - dish.center })
-        watcher = Gaze { eye: dish.center, facing: toward.angle(), is_watching: true }
+        around = others.map(thing => Thing { ..thing, center: thing.center - perch.center })
+        watcher = Gaze { eye: perch.center, facing: toward.angle(), is_watching: true }
         clearance =
-          things.map(thing => (dish.center + offset).distance_to(thing.center) - thing.kind.radius)
-        short_of_hedge = on.length - 140.0 - (dish.center + offset).x
-        if watcher.can_see(dish.center + offset, on) {
+          things.map(thing => (perch.center + offset).distance_to(thing.center) - thing.kind.radius)
+        short_of_hedge = on.length - 140.0 - (perch.center + offset).x
+        if watcher.can_see(perch.center + offset, on) {
           expect clearance.all(gap => gap >= 0.0) and short_of_hedge > 0.0
           expect around.all(thing => is_plainly_in_sight(watcher.facing, offset, thing, 0.5))
           seen += 1
