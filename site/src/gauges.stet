@@ -22,19 +22,19 @@ pub view Coach() {
 }
 
 pub view Lookout() {
-  live bird = session.game.now().magpie
-  live left = wording.seconds(@bird.ticks_to_change(session.game.blanket))
-  live suspicion = wording.percent_suspicious(session.game.now().suspicion)
-  live is_alarmed = session.game.now().spotted > 0
+  live now = session.game.now()
+  live left = wording.seconds(@now.ticks_to_change(session.game.blanket))
+  live suspicion = wording.percent_suspicious(@now.suspicion)
+  live is_alarmed = @now.spotted > 0
 
   <section
     class="panel lookout"
-    class.watching={@bird.activity == :watching}
+    class.watching={@now.is_watched()}
     class.alarmed={@is_alarmed}
-    aria-label="The magpie"
+    aria-label={if @now.mate is none { "The magpie" } else { "The magpies" }}
   >
     <p class="activity">
-      if @bird.activity == :watching {
+      if @now.is_watched() {
         <Icon name={icons.eye}/>
         <strong>
           if @is_alarmed { "It sees you!" } else { "Watching" }
@@ -43,7 +43,7 @@ pub view Lookout() {
       } else {
         <Icon name={icons.eye_closed}/>
         <strong>
-          if @bird.activity == :flying { "Flying" } else { "Pecking" }
+          if @now.magpie.activity == :flying { "Flying" } else { "Pecking" }
         </strong>
         <span>"looks up in {@left}"</span>
       }

@@ -22,7 +22,7 @@ pub fn Signs.new(game: Game) -> Signs {
     repeats: game.stride.repeats,
     is_cruising: game.cruise() is not none,
     meals: game.meals.size,
-    is_watched: game.now().magpie.activity == :watching,
+    is_watched: game.now().is_watched(),
     is_spotted: game.moments[max(game.ticks() - quiet_ticks, 0)..].any(
       moment => moment.spotted > 0
     ),

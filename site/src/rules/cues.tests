@@ -1,5 +1,5 @@
 import ./blanket { Blanket }
-import ./samples { bare_blanket, hold }
+import ./samples { bare_blanket, hold, played }
 import ./units { Vector }
 
 fn heard_walking(stride: F64) -> List<Cue> {
@@ -17,4 +17,20 @@ fn heard_walking(stride: F64) -> List<Cue> {
 test "each thing that happens is heard once" {
   expect heard_walking(200.0) == [:click, :vanish, :gulp, :look_up, :home]
   expect heard_walking(50.0) == [:look_up, :chatter, :caught]
+}
+
+test "two birds' watch is heard once, as the first looks up" {
+  var game = Game(Blanket(6), magpies: :two), heard = List<(Size, Cue)>()
+  for _ in 0..1500 {
+    before = Signs(game)
+    hold(edit game, 0.0, 0.0, 1)
+    heard.append(between(before, Signs(game)).map(cue => (game.ticks(), cue)))
+  }
+
+  expect heard == [(240, :look_up), (920, :look_up)]
+}
+
+test "skin that only the mate spots sets off the chatter" {
+  dash = [(0.0, 540), (300.0, 1)]
+  expect between(Signs(played(1, :two, dash[..1])), Signs(played(1, :two, dash))) == [:chatter]
 }

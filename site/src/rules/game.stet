@@ -1,8 +1,9 @@
 // One crossing of a blanket, a tick at a time. It keeps every tick, for the trail at the finish.
+import ./beat { keeps_time }
 import ./blanket { Blanket }
 import ./body { Pose }
 import ./cloth { Panel }
-import ./magpie { Magpie, Magpies }
+import ./magpie { Magpie, Magpies, Role }
 import ./sight { Suspicion, pounce_at }
 import ./skin { Patch, Skin }
 import ./stride { Repeats, Stride }
@@ -32,6 +33,14 @@ pub fn Moment.is_watched(self) -> Bool {
   @magpie.activity == :watching or (@mate is some(mate) and mate.activity == :watching)
 }
 
+// How many more ticks there are before the next look up, or in a watch, before both have looked
+// away. The first magpie begins each watch, and its mate ends it.
+pub fn Moment.ticks_to_change(self, on: Blanket) -> Int {
+  mate = @mate else return @magpie.ticks_to_change(on)
+  if @magpie.activity == :watching { return @magpie.ticks_to_change(on) + Role.mate.lag }
+  if mate.activity == :watching { mate.ticks_to_change(on) } else { @magpie.ticks_to_change(on) }
+}
+
 spec fn is_in_sight(moment: Moment, patch: Patch, on: Blanket) -> Bool {
   moment.magpie.gaze().can_see(patch.place.in_mm(), on)
     or (moment.mate is some(mate) and mate.gaze().can_see(patch.place.in_mm(), on))
@@ -53,6 +62,8 @@ pub type Game {
   claim @moments.size == @skin.poses.size
   claim every moment in @moments { (moment.mate is none) == (@magpies == :one) }
   claim if @outcome == :caught { @moments[@moments.size - 1].suspicion == pounce_at }
+
+  claim every tick, moment in @moments { keeps_time(moment, @blanket.number, tick) }
 
   // From the start, suspicion has risen by the patches that were spotted and by nothing else.
   claim @moments[0].suspicion == 0
@@ -185,10 +196,27 @@ pub fn Game.tick(edit self, aim: Vector) {
 }
 
 fn next_moment(before: Moment, on: Blanket, pose: Pose, pace: Stride, patches: [Patch]) -> Moment {
+  claim result.spotted == patches.count(patch => {
+    patch.shown != patch.beneath and is_in_sight(result, patch, on)
+  })
+
+  claim every tick: Int {
+    if keeps_time(before, on.number, tick) { keeps_time(result, on.number, tick + 1) }
+  }
+
   (here, velocity) = (pose.place.in_mm(), pace.velocity.in_mm())
   moved = Moment {
     magpie: before.magpie.after(on, here, velocity, patches),
     mate: before.mate.map(mate => mate.after(on, here, velocity, patches)),
+  }
+
+  prove every tick: Int {
+    if keeps_time(before, on.number, tick) { keeps_time(moved, on.number, tick + 1) }
+  } by {
+    beat.stays_on_beat(before.magpie, moved.magpie, on.number, tick)
+    if before.mate is some(earlier) and moved.mate is some(mate) {
+      beat.stays_on_beat(earlier, mate, on.number, tick - 140)
+    }
   }
 
   var suspicion: Suspicion = before.suspicion

@@ -1,6 +1,7 @@
 // The magpie's round: it pecks at a dish, looks up and watches, and flies to a dish further on.
 // Its mate keeps the same beat a little later, but preens, and perches on the tall things.
 import math { pi, tau }
+import ./beat { counts_down }
 import ./blanket { Blanket }
 import ./picnic { Thing }
 import ./sight { Gaze }
@@ -116,6 +117,7 @@ pub fn Magpie.after(
   velocity: Vector,
   patches: [Patch],
 ) -> Magpie {
+  claim counts_down(self, result, on.number)
   claim result.is_alarmed == any patch in patches {
     patch.shown != patch.beneath and result.gaze().can_see(patch.place.in_mm(), on)
   }
