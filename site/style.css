@@ -166,7 +166,7 @@ main { position: fixed; inset: 0; background: #3d6630; outline: none }
 .title h1 { margin: 0; font-size: 3.1rem; line-height: 1; color: var(--safe) }
 .title h1 span { display: block; color: var(--ink); font-style: italic; font-weight: normal }
 .title > p { font-size: 1.08em; line-height: 1.5 }
-.title .choices button { flex: 1; min-height: 44px }
+.title .choices button, .title .segmented button { flex: 1; min-height: 44px }
 
 .lessons { display: grid; gap: 2px; margin: 0 -8px; padding: 0; list-style: none }
 .lessons li { margin: 0 }

@@ -1,5 +1,5 @@
 import test_tabs { BrowserTab, TestColor, css, wait }
-import ./playing { aim, open_game, open_title, text_of }
+import ./playing { aim, is_against_two, open_game, open_title, text_of }
 import ./rules/blanket { Blanket }
 import ./rules/game { Game }
 import ./rules/samples { hold }
@@ -165,4 +165,47 @@ test "holding Space to stop, too late, doesn't skip the finish" {
   tab.key_repeat("space")
   tab.key_up("space")
   expect text_of(tab, "h1") == "The magpie got you"
+}
+
+const saved_before_the_mate = `{"bests":[[1,{"ticks":1168,"medals":["smooth"]}]]}`
+
+// Each lesson's best time, and then all of their medals.
+fn bests_on_title(tab: BrowserTab) -> (Text, Int) {
+  (text_of(tab, ".best small"), tab.count(css(".best svg")))
+}
+
+test "a crossing against two has its own record, and leaves the one that was saved before" {
+  set_time_limit(2m)
+  tab = open_title()
+  tab.store(:local, "chameleon-records", saved_before_the_mate)
+  tab.reload()
+  wait(400ms)
+  expect tab.is_visible("Play blanket 2") and bests_on_title(tab) == ("19.5 s", 1)
+  tab.click("Two magpies")
+  expect bests_on_title(tab) == ("", 0)
+  tab.click("Play blanket 1")
+  aim(tab, 220.0, 0.0)
+  wait(16s)
+  expect tab.texts(css(".results dd"))[..2] == ["14.2 s", "14.2 s"]
+  expect text_of(tab, ".won strong") == "Unnoticed|Smooth"
+  expect tab.stored(:local, "chameleon-records") == saved_before_the_mate
+  tab.click("Next blanket")
+  expect is_against_two(tab) and tab.address() == "/?blanket=2&magpies=2"
+
+  tab.reload()
+  expect bests_on_title(tab) == ("14.2 s", 2)
+  tab.click("One magpie")
+  expect bests_on_title(tab) == ("19.5 s", 1)
+  expect tab.attribute(css(".best svg"), "aria-label") == "Smooth"
+}
+
+test "a crossing against one neither shows nor changes a record against two" {
+  set_time_limit(2m)
+  tab = open_game()
+  against_two = `{"bests":[[1,{"ticks":700,"medals":[]}]]}`
+  tab.store(:local, "chameleon-records-two", against_two)
+  aim(tab, 220.0, 0.0)
+  wait(16s)
+  expect tab.texts(css(".results dd"))[..2] == ["14.6 s", "14.6 s"]
+  expect tab.stored(:local, "chameleon-records-two") == against_two
 }

@@ -1,5 +1,5 @@
 import test_tabs { BrowserTab, css, wait }
-import ./playing { aim, drawn_at, is_cloth_of, open_game, open_title, text_of }
+import ./playing { aim, drawn_at, is_cloth_of, open_against_two, open_game, open_title, text_of }
 import ./rules/blanket { Blanket }
 import ./rules/units { Vector }
 
@@ -72,4 +72,19 @@ test "the coach warns of a seam on the way back to it" {
 
   expect text_of(tab, ".advice > *")
     == "Cruising|There's a seam ahead, with a new speed past it. Cross it unwatched."
+}
+
+test "the lookout treats two magpies as one watch" {
+  set_time_limit(2m)
+  tab = open_against_two(6)
+  wait(5s)
+  expect text_of(tab, ".activity > :not(svg)") == "Watching|for 7.3 s more"
+  wait(7s)
+  expect text_of(tab, ".activity > :not(svg)") == "Watching|for 0.3 s more"
+
+  // Five more frames, of four ticks each, make 740.
+  tab.set_frame_rate(15)
+  wait(340ms)
+  expect text_of(tab, ".activity > :not(svg)") == "Pecking|looks up in 3.0 s"
+  expect text_of(tab, ".clock") == "12.3 s" and text_of(tab, ".amount") == "0%"
 }

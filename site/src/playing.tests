@@ -1,5 +1,5 @@
 // What the page tests share.
-import test_tabs { BrowserTab, TestColor, css, open_blank_tab, wait }
+import test_tabs { BrowserTab, TestColor, css, open_blank_tab, role, wait }
 import ./rules/tartan { Color }
 
 // In the wide window a pixel is a millimeter, and the middle of the chameleon's back is at
@@ -21,6 +21,18 @@ pub fn open_game(blanket: Int = 1, is_phone: Bool = false) -> BrowserTab {
   wait(400ms)
   tab
 }
+
+// Starts a crossing against two magpies, and plays none of it.
+pub fn open_against_two(blanket: Int, is_phone: Bool = false) -> BrowserTab {
+  tab = open_title(is_phone: is_phone)
+  tab.visit("/?blanket={blanket}&magpies=2")
+  wait(400ms)
+  tab.click("Play blanket {blanket}")
+  tab
+}
+
+// Only the lookout of a crossing against two has this label.
+pub fn is_against_two(tab: BrowserTab) -> Bool { tab.is_visible(role(:region, "The magpies")) }
 
 // The color of the pixel that begins this many millimeters ahead of the chameleon and to its right.
 pub fn drawn_at(tab: BrowserTab, ahead: F64, right: F64) -> TestColor {

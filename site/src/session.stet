@@ -6,8 +6,9 @@ import ./rules/cues { Signs }
 import ./rules/demo
 import ./rules/frames { ticks_due }
 import ./rules/game { Game }
+import ./rules/magpie { Magpies }
 import ./rules/records { Records }
-import ./rules/report { Report }
+import ./rules/report { Medal, Report }
 import ./sound
 import ./steering
 
@@ -16,8 +17,13 @@ pub const ending_seconds = 1.0
 
 pub type Phase = title | playing | paused | ending | finished
 
-live saved = storage.slot("chameleon-records", Records {})
-pub live best_crossings = @saved.value
+// The choice is kept in the address, so that a link or a reload has it too.
+pub live magpies = if router.query("magpies") == "2" { Magpies.two } else { Magpies.one }
+
+// Each choice has its own slot, so not even a tab with an older game can save over the other's.
+live against_one = storage.slot("chameleon-records", Records {})
+live against_two = storage.slot("chameleon-records-two", Records {})
+pub live best_crossings = if @magpies == :one { @against_one.value } else { @against_two.value }
 
 pub var phase = Phase.title
 pub var game = Game(Blanket(1))
@@ -34,8 +40,22 @@ var spare_ticks = 0.5
 
 pub fn begin(number: Number) {
   sound.wake()
-  reset(number, :playing)
-  router.replace("?blanket={number}")
+  reset(Game(Blanket(number), magpies: @magpies), :playing)
+  set_address(number, @magpies)
+}
+
+// A link can name a blanket, so that a friend can try the same one.
+pub fn linked_number() -> Number? { Number.of(try router.query("blanket")?.to_int()) }
+
+pub fn choose(choice: Magpies) { set_address(linked_number(), choice) }
+
+fn set_address(blanket: Number?, choice: Magpies) {
+  match (blanket, choice) {
+    (none, :one) => router.replace("?")
+    (none, :two) => router.replace("?magpies=2")
+    (some(number), :one) => router.replace("?blanket={number}")
+    (some(number), :two) => router.replace("?blanket={number}&magpies=2")
+  }
 }
 
 pub fn start_over() { begin(@game.blanket.number) }
@@ -54,12 +74,12 @@ pub fn resume() {
 }
 
 pub fn show_title() {
-  reset(1, :title)
-  router.replace("?")
+  reset(Game(Blanket(1)), :title)
+  set_address(none, @magpies)
 }
 
-fn reset(number: Number, next: Phase) {
-  @game = Game(Blanket(number))
+fn reset(take fresh: Game, next: Phase) {
+  @game = fresh
   @phase = next
   @summary = none
   @spare_ticks = 0.5
@@ -73,7 +93,7 @@ pub fn advance(seconds: F64) {
   match @phase {
     :title => {
       play(seconds)
-      if @game.outcome != :creeping { reset(1, :title) }
+      if @game.outcome != :creeping { reset(Game(Blanket(1)), :title) }
     }
     :playing => {
       before = Signs(@game)
@@ -97,9 +117,29 @@ fn play(seconds: F64) {
 
 fn end() {
   result = Report(@game)
-  (number, ticks) = (@game.blanket.number, @game.ticks())
-  if @game.outcome == :home { @saved.change(it => it.add(number, ticks, result.medals)) }
+  if @game.outcome == :home {
+    match @game.magpies {
+      :one => record_against_one(@game, result.medals)
+      :two => record_against_two(@game, result.medals)
+    }
+  }
+
   @phase = :ending
   @summary = result
-  @replayed_tick = ticks
+  @replayed_tick = @game.ticks()
+}
+
+// Only these two write to the slots, and each is only ever called for its own kind of crossing.
+fn record_against_one(crossing: Game, medals: [Medal]) {
+  proved require crossing.magpies == :one
+
+  (number, ticks) = (crossing.blanket.number, crossing.ticks())
+  @against_one.change(it => it.add(number, ticks, medals))
+}
+
+fn record_against_two(crossing: Game, medals: [Medal]) {
+  proved require crossing.magpies == :two
+
+  (number, ticks) = (crossing.blanket.number, crossing.ticks())
+  @against_two.change(it => it.add(number, ticks, medals))
 }

@@ -1,10 +1,10 @@
 // The first screen, where a blanket is chosen.
 import browser
 import icons { Icon }
-import router
 import ./art/plaid
 import ./help { HowToPlay }
 import ./rules/blanket { Blanket, Number, lessons }
+import ./rules/magpie { Magpies }
 import ./session
 import ./wording
 
@@ -16,13 +16,9 @@ table lesson_name(number: Int) -> Str {
   else => "A keener magpie"
 }
 
-// A link can name a blanket, so that a friend can try the same one.
-fn linked_number(query: Text?) -> Number? { Number.of(try query?.to_int()) }
-
 pub view Title() {
   var shows_help = false
-  live first: Number =
-    linked_number(router.query("blanket")) else session.best_crossings.first_uncrossed()
+  live first: Number = session.linked_number() else session.best_crossings.first_uncrossed()
 
   <section class="panel title">
     <h1>"Chameleon " <span>"on Tartan"</span></h1>
@@ -31,6 +27,13 @@ pub view Title() {
       "Standing still is safe. So is moving exactly one repeat of the tartan in that time. "
       "Find those hidden strides, and creep past the magpie to the hedge."
     </p>
+    <div class="segmented" role="group" aria-label="How many magpies">
+      for choice in Magpies.all {
+        <button aria-pressed={choice == session.magpies} on.click={session.choose(choice)}>
+          {choice.title}
+        </button>
+      }
+    </div>
     <div class="choices">
       <button class="primary" autofocus on.click={session.begin(@first)}>
         <Icon name={icons.play}/>"Play blanket {@first}"

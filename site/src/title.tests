@@ -1,5 +1,5 @@
 import test_tabs { css, wait }
-import ./playing { aim, open_title, text_of }
+import ./playing { aim, is_against_two, open_title, text_of }
 
 with test_tabs
 
@@ -54,4 +54,47 @@ test "records that can't be read don't stop the game" {
   tab.click("Play blanket 1")
   wait(1s)
   expect text_of(tab, ".route strong") == "Blanket 1"
+}
+
+const chosen = "[aria-pressed=true]"
+
+test "a link chooses two magpies only if it says just 2" {
+  set_time_limit(2m)
+  tab = open_title()
+  expect text_of(tab, chosen) == "One magpie"
+  for rest in ["", "&magpies=3", "&magpies=two", "&magpies=02", "&magpies=", "&magpies=2"] {
+    tab.visit("/?blanket=77{rest}")
+    is_two = rest == "&magpies=2"
+    expect text_of(tab, chosen) == if is_two { "Two magpies" } else { "One magpie" }
+    tab.click("Play blanket 77")
+    expect is_against_two(tab) == is_two
+    expect tab.address() == if is_two { "/?blanket=77&magpies=2" } else { "/?blanket=77" }
+  }
+}
+
+test "changing the choice keeps a link's blanket and the focus, and lasts through a reload" {
+  tab = open_title()
+  tab.visit("/?blanket=77&magpies=2")
+  tab.press_in("One magpie", "enter")
+  expect tab.is_focused("One magpie") and text_of(tab, chosen) == "One magpie"
+  tab.reload()
+  expect tab.is_visible("Play blanket 77") and text_of(tab, chosen) == "One magpie"
+}
+
+test "the choice applies to every way of starting, and starting over and the title keep it" {
+  set_time_limit(2m)
+  tab = open_title()
+  tab.click("Two magpies")
+  for way in ["Play blanket 1", "Blanket 3", "Go", "Surprise me"] {
+    tab.type("Blanket number", "77")
+    tab.click(way)
+    expect is_against_two(tab) and tab.address().ends_with("&magpies=2")
+    tab.press("r")
+    tab.click("Pause")
+    tab.click("Start over")
+    expect is_against_two(tab) and tab.address().ends_with("&magpies=2")
+    tab.click("Pause")
+    tab.click("All blankets")
+    expect text_of(tab, chosen) == "Two magpies"
+  }
 }
