@@ -81,6 +81,9 @@ main { position: fixed; inset: 0; background: #3d6630; outline: none }
 .route p, .lookout p, .flies { display: flex; gap: 8px; align-items: center; white-space: nowrap }
 .flies { margin-left: auto; gap: 4px }
 .clock { min-width: 3.4em; text-align: right }
+.route:has(.par) { min-width: max-content }
+.par { color: var(--faint); font-size: 0.9em }
+.par.missed { text-decoration: line-through }
 
 .way { position: relative; height: 4px; margin: 8px 4px; border-radius: 2px; background: #565a4e }
 .way span { position: absolute; top: 50%; translate: -50% -50% }
@@ -133,6 +136,7 @@ main { position: fixed; inset: 0; background: #3d6630; outline: none }
 .tip { padding: 10px 14px; border-radius: 10px; color: var(--wary); background: rgb(255 255 255 / 0.05) }
 
 .medals { display: grid; grid-template-columns: repeat(3, 1fr); gap: 8px }
+.against-two .medals { grid-template-columns: repeat(4, 1fr) }
 
 .medals li {
   display: grid;
@@ -217,6 +221,12 @@ main { position: fixed; inset: 0; background: #3d6630; outline: none }
   .title > p { font-size: 1em; line-height: 1.4 }
 }
 
+/* Par makes the route's line longer. */
+@media (max-width: 800px) {
+  .route:has(.par) { padding-inline: 12px; font-size: 0.85em }
+  .route:has(.par) p { gap: 6px }
+}
+
 @media (max-width: 640px) {
   .gauges { inset: 8px 8px auto; grid-template-columns: minmax(0, 1fr) auto; gap: 4px }
   .route, .lookout, .tools { min-height: 0; padding: 6px 12px; gap: 2px }
@@ -247,10 +257,15 @@ main { position: fixed; inset: 0; background: #3d6630; outline: none }
   .medals li { align-content: start; gap: 0 4px; padding: 6px }
   .medals svg { grid-row: auto; width: 16px; height: 16px }
   .medals small { grid-column: 1 / 3; font-size: 0.9em; line-height: 1.25 }
+  .finish.against-two { gap: 6px }
+  .against-two .results { grid-template-columns: repeat(4, auto) }
+  .against-two .medals { grid-template-columns: repeat(2, 1fr) }
+  .against-two .medals li { padding-block: 4px }
 }
 
 @media (max-height: 560px) and (min-aspect-ratio: 10 / 11) {
   .finish { inset: 8px 8px 8px auto; width: min(370px, 50%); max-height: none; align-content: start }
+  .finish.against-two { width: min(410px, 56%) }
   .title { padding: 16px 20px; gap: 10px }
   .title h1 { font-size: 1.8rem }
   .title h1 span { display: inline }

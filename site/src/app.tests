@@ -1,6 +1,6 @@
 import test_tabs { BoundingBox, css, wait }
 import ./art/camera { Camera, Screen }
-import ./playing { drawn_at, is_cloth_of, open_game }
+import ./playing { drawn_at, is_cloth_of, open_against_two, open_game }
 import ./rules/blanket { Blanket }
 import ./rules/units { Vector }
 
@@ -38,6 +38,20 @@ test "the panels fit a phone, either way up, and leave the chameleon clear" {
   for index, box in boxes {
     expect box.x >= 0.0 and box.x + box.width <= F64(width) and box.y + box.height <= F64(height)
     expect not box.overlaps(around) and boxes[..index].all(other => not box.overlaps(other))
+  }
+}
+
+test "with the longest par and the longest name, the gauges still fit a phone" {
+  set_time_limit(2m)
+  tab = open_against_two(9999)
+  for (width, height) in [(360, 640), (740, 360), (667, 375)] {
+    tab.resize(width, height)
+    wait(400ms)
+    (lookout, route) = (tab.bounding_box(css(".lookout")), tab.bounding_box(css(".route")))
+    tools = tab.bounding_box(css(".tools"))
+    expect not route.overlaps(lookout) and not route.overlaps(tools)
+    expect tools.x + tools.width <= F64(width) and tab.bounding_box(css(".way")).width >= 80.0
+    expect [".route", ".lookout"].all(panel => not tab.overflows_horizontally(css(panel)))
   }
 }
 

@@ -2,7 +2,7 @@
 import icons { Icon }
 import ./rules/advice { advice_for, tip_after }
 import ./rules/blanket { Number }
-import ./rules/report { Medal, Report }
+import ./rules/report { Medal, Report, is_within_par, medals_against }
 import ./session
 import ./wording
 
@@ -10,7 +10,7 @@ pub view Finish(summary: Report) {
   live is_home = session.game.outcome == :home
   live number = session.game.blanket.number
 
-  <section class="panel finish" aria-label="The finish">
+  <section class="panel finish" class.against-two={session.game.magpies == :two} aria-label="The finish">
     <header>
       <h1 class.home={@is_home}>
         if @is_home { "Safe in the hedge" } else { "The magpie got you" }
@@ -33,7 +33,7 @@ pub view Finish(summary: Report) {
     <Figures summary={summary}/>
     if @is_home {
       <ul class="medals" aria-label="Medals">
-        for medal in Medal.all {
+        for medal in medals_against(session.game.magpies) {
           <Award medal={medal} is_won={summary.medals.has(medal)}/>
         }
       </ul>
@@ -46,6 +46,15 @@ pub view Finish(summary: Report) {
 view Figures(summary: Report) {
   <dl class="results">
     <div><dt>"Time"</dt><dd>{wording.seconds(session.game.ticks())}</dd></div>
+    if session.game.magpies == :two {
+      // The time is rounded, so it can look the same as a par that it has just missed.
+      <div>
+        <dt>
+          if is_within_par(session.game) { "Par" } else { "Par (missed)" }
+        </dt>
+        <dd>{wording.par(session.game.blanket)}</dd>
+      </div>
+    }
     if session.best_crossings.bests.get(session.game.blanket.number) is some(best) {
       <div><dt>"Best time"</dt><dd>{wording.seconds(best.ticks)}</dd></div>
     }

@@ -1,5 +1,5 @@
 import test_tabs { BrowserTab, TestColor, css, wait }
-import ./playing { aim, is_against_two, open_game, open_title, text_of }
+import ./playing { aim, is_against_two, open_against_two, open_game, open_title, text_of }
 import ./rules/blanket { Blanket }
 import ./rules/game { Game }
 import ./rules/samples { hold }
@@ -186,14 +186,15 @@ test "a crossing against two has its own record, and leaves the one that was sav
   tab.click("Play blanket 1")
   aim(tab, 220.0, 0.0)
   wait(16s)
-  expect tab.texts(css(".results dd"))[..2] == ["14.2 s", "14.2 s"]
-  expect text_of(tab, ".won strong") == "Unnoticed|Smooth"
+  expect tab.texts(css(".results dd"))[..3] == ["14.2 s", "38 s", "14.2 s"]
+  expect tab.texts(css(".results dt"))[..3] == ["Time", "Par", "Best time"]
+  expect text_of(tab, ".won strong") == "Unnoticed|Smooth|Two for joy"
   expect tab.stored(:local, "chameleon-records") == saved_before_the_mate
   tab.click("Next blanket")
   expect is_against_two(tab) and tab.address() == "/?blanket=2&magpies=2"
 
   tab.reload()
-  expect bests_on_title(tab) == ("14.2 s", 2)
+  expect bests_on_title(tab) == ("14.2 s", 3)
   tab.click("One magpie")
   expect bests_on_title(tab) == ("19.5 s", 1)
   expect tab.attribute(css(".best svg"), "aria-label") == "Smooth"
@@ -208,4 +209,19 @@ test "a crossing against one neither shows nor changes a record against two" {
   wait(16s)
   expect tab.texts(css(".results dd"))[..2] == ["14.6 s", "14.6 s"]
   expect tab.stored(:local, "chameleon-records-two") == against_two
+}
+
+test "the clock and the finish say when par has been missed" {
+  set_time_limit(2m)
+  tab = open_against_two(1)
+  tab.set_frame_rate(4)
+  wait(24s)
+  aim(tab, 220.0, 0.0)
+  wait(13s)
+  expect text_of(tab, ".par") == "par 38 s" and tab.count(css(".missed")) == 0
+  wait(1500ms)
+  expect tab.count(css(".par.missed")) == 1
+  wait(2s)
+  expect tab.texts(css(".results dt"))[1] == "Par (missed)"
+  expect text_of(tab, ".won strong") == "Unnoticed|Smooth" and tab.count(css(".medals li")) == 4
 }

@@ -1,6 +1,7 @@
 // What's shown over the blanket during a crossing.
 import icons { Icon }
 import ./rules/advice { advice_for }
+import ./rules/report { is_within_par }
 import ./session
 import ./steering
 import ./wording
@@ -67,6 +68,11 @@ pub view Route() {
         <Icon name={icons.bug} aria-label="Flies"/>"{session.game.meals.size}/{@flies}"
       </span>
       <span class="clock">{wording.seconds(session.game.ticks())}</span>
+      if session.game.magpies == :two {
+        <span class="par" class.missed={not is_within_par(session.game)}>
+          "par {wording.par(session.game.blanket)}"
+        </span>
+      }
     </p>
     <div class="way" aria-hidden="true">
       for index, panel in session.game.blanket.cloth.panels key index {

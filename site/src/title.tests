@@ -68,6 +68,7 @@ test "a link chooses two magpies only if it says just 2" {
     expect text_of(tab, chosen) == if is_two { "Two magpies" } else { "One magpie" }
     tab.click("Play blanket 77")
     expect is_against_two(tab) == is_two
+    expect text_of(tab, ".par") == if is_two { "par 82 s" } else { "" }
     expect tab.address() == if is_two { "/?blanket=77&magpies=2" } else { "/?blanket=77" }
   }
 }

@@ -1,5 +1,7 @@
 // Figures, as the page words them.
 import ./rules/anatomy
+import ./rules/blanket { Blanket }
+import ./rules/report { par_seconds }
 import ./rules/sight { Suspicion, pounce_at }
 import ./rules/stride { Stride }
 import ./rules/units { ticks_per_second }
@@ -16,6 +18,8 @@ pub fn percent_suspicious(suspicion: Suspicion) -> Int {
 
 pub fn seconds(ticks: Int) -> Text { "{(F64(ticks) / F64(ticks_per_second)).to_fixed(1)} s" }
 
+pub fn par(on: Blanket) -> Text { "{par_seconds(on).to_fixed(0)} s" }
+
 pub fn pace(stride: Stride) -> Text {
   if stride.is_still() { return "Standing still" }
   velocity = stride.velocity.in_mm() * F64(ticks_per_second) / 10.0
@@ -30,4 +34,5 @@ fn heading(degrees: F64) -> Text {
 
 expect pace(Stride { velocity: units.Point { x: 400, y: -300 } }) == "5.0 cm/s, 37° left"
 expect pace(Stride { velocity: units.Point { x: -550 } }) == "5.5 cm/s, back"
+expect [1, 2, 77].map(number => par(Blanket(number))) == ["38 s", "60 s", "82 s"]
 expect [0, 1, anatomy.spots.size].map(percent_of_skin) == [0, 1, 100]

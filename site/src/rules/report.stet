@@ -1,9 +1,13 @@
 // How a crossing went: its trail of steps, and the medals that it earned.
 import json { Json }
+import ./blanket { Blanket }
 import ./game { Game, Moment }
+import ./magpie { Magpies }
 import ./sight { Suspicion, pounce_at }
+import ./units { ticks_per_second }
 
 const step_length = 26.0
+const par_mm_a_second = 50.0
 
 // A step lasts from tick `first` to tick `last`, with any standing still on the way. It's as
 // visible as its worst tick, which had `mismatched` patches showing.
@@ -47,13 +51,24 @@ fn step_over(moments: [Moment], first: Size, last: Size) -> Step {
   Step { first, last, mismatched, was_spotted }
 }
 
-pub table Medal | title: Str  | demand: Str {
-  unnoticed     | "Unnoticed" | "Keep suspicion to 20%"
-  smooth        | "Smooth"    | "Make 40% of your steps invisible"
-  well_fed      | "Well fed"  | "Eat every fly"
+pub table Medal | title: Str    | demand: Str {
+  unnoticed     | "Unnoticed"   | "Keep suspicion to 20%"
+  smooth        | "Smooth"      | "Make 40% of your steps invisible"
+  well_fed      | "Well fed"    | "Eat every fly"
+  two_for_joy   | "Two for joy" | "Make par, and go Unnoticed"
 }
 
 pub Medal is Json
+
+pub fn medals_against(magpies: Magpies) -> List<Medal> {
+  Medal.all.filter(medal => medal != :two_for_joy or magpies == :two)
+}
+
+pub fn par_seconds(on: Blanket) -> F64 { on.length / par_mm_a_second }
+
+pub fn is_within_par(game: Game) -> Bool {
+  F64(game.ticks()) <= par_seconds(game.blanket) * F64(ticks_per_second)
+}
 
 pub data Report { steps: List<Step>, invisible_steps: Size, peak: Suspicion, medals: List<Medal> }
 
@@ -71,14 +86,23 @@ pub fn Report.new(game: Game) -> Report {
       and result.medals.has(:well_fed) == (game.meals.size == game.blanket.flies.size)
   }
 
+  // Par is a second for each 50 mm of the blanket's length, and equalling it counts.
+  claim result.medals.has(:two_for_joy)
+    == (game.outcome == :home
+      and game.magpies == :two
+      and F64(game.ticks()) <= game.blanket.length / 50.0 * 60.0
+      and 100 * result.peak <= 20 * pounce_at)
+
   steps = trail(game)
   invisible_steps = steps.count(step => step.mismatched == 0)
   peak = game.moments.map(moment => moment.suspicion).max() else panic("a game has a first moment")
-  medals = Medal.all.filter(
+  is_unnoticed = 5 * peak <= pounce_at
+  medals = medals_against(game.magpies).filter(
     medal => game.outcome == :home and match medal {
-      :unnoticed => 5 * peak <= pounce_at
+      :unnoticed => is_unnoticed
       :smooth => 5 * invisible_steps >= 2 * steps.size
       :well_fed => game.meals.size == game.blanket.flies.size
+      :two_for_joy => is_unnoticed and is_within_par(game)
     }
   )
   Report { steps, invisible_steps, peak, medals }

@@ -1,6 +1,5 @@
 import ./anatomy
-import ./blanket { Blanket }
-import ./samples { bare_blanket, hold }
+import ./samples { bare_blanket, hold, played }
 import ./units { Vector }
 
 test "a steady cruise shows only in its first two seconds" {
@@ -76,4 +75,30 @@ test "after the first blanket, a plain dash for home is caught" {
   var game = Game(Blanket(each(2..=5)))
   while game.outcome == :creeping and game.ticks() < 12_000 { game.tick(dash(game)) }
   expect game.outcome == :caught
+}
+
+test "Two for joy is won by equalling par, and not by a tick more" {
+  (wait, is_won) = each((1429, true), (1430, false))
+  game = played(1, :two, [(0.0, wait), (220.0, 1000)])
+  report = Report(game)
+  expect game.outcome == :home and game.ticks() == wait + 851 and report.peak == 0
+  expect report.medals.has(:unnoticed) and report.medals.has(:two_for_joy) == is_won
+}
+
+test "Two for joy allows a little suspicion" {
+  game = played(2, :two, [(315.0, 160), (260.0, 360), (315.0, 240), (170.0, 1000)])
+  expect Report(game).medals == [:unnoticed, :smooth, :two_for_joy]
+}
+
+test "a quick crossing doesn't win Two for joy if it's noticed, or against one magpie" {
+  noticed = played(1, :two, [(0.0, 540), (300.0, 60), (0.0, 140), (220.0, 1000)])
+  expect noticed.outcome == :home and is_within_par(noticed)
+  expect not Report(noticed).medals.has(:two_for_joy)
+  expect Report(played(1, :one, [(220.0, 1000)])).medals == [:unnoticed, :smooth]
+}
+
+test "on every blanket, par is a whole number of seconds, so the page shows it exactly" {
+  for number in 1..=9999 {
+    expect [38.0, 60.0, 82.0, 104.0].has(par_seconds(Blanket(number)))
+  }
 }
