@@ -10,7 +10,11 @@ pub view Finish(summary: Report) {
   live is_home = session.game.outcome == :home
   live number = session.game.blanket.number
 
-  <section class="panel finish" class.against-two={session.game.magpies == :two} aria-label="The finish">
+  <section
+    class="panel finish"
+    class.against-two={session.game.magpies == :two}
+    aria-label="The finish"
+  >
     <header>
       <h1 class.home={@is_home}>
         if @is_home { "Safe in the hedge" } else { "The magpie got you" }

@@ -2,7 +2,8 @@ import test_tabs { BrowserTab, TestColor, css, wait }
 import ./playing { aim, is_against_two, open_against_two, open_game, open_title, text_of }
 import ./rules/blanket { Blanket }
 import ./rules/game { Game }
-import ./rules/samples { hold }
+import ./rules/units { Vector }
+import ./rules/samples { hold, mate_at, played }
 
 with test_tabs
 
@@ -224,4 +225,24 @@ test "the clock and the finish say when par has been missed" {
   wait(2s)
   expect tab.texts(css(".results dt"))[1] == "Par (missed)"
   expect text_of(tab, ".won strong") == "Unnoticed|Smooth" and tab.count(css(".medals li")) == 4
+}
+
+test "the replay has the mate, and counts what either bird saw" {
+  set_time_limit(2m)
+  tab = open_against_two(1)
+  for (stride, frames) in [(0.0, 45), (300.0, 5), (0.0, 12), (220.0, 80)] {
+    aim(tab, stride, 0.0)
+    wait(200ms * frames)
+  }
+
+  // The first has looked away by tick 600, and the mate sees all that shows.
+  game = played(1, :two, [(0.0, 540), (300.0, 60)])
+  seen = (100 * game.now().spotted).ceil_div(514)
+  tab.type("Replay", "600")
+  wait(200ms)
+  expect seen > 0 and text_of(tab, ".moment").ends_with(" and {seen}% seen")
+  mate = mate_at(game, 600)
+  ahead = Vector.toward(mate.facing)
+  wing = mate.place() - ahead * 55.0 + ahead.turned_right() * 21.0
+  expect drawn_along(tab, wing.x, y: wing.y) == TestColor { r: 181, g: 101, b: 232, a: 255 }
 }

@@ -1,10 +1,13 @@
 // These read the canvas back, and compare it with a game that's played here by the same moves.
 import test_tabs { BrowserTab, TestColor, css, wait }
-import ./playing { aim, drawn_at, is_cloth_of, is_exactly, open_game, open_title, text_of }
+import ./playing {
+  aim, drawn_at, is_cloth_of, is_exactly, open_against_two, open_game, open_title, text_of,
+}
 import ./rules/anatomy { patch_radius }
 import ./rules/blanket { Blanket, Number }
 import ./rules/game { Game }
-import ./rules/samples { hold }
+import ./rules/samples { hold, mate_at, played }
+import ./rules/sight { Gaze }
 import ./rules/skin { Patch }
 import ./rules/tartan { Color }
 import ./rules/units { Vector }
@@ -218,4 +221,61 @@ test "the chameleon glows only while the magpie sees it showing" {
   })
 
   expect looks.size > 0 and looks.all(is_cloth => is_cloth != is_seen)
+}
+
+test "the cloth is lit where either bird can see it, and not where the mate only will" {
+  set_time_limit(2m)
+
+  // At tick 360 the mate's warning is showing, at 384 both watch, and at 600 only the mate does.
+  // The places have to include some in both birds' cones, in each alone, and in neither.
+  (frames, kinds) = each((30, 4), (32, 4), (50, 2))
+  tab = open_against_two(2)
+  wait(200ms * frames)
+  game = played(2, :two, [(0.0, 12 * frames)])
+  gazes = game.now().gazes()
+  warned = Gaze { ..gazes[1], is_watching: true }
+
+  // These lines are clear of the chameleon, the picnic and the birds.
+  places = points_between(Vector { x: 150.0, y: -150.0 }, Vector { x: 900.0, y: -60.0 })
+    + points_between(Vector { x: 30.0, y: 80.0 }, Vector { x: 400.0, y: 170.0 })
+  var found = Set<(Bool, Bool)>()
+  for place in places {
+    color = plain_color_at(game, place) else continue
+    views = List.filled_by(8, way => {
+      near = place + Vector.toward(F64(way) * 0.785) * 6.0
+      (gazes + [warned]).map(gaze => gaze.can_see(near, game.blanket))
+    })
+
+    // A rim or a dashed warning is drawn along each edge.
+    if views.any(view => view != views[0]) { continue }
+    (by_first, by_mate, in_mates_cone) = (views[0][0], views[0][1], views[0][2])
+    expect is_cloth_of(drawn_on(tab, game, place), color) == (by_first or by_mate)
+    found.add((by_first, in_mates_cone))
+  }
+
+  expect found.size == kinds
+}
+
+test "the mate has its own color, and its own warning and rim" {
+  set_time_limit(2m)
+  tab = open_against_two(2)
+  violet = TestColor { r: 220, g: 170, b: 255, a: 255 }
+  for (frames, ticks) in [(31, 372), (1, 384)] {
+    wait(200ms * frames)
+    game = played(2, :two, [(0.0, ticks)])
+    mate = mate_at(game, ticks)
+    ahead = Vector.toward(mate.facing)
+    wing = mate.place() - ahead * 55.0 + ahead.turned_right() * 21.0
+    expect drawn_on(tab, game, wing) == TestColor { r: 181, g: 101, b: 232, a: 255 }
+
+    // A warning is dashed, and a rim is solid.
+    edge = Vector.toward(mate.facing - 0.65)
+    along = points_between(mate.place() + edge * 200.0, mate.place() + edge * 290.0)
+      .map(place => drawn_on(tab, game, place))
+    if mate.gaze().is_watching {
+      expect along.all(color => color == violet)
+    } else {
+      expect 8 <= along.count(color => color.r > 200) <= 22
+    }
+  }
 }

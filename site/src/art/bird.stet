@@ -1,15 +1,20 @@
-// Draws the magpie from above, facing along x.
+// Draws a magpie from above, facing along x.
 import browser
 import math { pi }
 import ./shapes { Pen, disc, fill, oval, placed, stroke, trace }
-import ../rules/magpie { Magpie }
+import ../rules/magpie { Magpie, Role }
 import ../rules/units { Vector }
 
 const black = "#14161d"
 const white = "#fbfaf5"
-const blue = "#24509c"
+const neck = Vector { x: 30.0 }
 
-pub fn draw_magpie(pen: Pen, bird: Magpie, is_alarmed: Bool) {
+table wing_color(role: Role) -> Str {
+  :first => "#24509c"
+  :mate => "#b565e8"
+}
+
+pub fn draw_magpie(pen: Pen, bird: Magpie) {
   lift = if bird.activity == :flying { (pi * bird.progress()).sin() } else { 0.0 }
   placed(pen, bird.place() + Vector { x: 9.0, y: 12.0 } * (1.0 + 6.0 * lift), bird.facing, () => {
     oval(pen, -30.0, 0.0, 62.0, 30.0 + 40.0 * lift, "rgb(0 0 0 / 0.25)")
@@ -19,13 +24,17 @@ pub fn draw_magpie(pen: Pen, bird: Magpie, is_alarmed: Bool) {
   placed(pen, bird.place(), bird.facing, () => {
     pen.scale(1.0 + 0.35 * lift, 1.0 + 0.35 * lift)
     pen.translate(-22, 0)
-    draw_tail(pen, if is_alarmed { 1.0 } else { lift })
+    draw_tail(pen, if bird.is_alarmed { 1.0 } else { lift })
     oval(pen, -8.0, 0.0, 52.0, 29.0, black)
     for side in [-1.0, 1.0] {
-      if lift > 0.0 { draw_open_wing(pen, side, bird.ticks) } else { draw_folded_wing(pen, side) }
+      if lift > 0.0 { draw_open_wing(pen, bird, side) } else { draw_folded_wing(pen, bird, side) }
     }
 
-    draw_head(pen, bird, is_alarmed)
+    if bird.role == :mate { draw_ruff(pen) }
+    placed(pen, neck, preening_turn(bird), () => {
+      pen.translate(-neck.x, 0)
+      draw_head(pen, bird)
+    })
   })
 }
 
@@ -43,16 +52,16 @@ fn draw_tail(pen: Pen, fan: F64) {
   }
 }
 
-fn draw_folded_wing(pen: Pen, side: F64) {
+fn draw_folded_wing(pen: Pen, bird: Magpie, side: F64) {
   oval(pen, -46.0, 16.0 * side, 32.0, 7.0, black, turn: 0.26 * side)
-  oval(pen, -20.0, 21.0 * side, 38.0, 11.5, blue, turn: 0.17 * side)
+  oval(pen, -20.0, 21.0 * side, 38.0, 11.5, wing_color(bird.role), turn: 0.17 * side)
   stroke(pen, black, 2.0)
   oval(pen, 0.0, 16.0 * side, 26.0, 8.5, white, turn: 0.16 * side)
 }
 
-fn draw_open_wing(pen: Pen, side: F64, ticks: Int) {
+fn draw_open_wing(pen: Pen, bird: Magpie, side: F64) {
   pen.save()
-  pen.scale(1, side * (0.75 + 0.25 * (F64(ticks) / 3.0).sin()))
+  pen.scale(1, side * (0.75 + 0.25 * (F64(bird.ticks) / 3.0).sin()))
   for feather in 0..8 {
     placed(pen, Vector { x: 6.0, y: 34.0 }, 1.3 + 0.17 * F64(feather), () => {
       oval(pen, 52.0 - 2.0 * F64(feather), 0.0, 42.0, 7.5, white)
@@ -60,14 +69,31 @@ fn draw_open_wing(pen: Pen, side: F64, ticks: Int) {
     })
   }
 
-  oval(pen, -6.0, 42.0, 30.0, 34.0, blue)
+  oval(pen, -6.0, 42.0, 30.0, 34.0, wing_color(bird.role))
   stroke(pen, black, 2.5)
   oval(pen, 0.0, 17.0, 24.0, 8.0, white)
   pen.restore()
 }
 
+// This tells the mate from the first by its shape, as well as by its color.
+fn draw_ruff(pen: Pen) {
+  for feather in -4..=4 {
+    placed(pen, neck + Vector { x: 8.0 }, pi + 0.42 * F64(feather), () => {
+      oval(pen, 22.0, 0.0, 14.0, 6.0, white)
+      stroke(pen, black, 1.5)
+    })
+  }
+}
+
+// A preening bird turns its head round to a wing, and brings it back just before it looks up.
+fn preening_turn(bird: Magpie) -> F64 {
+  if bird.activity != :preening { return 0.0 }
+  share = min(F64(min(bird.ticks, bird.duration - bird.ticks)) / 20.0, 1.0)
+  share * (2.1 + 0.18 * (F64(bird.ticks) / 4.5).sin())
+}
+
 // While it pecks, the head bobs and the beak points down, which makes it look short.
-fn draw_head(pen: Pen, bird: Magpie, is_alarmed: Bool) {
+fn draw_head(pen: Pen, bird: Magpie) {
   dip = if bird.activity == :pecking {
     0.5 + 0.5 * (F64(bird.ticks) / 4.5).sin().abs()
   } else {
@@ -84,13 +110,13 @@ fn draw_head(pen: Pen, bird: Magpie, is_alarmed: Bool) {
   stroke(pen, black, 1.5)
   oval(pen, x, 0.0, 22.0 - 3.0 * dip, 18.5 - 2.0 * dip, black)
   oval(pen, x - 3.0, -3.0, 11.0, 7.0, "#2b3042")
-  if bird.activity == :pecking { return }
+  if bird.activity is :pecking | :preening { return }
   for side in [-1.0, 1.0] {
     disc(
       pen,
       Vector { x: x + 8.0, y: 12.0 * side },
       5.5,
-      if is_alarmed { "#ff6b57" } else { white },
+      if bird.is_alarmed { "#ff6b57" } else { white },
     )
     disc(pen, Vector { x: x + 10.0, y: 11.5 * side }, 2.9, "#000")
   }

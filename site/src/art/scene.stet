@@ -43,18 +43,24 @@ pub fn draw_play(pen: Pen, camera: Camera, game: Game, hover: Vector?, twill: Ca
   draw_ground(pen, camera, game, twill)
   draw_swatches(pen, game, hover, twill)
   draw_moment(pen, game, game.ticks(), camera.visible_area())
-  draw_magpie(pen, game.now().magpie, game.now().spotted > 0)
+  for bird in game.now().birds() { draw_magpie(pen, bird) }
   draw_ring(pen, game, hover)
 }
 
-// As `share` goes from 0 to 1, a magpie that has caught the chameleon swoops on it.
 pub fn draw_ending(pen: Pen, camera: Camera, game: Game, share: F64, twill: CanvasPattern) {
   draw_ground(pen, camera, game, twill)
   draw_moment(pen, game, game.ticks(), camera.visible_area())
-  bird = game.now().magpie
-  if game.outcome == :home { return draw_magpie(pen, bird, false) }
+  for bird in birds_at_end(game, share) { draw_magpie(pen, bird) }
+}
 
-  prey = game.pose().place.in_mm()
+// As `share` goes from 0 to 1, a bird that has caught the chameleon swoops on it, over the other.
+pub fn birds_at_end(game: Game, share: F64) -> List<Magpie> {
+  birds = game.now().birds()
+  if game.outcome == :home {
+    return birds.map(bird => Magpie { ..bird, is_alarmed: false })
+  }
+
+  (bird, prey) = (game.now().spotter(), game.pose().place.in_mm())
   swoop = Magpie {
     ..bird,
     activity: :flying,
@@ -64,7 +70,7 @@ pub fn draw_ending(pen: Pen, camera: Camera, game: Game, share: F64, twill: Canv
     perch: prey + (bird.perch - prey).limited_to(90.0),
   }
 
-  draw_magpie(pen, swoop, true)
+  birds.filter(other => other.role != bird.role) + [swoop]
 }
 
 // The whole trail, over the scene as it was at one tick.
@@ -81,7 +87,7 @@ pub fn draw_finish(
   draw_moment(pen, game, tick, area)
   pen.fill_style = "rgb(10 14 30 / 0.25)"
   pen.fill_rect(area.low.x, area.low.y, area.high.x - area.low.x, area.high.y - area.low.y)
-  draw_magpie(pen, moment.magpie, moment.spotted > 0)
+  for bird in moment.birds() { draw_magpie(pen, bird) }
   if tick == game.ticks() { return draw_trail(pen, game, steps, camera.scale) }
 
   // During a replay the trail has a gap in it, so that it doesn't cover the chameleon.
@@ -114,7 +120,7 @@ fn draw_ground(pen: Pen, camera: Camera, game: Game, twill: CanvasPattern) {
   draw_blanket(pen, game.blanket, camera.visible_area(), twill)
 }
 
-// Draws all that's on top of the cloth except the magpie, as it was at this tick.
+// Draws all that's on top of the cloth except the birds, as it was at this tick.
 fn draw_moment(pen: Pen, game: Game, tick: Size, area: Area) {
   (pose, moment) = (game.skin.poses[tick], game.moments[tick])
   for fly in game.blanket.flies {
@@ -122,9 +128,9 @@ fn draw_moment(pen: Pen, game: Game, tick: Size, area: Area) {
   }
 
   for meal in game.meals { draw_tongue(pen, pose, meal, tick) }
-  (patches, gaze) = (game.patches_at(tick), moment.magpie.gaze())
-  draw_alarm(pen, patches.filter(patch => gaze.spots(patch, game.blanket)))
-  draw_chameleon(pen, pose, patches, gaze.eye)
+  (patches, gazes) = (game.patches_at(tick), moment.gazes())
+  draw_alarm(pen, patches.filter(patch => gazes.any(gaze => gaze.spots(patch, game.blanket))))
+  draw_chameleon(pen, pose, patches, moment.spotter().place())
   draw_spotlight(pen, moment, game.blanket, area)
   for thing in game.blanket.things {
     if area.is_near(thing.center, 100.0) { draw_thing(pen, thing) }

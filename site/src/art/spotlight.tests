@@ -4,8 +4,8 @@ type Degrees = Int where -180 <= it <= 180
 
 test "the light ends just where the magpie's sight does" (number: Number, degrees: Degrees) {
   on = Blanket(number)
-  for dish in on.things.filter(thing => not thing.kind.is_tall) {
-    gaze = Gaze { eye: dish.center, facing: F64(degrees).to_radians(), is_watching: true }
+  for perch in on.things {
+    gaze = Gaze { eye: perch.center, facing: F64(degrees).to_radians(), is_watching: true }
     rim = field_of_view(gaze, on)[1..].map(place => place - gaze.eye)
     for offset in rim[1..rim.size - 1] {
       expect gaze.can_see(gaze.eye + offset * 0.999, on)
@@ -21,10 +21,10 @@ test "the light ends just where the magpie's sight does" (number: Number, degree
   }
 }
 
-test "no light falls past the home line, from any dish" (number: Number, degrees: Degrees) {
+test "no light falls past the home line, from any perch" (number: Number, degrees: Degrees) {
   on = Blanket(number)
-  for dish in on.things.filter(thing => not thing.kind.is_tall) {
-    gaze = Gaze { eye: dish.center, facing: F64(degrees).to_radians(), is_watching: true }
+  for perch in on.things {
+    gaze = Gaze { eye: perch.center, facing: F64(degrees).to_radians(), is_watching: true }
     expect field_of_view(gaze, on).all(place => place.x < on.length - 139.999)
   }
 }

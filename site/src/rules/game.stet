@@ -3,8 +3,8 @@ import ./beat { keeps_time }
 import ./blanket { Blanket }
 import ./body { Pose }
 import ./cloth { Panel }
-import ./magpie { Magpie, Magpies, Role }
-import ./sight { Suspicion, pounce_at }
+import ./magpie { Magpie, Magpies, Role, spots_skin }
+import ./sight { Gaze, Suspicion, pounce_at }
 import ./skin { Patch, Skin }
 import ./stride { Repeats, Stride }
 import ./units { Point, Vector }
@@ -27,6 +27,13 @@ pub data Moment {
 
 pub fn Moment.birds(self) -> List<Magpie> {
   if @mate is some(mate) { [@magpie, mate] } else { [@magpie] }
+}
+
+pub fn Moment.gazes(self) -> List<Gaze> { @birds().map(bird => bird.gaze()) }
+
+// The bird that would pounce. That's the first, unless only its mate spotted skin.
+pub fn Moment.spotter(self) -> Magpie {
+  if @mate is some(mate) and mate.is_alarmed and not @magpie.is_alarmed { mate } else { @magpie }
 }
 
 pub fn Moment.is_watched(self) -> Bool {
@@ -170,6 +177,14 @@ pub fn Game.tick(edit self, aim: Vector) {
   // Nobody is caught by a magpie that has its head down or is in the air.
   claim if old @outcome == :creeping and @outcome == :caught { @now().is_watched() }
 
+  // The bird that pounces spotted skin itself in this tick, and is the first if that one did.
+  claim if old @outcome == :creeping and @outcome == :caught {
+    spots_skin(@now().spotter(), @patches_at(@ticks()), @blanket)
+      and if spots_skin(@now().magpie, @patches_at(@ticks()), @blanket) {
+        identical(@now().spotter(), @now().magpie)
+      }
+  }
+
   // Reaching the hedge wins, even in the tick that would have been caught.
   claim if old @outcome == :creeping {
     (@outcome == :home) == (@pose().place.in_mm().x >= @blanket.home_line())
@@ -200,6 +215,9 @@ fn next_moment(before: Moment, on: Blanket, pose: Pose, pace: Stride, patches: [
     patch.shown != patch.beneath and is_in_sight(result, patch, on)
   })
 
+  claim if result.spotted > 0 { spots_skin(result.spotter(), patches, on) }
+  claim result.magpie.is_alarmed == spots_skin(result.magpie, patches, on)
+
   claim every tick: Int {
     if keeps_time(before, on.number, tick) { keeps_time(result, on.number, tick + 1) }
   }
@@ -220,7 +238,7 @@ fn next_moment(before: Moment, on: Blanket, pose: Pose, pace: Stride, patches: [
   }
 
   var suspicion: Suspicion = before.suspicion
-  spotted = sight.look(edit suspicion, moved.birds().map(bird => bird.gaze()), patches, on)
+  spotted = sight.look(edit suspicion, moved.gazes(), patches, on)
   Moment { ..moved, suspicion, mismatched: patches.count(it => it.is_mismatched()), spotted }
 }
 

@@ -109,6 +109,12 @@ pub fn Magpie.ticks_to_change(self, on: Blanket) -> Int {
   @duration - @ticks + (if @activity == :flying { pecking_ticks(on) } else { 0 })
 }
 
+pub spec fn spots_skin(bird: Magpie, patches: [Patch], on: Blanket) -> Bool {
+  any patch in patches {
+    patch.shown != patch.beneath and bird.gaze().can_see(patch.place.in_mm(), on)
+  }
+}
+
 // The bird a tick later, once it has moved and looked. It takes no notice of the other bird.
 pub fn Magpie.after(
   self,
@@ -118,9 +124,7 @@ pub fn Magpie.after(
   patches: [Patch],
 ) -> Magpie {
   claim counts_down(self, result, on.number)
-  claim result.is_alarmed == any patch in patches {
-    patch.shown != patch.beneath and result.gaze().can_see(patch.place.in_mm(), on)
-  }
+  claim result.is_alarmed == spots_skin(result, patches, on)
 
   var bird = copy self
   bird.tick(on, chameleon, velocity)
