@@ -102,6 +102,36 @@ main { position: fixed; inset: 0; background: #3d6630; outline: none }
 .bar { flex: 1; height: 10px; overflow: hidden; border-radius: 5px; background: #3b3e36 }
 .bar span { display: block; height: 100%; background: var(--alarm) }
 
+/* A marker has its bird's wing color inside, and the color of its light outside. */
+.marker {
+  --wing: #24509c;
+  --light: #ffe9a0;
+  position: absolute;
+  width: 34px;
+  height: 34px;
+  translate: -50% -50%;
+  display: grid;
+  place-items: center;
+  border: 3px solid var(--light);
+  border-radius: 50%;
+  color: var(--ink);
+  background: var(--wing);
+  filter: drop-shadow(0 0 2px black);
+  pointer-events: none;
+}
+
+.marker-mate { --wing: #7d35ad; --light: #dcaaff; border-radius: 9px }
+.marker.watching { color: #14161d; background: var(--light) }
+.marker svg { width: 20px; height: 20px }
+
+.marker i {
+  position: absolute;
+  inset: -14px;
+  z-index: -1;
+  background: var(--light);
+  clip-path: polygon(76% 32%, 100% 50%, 76% 68%);
+}
+
 .finish {
   position: absolute;
   inset: auto 12px 12px;

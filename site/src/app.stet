@@ -6,7 +6,7 @@ import ./gauges { Coach, Lookout, Route }
 import ./help { Paused }
 import ./session
 import ./sound { Speaker, WebAudio }
-import ./stage { Stage }
+import ./stage { Markers, Stage }
 import ./steering
 import ./title { Title }
 
@@ -30,6 +30,7 @@ view Page() {
       }
       :finished => if session.summary is some(summary) { <Finish summary={summary}/> }
     }
+    <Markers/>
     if session.phase == :paused { <Paused/> }
   </main>
 }

@@ -1,14 +1,20 @@
 // The canvas, which fills the window, and the loop that plays and draws each frame.
 import browser
-import ./art/camera { Camera, Screen }
+import icons { Icon }
+import ./art/camera { Area, Camera, Screen }
+import ./art/markers { Marker, markers_for }
 import ./art/plaid
 import ./art/scene
+import ./rules/magpie { Magpie }
+import ./rules/units { Vector }
 import ./session
 import ./sound
 import ./steering
 
 // A hidden tab gets no frames, so a long gap counts as a short one.
 const longest_frame_seconds = 0.25
+
+var pointers: List<Marker> = []
 
 pub fn screen() -> Screen {
   (width, height) = Window.size()
@@ -41,12 +47,15 @@ fn animate(canvas: HTMLCanvasElement) {
 fn draw(pen: CanvasRenderingContext2D, twill: CanvasPattern) {
   summary = session.summary else {
     hover = if session.phase == :playing { steering.hover } else { none }
+    point_out(session.game.now().birds(), follower())
     return scene.draw_play(pen, follower(), session.game, hover, twill)
   }
 
   seconds = session.seconds_since_end
   if session.phase == :ending {
-    return scene.draw_ending(pen, follower(), session.game, seconds / session.ending_seconds, twill)
+    share = seconds / session.ending_seconds
+    point_out(scene.birds_at_end(session.game, share), follower())
+    return scene.draw_ending(pen, follower(), session.game, share, twill)
   }
 
   overview =
@@ -54,7 +63,19 @@ fn draw(pen: CanvasRenderingContext2D, twill: CanvasPattern) {
   is_still = Window.matches_media("(prefers-reduced-motion: reduce)")
   camera =
     follower().toward(overview, if is_still { 1.0 } else { seconds - session.ending_seconds })
+  point_out(session.game.moments[session.replayed_tick].birds(), camera)
   scene.draw_finish(pen, camera, session.game, summary.steps, session.replayed_tick, twill)
+}
+
+fn point_out(birds: [Magpie], camera: Camera) {
+  @pointers = if session.game.magpies == :two { markers_for(birds, camera, panels()) } else { [] }
+}
+
+fn panels() -> List<Area> {
+  document.query_selector_all(".panel").map(panel => {
+    box = panel.get_bounding_client_rect()
+    Area { low: Vector { x: box.left, y: box.top }, high: Vector { x: box.right, y: box.bottom } }
+  })
 }
 
 // The finish's panel is along the bottom, or on a low screen, down the right side.
@@ -80,4 +101,21 @@ pub view Stage() {
     on.pointercancel={steering.cancel(event)}
     on.mount={await animate(element)}
   ></canvas>
+}
+
+pub view Markers() {
+  for marker in @pointers {
+    name = if marker.role == :mate { "The mate" } else { "The first magpie" }
+    <div
+      class="marker marker-{marker.role.name}"
+      class.watching={marker.is_watching}
+      role="img"
+      aria-label={if marker.is_watching { "{name}, watching" } else { "{name}, not watching" }}
+      style.left="{marker.pixel.x}px"
+      style.top="{marker.pixel.y}px"
+    >
+      <i style.rotate="{marker.pointing}rad"></i>
+      <Icon name={if marker.is_watching { icons.eye } else { icons.eye_closed }}/>
+    </div>
+  }
 }

@@ -1,5 +1,5 @@
 // These read the canvas back, and compare it with a game that's played here by the same moves.
-import test_tabs { BrowserTab, TestColor, css, wait }
+import test_tabs { BrowserTab, TestColor, css, role, wait }
 import ./playing {
   aim, drawn_at, is_cloth_of, is_exactly, open_against_two, open_game, open_title, text_of,
 }
@@ -278,4 +278,49 @@ test "the mate has its own color, and its own warning and rim" {
       expect 8 <= along.count(color => color.r > 200) <= 22
     }
   }
+}
+
+// Cruises up the second blanket on a phone.
+fn cruise_on_phone(tab: BrowserTab, frames: Int) {
+  tab.finger_down(css(".stage"), 180.0, 350.0)
+  tab.finger_up()
+  wait(200ms * frames)
+}
+
+test "a bird that's behind a panel or off the screen gets a marker, which says if it's watching" {
+  set_time_limit(2m)
+  tab = open_against_two(2, is_phone: true)
+  cruise_on_phone(tab, 10)
+  expect tab.count(css(".marker")) == 0
+
+  // The mate's melon is 77 pixels right of the middle, and has gone behind the coach by tick 372.
+  wait(200ms * 21)
+  expect tab.count(css(".marker")) == 1 and tab.is_visible(role(:img, "The mate, not watching"))
+  wait(200ms)
+  (marker, coach) =
+    (tab.bounding_box(role(:img, "The mate, watching")), tab.bounding_box(css(".coach")))
+  expect (marker.x + 17.0).is_near(257.0, 0.5) and (marker.y + 17.0).is_near(coach.y - 28.0, 0.5)
+
+  // By tick 600 the mate is off the bottom, and the first is flying off the top.
+  wait(200ms * 18)
+  (first, mate) = (
+    tab.bounding_box(role(:img, "The first magpie, not watching")),
+    tab.bounding_box(role(:img, "The mate, watching")),
+  )
+  expect first.y < 150.0 and mate.y > 600.0
+  expect tab.bounding_boxes(css(".panel"))
+    .all(box => not box.overlaps(first) and not box.overlaps(mate))
+
+  tab.click("Pause")
+  tab.click("All blankets")
+  wait(200ms)
+  expect tab.count(css(".marker")) == 0
+}
+
+test "one magpie gets no marker" {
+  set_time_limit(2m)
+  tab = open_title(is_phone: true)
+  tab.click("Blanket 2")
+  cruise_on_phone(tab, 50)
+  expect text_of(tab, ".pace") == "13.0 cm/s, ahead" and tab.count(css(".marker")) == 0
 }
