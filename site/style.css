@@ -229,6 +229,7 @@ main { position: fixed; inset: 0; background: #3d6630; outline: none }
 .help ol { display: grid; gap: 8px; padding-left: 1.3em }
 .help li { margin: 0 }
 .help li strong { color: var(--safe) }
+.help .choices h2 { margin: 0 auto 0 0 }
 
 .best { display: grid; justify-items: end; margin-left: auto; color: var(--faint); font-size: 0.85em }
 .best span { display: flex; color: #ffdf7e }

@@ -42,7 +42,7 @@ pub view Finish(summary: Report) {
         }
       </ul>
     } else {
-      <p class="tip">{tip_after(advice_for(session.game))}</p>
+      <p class="tip">{tip_after(advice_for(session.game), session.game.magpies)}</p>
     }
   </section>
 }
@@ -93,7 +93,7 @@ view Replay() {
     <ul class="legend" aria-label="The trail's colors">
       <li><i class="invisible"></i>"Invisible"</li>
       <li><i class="ramp"></i>"A little to all showing"</li>
-      <li><i class="spotted"></i>"Seen by the magpie"</li>
+      <li><i class="spotted"></i>if moment.mate is none { "Seen by the magpie" } else { "Seen by a magpie" }</li>
     </ul>
     <input
       type="range"

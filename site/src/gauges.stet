@@ -12,7 +12,7 @@ pub view Coach() {
 
   <section class="panel coach tone-{@advice.tone.name}" aria-label="The chameleon">
     <p class="advice" role="status">
-      <strong>{@advice.title}</strong> <span>{@advice.detail}</span>
+      <strong>{@advice.title}</strong> <span>{@advice.detail_against(session.game.magpies)}</span>
     </p>
     <p class="figures">
       <span class="showing">"{@showing}% of skin showing"</span>

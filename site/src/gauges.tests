@@ -86,5 +86,6 @@ test "the lookout treats two magpies as one watch" {
   tab.set_frame_rate(15)
   wait(340ms)
   expect text_of(tab, ".activity > :not(svg)") == "Pecking|looks up in 3.0 s"
+  expect text_of(tab, ".advice span").ends_with("Set off once both birds look away.")
   expect text_of(tab, ".clock") == "12.3 s" and text_of(tab, ".amount") == "0%"
 }

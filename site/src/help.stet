@@ -31,9 +31,12 @@ pub view HowToPlay(on.close) {
     on.close={on.close()}
     on.keydown={commands.ignore_held_space(event)}
   >
-    <h2>"How to play"</h2>
+    // The button takes the focus, so at the end it would scroll a phone past the start.
+    <div class="choices">
+      <h2>"How to play"</h2>
+      <button class="primary" on.click={on.close()}>"Got it"</button>
+    </div>
     <Instructions/>
-    <div class="choices"><button class="primary" on.click={on.close()}>"Got it"</button></div>
   </dialog.Dialog>
 }
 
@@ -58,6 +61,18 @@ view Instructions() {
     <li>
       <strong>"Mind the joins. "</strong>
       "A seam changes the repeat's length, and a fold turns it. Pass near a fly to eat it."
+    </li>
+    <li>
+      <strong>"Try two magpies. "</strong>
+      "The violet mate perches on a hat, a melon or a teapot, and sees over it. "
+      "It looks up and away just after the first, so wait for the lull when neither watches. "
+      "Each has its own light, but they share the countdown and the bar, and either can pounce. "
+      "A marker points to a bird that's out of view, with its eye open if it's watching."
+    </li>
+    <li>
+      <strong>"Win Two for joy. "</strong>
+      "Against two, get home within par, which is beside the clock, with suspicion never past 20%. "
+      "These crossings have their own records."
     </li>
   </ol>
   <shortcuts.Sheet commands={commands.all}/>

@@ -1,4 +1,4 @@
-import test_tabs { role, wait }
+import test_tabs { css, role, wait }
 import ./playing { aim, open_game, open_title, text_of }
 
 with test_tabs
@@ -66,4 +66,21 @@ test "the title explains how to play" {
   expect text_of(tab, "dialog li strong").starts_with("Place the ring.")
   tab.click("Got it")
   expect text_of(tab, "dialog") == ""
+}
+
+test "how to play explains two magpies, and fits a phone either way up" {
+  set_time_limit(2m)
+  tab = open_title()
+  (width, height) = each((360, 640), (740, 360))
+  tab.resize(width, height)
+  tab.click("How to play")
+  wait(400ms)
+  expect tab.has_text(css("dialog"), "Try two magpies.")
+    and tab.has_text(css("dialog"), "Two for joy")
+  box = tab.bounding_box(css("dialog"))
+  expect box.x >= 0.0 and box.x + box.width <= F64(width)
+  expect box.y >= 0.0 and box.y + box.height <= F64(height)
+  expect not tab.overflows_horizontally(css("dialog"))
+  expect box.overlaps(tab.bounding_box(css("dialog h2")))
+    and box.overlaps(tab.bounding_box("Got it"))
 }

@@ -2,6 +2,7 @@
 import ./anatomy { spots }
 import ./cloth { Join, Panel }
 import ./game { Game }
+import ./magpie { Magpies }
 import ./units { specks_per_mm }
 
 // A join is mentioned from this many millimeters away, measured along the blanket's length.
@@ -20,6 +21,12 @@ pub table Advice | tone: Tone | title: Str      | detail: Str {
   cruising       | :safe      | "Cruising"      | "You're invisible, even in plain sight."
   seam_ahead     | :safe      | "Cruising"      | "There's a seam ahead, with a new speed past it. Cross it unwatched."
   fold_ahead     | :safe      | "Cruising"      | "There's a fold ahead, with new headings past it. Cross it unwatched."
+}
+
+// While the first magpie pecks, its mate may still be watching.
+pub fn Advice.detail_against(self, magpies: Magpies) -> Text {
+  if self != :hidden or magpies == :one { return @detail }
+  "Press where you want to be in two seconds. Set off once both birds look away."
 }
 
 // How far toward home a panel's join is from a place, in thirds of a speck.
@@ -79,12 +86,14 @@ pub fn advice_for(game: Game) -> Advice {
 }
 
 // What to do differently, given how things stood when the chameleon was caught.
-pub table tip_after(last: Advice) -> Str {
-  :out_of_step => "You were out of step. Hunt for a stride while the magpie pecks, and if you can't find one, stop two seconds before it looks up."
-  :blocked     => "Brushing against something spoils a stride. A slanting one can take you round it."
-  :crossing    => "A seam or a fold shows until your tail is two seconds past it. Wait just short of one, and cross as the magpie looks away."
-  :settling    => "Stopping shows for two seconds too. If you're cruising when the magpie looks up, keep going."
-  else         => "You had the right stride, but your skin hadn't caught up. Any change shows for two or three seconds, even a brush against the picnic."
+pub table tip_after(last: Advice, magpies: Magpies) -> Str {
+  :out_of_step | :two => "You were out of step. Hunt for a stride while neither bird watches, and if you can't find one, stop two seconds before the first looks up."
+  :crossing    | :two => "A seam or a fold shows until your tail is two seconds past it. Wait just short of one, and cross as the mate looks away."
+  :out_of_step | _    => "You were out of step. Hunt for a stride while the magpie pecks, and if you can't find one, stop two seconds before it looks up."
+  :blocked     | _    => "Brushing against something spoils a stride. A slanting one can take you round it."
+  :crossing    | _    => "A seam or a fold shows until your tail is two seconds past it. Wait just short of one, and cross as the magpie looks away."
+  :settling    | _    => "Stopping shows for two seconds too. If you're cruising when the magpie looks up, keep going."
+  else                => "You had the right stride, but your skin hadn't caught up. Any change shows for two or three seconds, even a brush against the picnic."
 }
 
 // Whether any patch is off the panel that's underfoot, or was two seconds ago.
