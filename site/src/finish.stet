@@ -93,7 +93,10 @@ view Replay() {
     <ul class="legend" aria-label="The trail's colors">
       <li><i class="invisible"></i>"Invisible"</li>
       <li><i class="ramp"></i>"A little to all showing"</li>
-      <li><i class="spotted"></i>if moment.mate is none { "Seen by the magpie" } else { "Seen by a magpie" }</li>
+      <li>
+        <i class="spotted"></i>
+        if moment.mate is none { "Seen by the magpie" } else { "Seen by a magpie" }
+      </li>
     </ul>
     <input
       type="range"

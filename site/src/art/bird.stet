@@ -11,7 +11,7 @@ const neck = Vector { x: 30.0 }
 
 table wing_color(role: Role) -> Str {
   :first => "#24509c"
-  :mate => "#b565e8"
+  :mate  => "#b565e8"
 }
 
 pub fn draw_magpie(pen: Pen, bird: Magpie) {

@@ -30,6 +30,8 @@ pub fn after_standing(start: Game, ticks: Size) -> Game {
 
   prove Stride.toward(Vector {}, start.panel()).velocity == Point {}
   later = after_holding(start, Vector {}, ticks)
+
+  // Either way, the body is just as it was two seconds ago.
   prove if later.ticks() >= start.ticks() + two_seconds { later.pose() == earlier(later) }
   prove if advice_for(start).title == "Hidden" { later.pose() == earlier(later) }
   prove if later.pose() == earlier(later) { all_match(later) }
@@ -117,7 +119,6 @@ fn after_holding(start: Game, aim: Vector, ticks: Size) -> Game {
   var later = copy start
   for held in 0..ticks {
     invariant identical(later.blanket, start.blanket) and later.ticks() == start.ticks() + held
-    invariant if held > 0 { later.stride == Stride.toward(aim, start.panel()) }
     invariant if held > 0 and all_match(later) { is_unnoticed(later) }
     invariant every since in 0..=held { is_on_course(start, later, velocity, since) }
     invariant if is_repeating(start.skin.poses, velocity) {
@@ -130,6 +131,7 @@ fn after_holding(start: Game, aim: Vector, ticks: Size) -> Game {
     proof if is_repeating(before, velocity) { skin.keeps_repeating(before, later.pose(), velocity) }
   }
 
+  // The body was on course both now and two seconds ago.
   spec done = later.ticks() - start.ticks()
   prove is_on_course(start, later, velocity, done)
   prove if done >= ticks_to_hide(velocity) { has_come_round(later, velocity) } by {
