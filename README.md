@@ -34,7 +34,7 @@ The finish shows your trail, with each step colored by the most skin that showed
 slider that replays the crossing. Where the trail crosses itself, the later step is on top. A worse
 step is larger, so it still shows round the edge.
 
-Getting home can win three medals, which are kept in the browser with your best time. There are
+Getting home past one magpie can win three medals, which are kept in the browser with your best time. There are
 9,999 blankets, each made from its number, and the first five are lessons. `?blanket=77` links to
 one. The game doesn't promise that every medal can be won on all of them.
 
@@ -67,6 +67,11 @@ other value means one. The blanket is the same either way.
 - **Records** against two are kept apart from those against one, and a crossing against either never
   changes the other's. Those that were saved before there was a choice count as against one.
 
+The choice is kept in the address, so it lasts through a reload, but a fresh visit begins with one.
+The demo behind the title always has one. Against two, the advice says to wait until both have
+looked away, and the finish says when par was missed, since the time is rounded to a tenth. The
+mate is violet and has a ruff. Its warning lights nothing, since it comes during the first's watch.
+
 ## The rules that it keeps
 
 **Every skin patch shows exactly the color that lay under it 120 ticks earlier.** A patch is a small
@@ -91,19 +96,39 @@ it is. A stride is safe after three, since the body may need one to finish turni
   the tick begins, and the body takes that stride wherever there's room.
 - Only tested: which aims click, what counts as being in the way, and sliding round it.
 
-**The magpie's suspicion rises only from mismatched patches that it can see.**
+**Suspicion rises only by the mismatched patches that a watching bird can see, each counted once.**
 
 - Proved: it starts at zero. Each tick adds just the number of such patches, up to its limit, and
-  if there are none it fades. It never rises unless the magpie is watching. The chameleon is caught
+  if there are none it fades. It never rises unless a bird is watching. The chameleon is caught
   just when suspicion reaches the limit, unless it gets home in that tick.
-- Proved: the magpie sees just what's in its cone, short of the home line, under no part of the
-  picnic, and behind no teapot, melon or hat, however many are in line. It could only see less than
-  that if a distance weren't a number. No tick counts a patch in the hedge as spotted.
+- Proved: a bird sees just what's in its cone, short of the home line, under no part of the picnic,
+  and behind no teapot, melon or hat, however many are in line. One that it's standing on casts no
+  shadow. It could only see less than that if a distance weren't a number. No tick counts a patch in
+  the hedge as spotted.
+- Proved: what the first magpie does in a tick doesn't depend on its mate. The bird that's picked to
+  pounce spotted skin in the last tick, and is the first if that one did.
 - Proved, to within rounding: a line of sight is stopped on a thing's rim, and doesn't pass through
   the thing before that. This is for an eye outside the thing, and a direction of length one.
-- Only tested: that the direction to a patch is such a one, the cone's size, and where and when the
-  magpie looks. Sight as a whole is compared with walking along the line, past whole picnics, and
-  the light is tested to end where sight does.
+- Only tested: that the direction to a patch is such a one, the cone's size, and where the birds
+  look. Sight as a whole is compared with walking along the line, past whole picnics, and the light
+  is tested to end where sight does.
+
+**Between one watch and the next, neither bird watches for at least three whole seconds.**
+
+- Proved: the rule itself, on every blanket and however you steer, and that the mate watches just
+  when the first did 140 ticks before.
+- Proved: the lookout's count of ticks ends just as a watch begins or ends, and is never over 500.
+- Proved: for a given place, the mate picks the teapot, melon or hat that's nearest along the
+  blanket, and in a tie the one nearer the hedge.
+- Only tested: that this place is where your stride leads, the mate's flight, and the seconds that
+  the lookout shows. That there's a perch for it is tested on all 9,999 blankets.
+
+**A crossing against two never changes a record against one, nor the other way round.** Each kind
+has its own slot in the browser's storage, and one function that saves to it.
+
+- Proved: each of those functions is only ever given its own kind of crossing.
+- Only tested: that each saves to just its own slot, that the page shows the records for the choice
+  in force, and that those saved by the older game still open.
 
 **Each tartan repeats its stripe list exactly between seams.** A fold ends a stretch as a seam does.
 
@@ -120,6 +145,8 @@ it is. A stride is safe after three, since the body may need one to finish turni
 - Proved: getting home wins Unnoticed just when suspicion never passed 20%, Smooth just when at
   least 40% of the steps were invisible, and Well fed just when there were as many meals as flies.
   Each meal is a different fly. Being caught wins nothing.
+- Proved: Two for joy is won just by getting home against two, within par, with suspicion never
+  past 20%.
 - Proved: adding a crossing to the records loses no medal or better time, adds none but its own, and
   leaves the other blankets alone.
 - Proved: the advice is never "Hidden" or "Cruising" while a patch shows. Once it says so, standing
@@ -138,9 +165,9 @@ in whole numbers would cause. Each index and sum that isn't proved safe is check
 It's proved that a steering key never stops, pauses, mutes or starts over, on any keyboard layout,
 and that no frame asks for the sound to start. Nothing else about drawing, sound or input is proved.
 Page tests play with a mouse, keys and a finger, and read back the figures and the canvas: every
-panel of the cloth, the skin, the ring, the magpie's light, the trail and the replay. Eight blankets
-are tested to be crossable with no suspicion at all, and all 9,999 to have room to walk between
-their things.
+panel of the cloth, the skin, the ring, the birds' lights, the mate, the trail and the replay. The
+markers are tested too. Eight blankets are tested to be crossable past one magpie with no suspicion
+at all, and all 9,999 to have room to walk between their things.
 
 The tests check when each sound is due and, with a fake speaker, which presses start it and that
 muted is silent. They don't check how it sounds, or that a browser really starts it. That has been
@@ -149,9 +176,9 @@ tried by hand in Chromium, and not in Safari.
 ## The code
 
 - site/src/rules/ is the game, with no vars or views. Places are whole numbers of 1/600 mm, so a
-  repeat is exact. The three rules are in skin.stet, sight.stet, and tartan.stet with cloth.stet,
-  and game.stet plays a tick. promises.stet proves that standing and cruising are safe, and proofs/
-  has the longer lemmas.
+  repeat is exact. The brief's three rules are in skin.stet, sight.stet, and tartan.stet with
+  cloth.stet, and game.stet plays a tick. promises.stet proves that standing and cruising are safe,
+  beat.stet proves the lull, and proofs/ has the longer lemmas.
 - site/src/art/ draws on the canvas.
 - The rest of site/src/ is the page. session.stet and steering.stet have most of its state.
 
