@@ -11,6 +11,13 @@ that time. Find those hidden strides, and creep across a picnic blanket while a 
 
 It's written in Stet. Stet's pages are experimental, and this one has only been tried in Chromium.
 
+## An open question
+
+**Should the mate linger after the first blanket?** It was asked to, but it doesn't, because there
+must always be a lull of three seconds between watches. From blanket 2 on the lull is exactly that,
+and the next look up can't move, so a mate that lingered would cut it to two. To have it linger
+everywhere, either the lull's rule or the beat has to change.
+
 ## How to play
 
 - **Place the ring** with the mouse, a finger, the arrow keys or WASD. It's where you'll be in two
@@ -50,7 +57,7 @@ other value means one. The blanket is the same either way.
 
 - **The mate's beat** is the first magpie's, 140 ticks late, so their watches overlap. It preens
   instead of pecking, and begins by preening, facing you. Between one watch and the next there's
-  always a lull of at least three seconds, in which neither bird watches.
+  always a lull of at least three seconds, in which neither bird watches, even if one lingers.
 - **Its perch** is the center of a teapot, melon or hat. At the start, and each time it looks away,
   it picks the one that's nearest, along the blanket's length, to where 200 more ticks of your
   stride would put you, ignoring obstacles. A tie goes to the one nearer the hedge. It flies there
@@ -71,6 +78,19 @@ The choice is kept in the address, so it lasts through a reload, but a fresh vis
 The demo behind the title always has one. Against two, the advice says to wait until both have
 looked away, and the finish says when par was missed, since the time is rounded to a tenth. The
 mate is violet and has a ruff. Its warning lights nothing, since it comes during the first's watch.
+
+## Lingering
+
+A bird that spotted skin itself in the last tick of its watch lingers, and watches for 60 more ticks.
+Skin that it spotted earlier doesn't count. The first magpie does this on every blanket. The mate
+only does on blanket 1, where the lull has a second to spare, and elsewhere it looks away on time.
+
+- **It stays for the whole second,** even if you vanish, and only once in a watch. It turns to face
+  you throughout, and doesn't scan. In all else that second is ordinary watching.
+- **Then it looks away,** and picks its perch from your place and stride in that tick. The second
+  comes out of its pecking or preening, so it looks up when it would have anyway.
+- **The lookout** counts the extra second once a bird has begun to linger, if that makes the watch
+  end later. The look-up sound doesn't play again.
 
 ## The rules that it keeps
 
@@ -112,6 +132,9 @@ it is. A stride is safe after three, since the body may need one to finish turni
 - Only tested: that the direction to a patch is such a one, the cone's size, and where the birds
   look. Sight as a whole is compared with walking along the line, past whole picnics, and the light
   is tested to end where sight does.
+
+**However you steer, each bird looks up in the same ticks.** One that spotted nothing in the last
+tick of its watch looks away on time, and none is ever more than 60 ticks late.
 
 **Between one watch and the next, neither bird watches for at least three whole seconds.**
 
