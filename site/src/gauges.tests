@@ -23,7 +23,9 @@ test "moving out of step under its eye raises suspicion, which fades while it pe
   aim(tab, 55.0, 0.0)
   wait(1400ms)
   expect text_of(tab, ".activity strong") == "It sees you!"
-  wait(400ms)
+
+  // It lingers for a second, and has looked away by tick 612.
+  wait(1400ms)
   alarmed = suspicion_in(tab)
   expect share_along(tab, ".bar", ".bar span").is_near(F64(alarmed) / 100.0, 0.01)
   wait(2s)

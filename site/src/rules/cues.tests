@@ -1,4 +1,5 @@
 import ./blanket { Blanket }
+import ./magpie { Magpies }
 import ./samples { bare_blanket, hold, played }
 import ./units { Vector }
 
@@ -33,4 +34,17 @@ test "two birds' watch is heard once, as the first looks up" {
 test "skin that only the mate spots sets off the chatter" {
   dash = [(0.0, 540), (300.0, 1)]
   expect between(Signs(played(1, :two, dash[..1])), Signs(played(1, :two, dash))) == [:chatter]
+}
+
+test "a bird that lingers isn't heard to look up again" {
+  (magpies, wait) = each((Magpies.one, 505), (Magpies.two, 660))
+  var game = played(1, magpies, [(0.0, wait)]), look_ups = List<Size>()
+  while game.ticks() < 1000 {
+    before = Signs(game)
+    hold(edit game, 220.0, 0.0, 1)
+    if between(before, Signs(game)).has(:look_up) { look_ups.push(game.ticks()) }
+    expect game.outcome == :creeping
+  }
+
+  expect game.moments[740].birds().any(bird => bird.has_lingered) and look_ups == [980]
 }

@@ -41,11 +41,12 @@ pub fn Moment.is_watched(self) -> Bool {
 }
 
 // How many more ticks there are before the next look up, or in a watch, before both have looked
-// away. The first magpie begins each watch, and its mate ends it.
+// away, unless a bird has yet to linger. The first magpie begins each watch, and its mate ends it,
+// even if the first lingers.
 pub fn Moment.ticks_to_change(self, on: Blanket) -> Int {
   mate = @mate else return @magpie.ticks_to_change(on)
-  if @magpie.activity == :watching { return @magpie.ticks_to_change(on) + Role.mate.lag }
-  if mate.activity == :watching { mate.ticks_to_change(on) } else { @magpie.ticks_to_change(on) }
+  if mate.activity == :watching { return mate.ticks_to_change(on) }
+  @magpie.ticks_to_change(on) + (if @magpie.activity == :watching { Role.mate.lag } else { 0 })
 }
 
 spec fn is_in_sight(moment: Moment, patch: Patch, on: Blanket) -> Bool {

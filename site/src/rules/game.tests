@@ -1,7 +1,7 @@
 import ./anatomy
 import ./blanket { Number }
 import ./picnic { Thing }
-import ./samples { bare_blanket, check, hold, mate_at, played }
+import ./samples { bare_blanket, check, hold, mate_at, peak_of, played }
 
 test "a chameleon that stands still is never suspected" {
   var game = Game(Blanket(5))
@@ -141,11 +141,11 @@ test "a head that's in the hedge still shows, but isn't spotted, so a last slow 
   hold(edit game, 30.0, 0.0, 300)
   expect (game.moments[1159].mismatched, game.moments[1159].spotted) == (462, 263)
   expect game.outcome == :home and game.ticks() == 1168
-  peak = game.moments.map(moment => moment.suspicion).max() else panic("a game has moments")
-  expect (100.0 * F64(peak) / F64(pounce_at)).is_near(71.0, 1.0)
-}
+  expect (100.0 * F64(game.moments[1159].suspicion) / F64(pounce_at)).is_near(71.0, 1.0)
 
-fn peak_of(game: Game) -> Int? { game.moments.map(moment => moment.suspicion).max() }
+  // That's the last tick of the watch, so the magpie lingers over the other nine.
+  expect peak_of(game) == 58_825
+}
 
 // How many patches show, how many each bird sees, and how many are spotted.
 fn counts_at(game: Game, tick: Size) -> List<Int> {
@@ -169,15 +169,18 @@ test "the mate's watches overlap the first's, and leave a lull of three seconds"
   }
 }
 
-test "a dash as the first magpie looks away is seen by its mate" {
-  dash = [(0.0, 540), (300.0, 60), (0.0, 300)]
+test "a dash as the first magpie looks away is seen by its mate, which lingers" {
+  dash = [(0.0, 540), (300.0, 60), (0.0, 550)]
   game = played(1, :two, dash)
   for tick, moment in game.moments {
-    expect (moment.spotted > 0) == (tick is 541..=679) and not moment.magpie.is_alarmed
-    expect mate_at(game, tick).is_alarmed == (tick is 541..=679)
+    expect (moment.spotted > 0) == (tick is 541..=719) and not moment.magpie.is_alarmed
+    expect mate_at(game, tick).is_alarmed == (tick is 541..=719)
+    expect moment.magpie.gaze().is_watching == (tick is 360..=539 | 980..=1159)
+    expect mate_at(game, tick).gaze().is_watching == (tick is 500..=739 | 1120..=1299)
   }
 
-  expect game.moments[679].suspicion == 54_194 and peak_of(game) == 54_194
+  expect game.moments[679].suspicion == 54_194
+  expect game.moments[719].suspicion == 70_713 and peak_of(game) == 70_713
   expect peak_of(played(1, :one, dash)) == 0
 }
 
@@ -190,6 +193,7 @@ test "the mate sees all the skin that its melon hides from the first" {
   expect game.outcome == :caught and game.ticks() == 575
   expect counts_at(alone, 450) == [500, 106, 106]
   expect alone.outcome == :creeping and alone.ticks() == 780
+  expect alone.moments[599].suspicion == 28_219 and peak_of(alone) == 28_219
 }
 
 test "a patch that both birds see counts once" {
@@ -205,6 +209,10 @@ test "the mate flies on to the perch that a stride leads to" {
   hat = Thing { kind: :hat, center: Vector { x: 2280.0, y: 141.0 } }
   expect game.blanket.things.has(hat) and mate_at(game, 760).place() == hat.center
   expect game.outcome == :home and game.ticks() == 1346 and peak_of(game) == 10_794
+
+  // The first spots skin late in its watch, but not in the last tick.
+  expect game.moments[528].magpie.is_alarmed and not game.moments[539].magpie.is_alarmed
+  expect game.moments.all(moment => moment.birds().all(bird => not bird.has_lingered))
 }
 
 test "with a mate beside it, the first magpie does just what it would alone" {

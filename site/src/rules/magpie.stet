@@ -1,5 +1,6 @@
 // The magpie's round: it pecks at a dish, looks up and watches, and flies to a dish further on.
-// Its mate keeps the same beat a little later, but preens, and perches on the tall things.
+// Its mate keeps the same beat a little later, but preens, and perches on the tall things. A bird
+// that's still spotting skin as its time runs out lingers, and makes up for it by resting less.
 import math { pi, tau }
 import ./beat { counts_down }
 import ./blanket { Blanket }
@@ -9,6 +10,8 @@ import ./skin { Patch }
 import ./units { Vector, ticks_per_second }
 
 const flight_ticks = 80
+const linger_ticks = ticks_per_second
+const shortest_lull = 3 * ticks_per_second
 
 // The first looks for a dish this many millimeters beyond where the chameleon will be after this
 // many ticks, so that it can't simply be outrun. The mate looks as far into the future.
@@ -30,7 +33,8 @@ pub table Role | lag: Int | at_rest: Activity {
 }
 
 // `ticks` counts from the start of the activity, which lasts for `duration`. A bird is alarmed if
-// it spotted some skin itself, in the last tick.
+// it spotted some skin itself, in the last tick. It has lingered from the first extra tick of a
+// watch until it next looks up.
 pub data Magpie {
   role: Role,
   activity: Activity,
@@ -40,6 +44,7 @@ pub data Magpie {
   perch: Vector,
   last_perch: Vector,
   is_alarmed: Bool = false,
+  has_lingered: Bool = false,
 }
 
 // The magpie on the first blanket is greedy and careless, and after the lessons it's keener.
@@ -49,6 +54,13 @@ fn watching_ticks(on: Blanket) -> Int {
 
 fn pecking_ticks(on: Blanket) -> Int {
   ticks_per_second * (if on.number == 1 { 6 } else { 4 })
+}
+
+// The mate is the last to look away, so its lingering comes out of the lull between two watches.
+// That must last for three seconds, and only the first blanket's has a second to spare.
+fn can_linger(role: Role, on: Blanket) -> Bool {
+  lull = flight_ticks + pecking_ticks(on) - Role.mate.lag
+  role == :first or lull - linger_ticks >= shortest_lull
 }
 
 pub fn Magpie.new(on: Blanket, chameleon: Vector, role: Role = :first) -> Magpie {
@@ -104,9 +116,14 @@ pub fn Magpie.gaze(self) -> Gaze {
   Gaze { eye: @place(), facing: @facing, is_watching: @activity == :watching }
 }
 
-// How many more ticks there are before it looks up, or if it's watching, before it looks away.
+// How many more ticks there are before it looks up, or if it's watching, before it's due to look
+// away.
 pub fn Magpie.ticks_to_change(self, on: Blanket) -> Int {
-  @duration - @ticks + (if @activity == :flying { pecking_ticks(on) } else { 0 })
+  @duration - @ticks + (if @activity == :flying { @resting_ticks(on) } else { 0 })
+}
+
+fn Magpie.resting_ticks(self, on: Blanket) -> Int {
+  pecking_ticks(on) - (if @has_lingered { linger_ticks } else { 0 })
 }
 
 pub spec fn spots_skin(bird: Magpie, patches: [Patch], on: Blanket) -> Bool {
@@ -132,15 +149,17 @@ pub fn Magpie.after(
   Magpie { ..bird, is_alarmed: patches.any(patch => gaze.spots(patch, on)) }
 }
 
-// It stares at the chameleon while it's alarmed, and otherwise scans that part of the blanket.
+// It stares at the chameleon while it's alarmed or lingering, and otherwise scans that part of the
+// blanket.
 pub fn Magpie.tick(edit self, on: Blanket, chameleon: Vector, velocity: Vector) {
   @ticks += 1
   if @ticks == @duration { @begin_next(on, chameleon + velocity * foresight) }
 
   at_chameleon = (chameleon - @perch).angle()
+  is_staring = @is_alarmed or @has_lingered
   goal = match @activity {
     :flying => (@perch - @last_perch).angle()
-    :watching if not @is_alarmed => at_chameleon + 0.75 * (tau * @progress()).sin()
+    :watching if not is_staring => at_chameleon + 0.75 * (tau * @progress()).sin()
     else => at_chameleon
   }
 
@@ -150,14 +169,17 @@ pub fn Magpie.tick(edit self, on: Blanket, chameleon: Vector, velocity: Vector) 
 fn Magpie.begin_next(edit self, on: Blanket, expected: Vector) {
   @ticks = 0
   match @activity {
-    :pecking | :preening => (@activity, @duration) = (:watching, watching_ticks(on))
-    :flying => (@activity, @duration) = (@role.at_rest, pecking_ticks(on))
+    :pecking | :preening =>
+      (@activity, @duration, @has_lingered) = (:watching, watching_ticks(on), false)
+    :flying => (@activity, @duration) = (@role.at_rest, @resting_ticks(on))
+    :watching if @is_alarmed and not @has_lingered and can_linger(@role, on) =>
+      (@duration, @has_lingered) = (linger_ticks, true)
     :watching => {
       (@last_perch, @perch) = (@perch, perch_for(@role, on, expected))
 
       // It looks away for just as long whether or not it moves, so the player can learn the beat.
       (@activity, @duration) = if @perch == @last_perch {
-        (@role.at_rest, flight_ticks + pecking_ticks(on))
+        (@role.at_rest, flight_ticks + @resting_ticks(on))
       } else {
         (:flying, flight_ticks)
       }

@@ -113,3 +113,59 @@ test "the mate sees over its own perch but not under it, and that perch blocks t
   first = Gaze { eye: dish, facing: (melon - dish).angle(), is_watching: true }
   expect [0.5, 1.5].map(share => first.can_see(dish + (melon - dish) * share, on)) == [true, false]
 }
+
+test "a lingering bird turns just as a staring one does, though the chameleon has vanished" {
+  (role, last_tick) = each((Role.first, 539), (Role.mate, 679))
+  on = Blanket(1)
+  var lingering = Magpie { ..after(last_tick, on, near_start, role: role), is_alarmed: true }
+  var staring = Magpie { ..lingering, ticks: 0 }
+  for tick in 0..60 {
+    chameleon = near_start + Vector { y: 2.0 * F64(tick) }
+    lingering.tick(on, chameleon, Vector { y: 2.0 })
+    staring.tick(on, chameleon, Vector { y: 2.0 })
+    expect lingering.activity == :watching and lingering.facing == staring.facing
+    lingering.is_alarmed = false
+  }
+}
+
+test "it scans again in the watch after one that it lingered in" {
+  on = Blanket(1)
+  var bird = Magpie { ..after(539, on, near_start), is_alarmed: true }
+  for _ in 540..=1025 {
+    bird.tick(on, near_start, Vector {})
+    bird.is_alarmed = false
+  }
+
+  expect bird.facing.is_near(after(1025, on, near_start).facing, 0.001)
+}
+
+// When a watching bird spots skin, counting back from the last tick of its usual watch.
+type Sighting = nothing | in_last_tick | just_before | throughout
+
+test "whatever it spots, and whether it flies or stays, it watches by a plain timetable" (
+  sightings: [Sighting; 4],
+  speed: u8,
+) {
+  (number, first_look, length, round) =
+    each((1, 360, 180, 620), (2, 240, 300, 620), (4, 240, 300, 620), (5, 240, 360, 680))
+  (role, lag) = each((Role.first, 0), (Role.mate, 140))
+  on = Blanket(number)
+  var bird = after(first_look + lag - 1, on, near_start, role: role), here = near_start
+  for sighting in sightings {
+    lingers = sighting is :in_last_tick | :throughout and (role == :first or number == 1)
+    end = if lingers { length + 60 } else { length }
+    for tick in 0..round {
+      here.x += F64(speed) / 100.0
+      bird.tick(on, here, Vector { x: F64(speed) / 100.0 })
+      expect bird.gaze().is_watching == (tick < end)
+      expect tick + bird.ticks_to_change(on)
+        == if tick < length { length } else if tick < end { end } else { round }
+      bird.is_alarmed = tick < end and match sighting {
+        :nothing => false
+        :in_last_tick => tick == length - 1
+        :just_before => tick < length - 1
+        :throughout => true
+      }
+    }
+  }
+}

@@ -45,3 +45,5 @@ pub fn played(number: Number, magpies: Magpies, strides: [(F64, Int)]) -> Game {
 pub fn mate_at(game: Game, tick: Size) -> Magpie {
   game.moments[tick].mate else panic("this crossing is against one magpie")
 }
+
+pub fn peak_of(game: Game) -> Int? { game.moments.map(moment => moment.suspicion).max() }
