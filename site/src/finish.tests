@@ -246,3 +246,23 @@ test "the replay has the mate, and counts what either bird saw" {
   wing = mate.place() - ahead * 55.0 + ahead.turned_right() * 21.0
   expect drawn_along(tab, wing.x, y: wing.y) == TestColor { r: 181, g: 101, b: 232, a: 255 }
 }
+
+test "jumping the gun loses Unnoticed, and the replay has the light on while the magpie lingers" {
+  set_time_limit(2m)
+  tab = open_title()
+  tab.click("Blanket 1")
+  wait(8400ms)
+  aim(tab, 220.0, 0.0)
+  wait(17s)
+  expect text_of(tab, ".won strong") == "Smooth"
+
+  // This cloth is outside the light, so it's shaded until the magpie looks away at tick 600.
+  shades = [539, 540, 599, 600].map(tick => {
+    tab.type("Replay", "{tick}")
+    wait(200ms)
+    drawn = drawn_along(tab, 1500.0, y: 350.0)
+    drawn.r + drawn.g + drawn.b
+  })
+
+  expect shades[1] == shades[0] and shades[2] == shades[0] and shades[3] > shades[0]
+}

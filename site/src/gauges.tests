@@ -91,3 +91,22 @@ test "the lookout treats two magpies as one watch" {
   expect text_of(tab, ".advice span").ends_with("Set off once both birds look away.")
   expect text_of(tab, ".clock") == "12.3 s" and text_of(tab, ".amount") == "0%"
 }
+
+test "the lookout counts the extra second once the magpie lingers" {
+  set_time_limit(2m)
+  tab = open_title()
+  tab.click("Blanket 1")
+  wait(8400ms)
+  aim(tab, 220.0, 0.0)
+
+  // These are ticks 528, 540, 588 and 600.
+  for (frames, told) in [
+    (2, "It sees you!|for 0.2 s more"),
+    (1, "It sees you!|for 1.0 s more"),
+    (4, "It sees you!|for 0.2 s more"),
+    (1, "Flying|looks up in 6.3 s"),
+  ] {
+    wait(200ms * frames)
+    expect text_of(tab, ".activity > :not(svg)") == told
+  }
+}

@@ -56,7 +56,9 @@ view Instructions() {
     <li>
       <strong>"Pick your moment. "</strong>
       "Setting off or stopping shows for two seconds, and a turn for up to three. "
-      "Change stride while the magpie pecks, or in the shadow of a hat, a melon or a teapot."
+      "Change stride while the magpie pecks, or in the shadow of a hat, a melon or a teapot. "
+      "If it spots you just as its time is up, it lingers for a second more, "
+      "and so does its mate on the first blanket."
     </li>
     <li>
       <strong>"Mind the joins. "</strong>

@@ -64,6 +64,7 @@ test "the title explains how to play" {
   tab = open_title()
   tab.click("How to play")
   expect text_of(tab, "dialog li strong").starts_with("Place the ring.")
+  expect tab.has_text(css("dialog"), "it lingers for a second more")
   tab.click("Got it")
   expect text_of(tab, "dialog") == ""
 }

@@ -171,6 +171,28 @@ test "the cloth is lit just where the magpie can see it" {
   expect lit >= 3 and shaded >= 3
 }
 
+test "the light stays on while the magpie lingers, though there's nothing left to see" {
+  set_time_limit(2m)
+  tab = open_title()
+  tab.click("Blanket 1")
+
+  // A short step shows from tick 421 until tick 551.
+  for (stride, frames) in [(0.0, 35), (220.0, 1), (0.0, 13)] {
+    aim(tab, stride, 0.0)
+    wait(200ms * frames)
+  }
+
+  game = played(1, :one, [(0.0, 420), (220.0, 12), (0.0, 156)])
+  gaze = game.now().magpie.gaze()
+  expect text_of(tab, ".activity > :not(svg)") == "Watching|for 0.2 s more"
+  edge = Vector.toward(gaze.facing + 0.65)
+  rim = points_between(gaze.eye + edge * 100.0, gaze.eye + edge * 160.0)
+  gold = TestColor { r: 255, g: 233, b: 160, a: 255 }
+  expect rim.all(place => drawn_on(tab, game, place) == gold)
+  wait(200ms)
+  expect rim.all(place => drawn_on(tab, game, place) != gold)
+}
+
 // Whether bare lawn behind the hedge, where the magpie is facing, is as dark as some that it isn't.
 // `walked` is how far along the blanket the chameleon is.
 fn is_shaded_behind_hedge(tab: BrowserTab, walked: F64) -> Bool {
