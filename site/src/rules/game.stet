@@ -1,5 +1,5 @@
 // One crossing of a blanket, a tick at a time. It keeps every tick, for the trail at the finish.
-import ./beat { keeps_time }
+import ./beat { both_count_down, keeps_time }
 import ./blanket { Blanket }
 import ./body { Pose }
 import ./cloth { Panel }
@@ -54,6 +54,11 @@ spec fn is_in_sight(moment: Moment, patch: Patch, on: Blanket) -> Bool {
     or (moment.mate is some(mate) and mate.gaze().can_see(patch.place.in_mm(), on))
 }
 
+spec fn are_alarmed_by_own_sight(moment: Moment, patches: [Patch], on: Blanket) -> Bool {
+  moment.magpie.is_alarmed == spots_skin(moment.magpie, patches, on)
+    and if moment.mate is some(mate) { mate.is_alarmed == spots_skin(mate, patches, on) }
+}
+
 pub data Cruise { panel_number: Size, repeats: Repeats }
 pub data Meal { fly: Vector, tick: Size }
 
@@ -72,6 +77,9 @@ pub type Game {
   claim if @outcome == :caught { @moments[@moments.size - 1].suspicion == pounce_at }
 
   claim every tick, moment in @moments { keeps_time(moment, @blanket.number, tick) }
+  claim every tick in 1..@moments.size {
+    both_count_down(@moments[tick - 1], @moments[tick], @blanket.number)
+  }
 
   // From the start, suspicion has risen by the patches that were spotted and by nothing else.
   claim @moments[0].suspicion == 0
@@ -158,6 +166,11 @@ pub fn Game.tick(edit self, aim: Vector) {
     identical(@now().magpie, (old @now().magpie).after(@blanket, here, pace, @patches_at(@ticks())))
   }
 
+  // Each bird is alarmed, and so lingers, only by what it spotted itself.
+  claim if old @outcome == :creeping {
+    are_alarmed_by_own_sight(@now(), @patches_at(@ticks()), @blanket)
+  }
+
   // Skin that has reached the hedge, 140 mm short of the far end, is never held against the player.
   claim if old @outcome == :creeping {
     @now().spotted <= @patches_at(@ticks()).count(patch => {
@@ -217,8 +230,9 @@ fn next_moment(before: Moment, on: Blanket, pose: Pose, pace: Stride, patches: [
   })
 
   claim if result.spotted > 0 { spots_skin(result.spotter(), patches, on) }
-  claim result.magpie.is_alarmed == spots_skin(result.magpie, patches, on)
+  claim are_alarmed_by_own_sight(result, patches, on)
 
+  claim both_count_down(before, result, on.number)
   claim every tick: Int {
     if keeps_time(before, on.number, tick) { keeps_time(result, on.number, tick + 1) }
   }
@@ -234,7 +248,7 @@ fn next_moment(before: Moment, on: Blanket, pose: Pose, pace: Stride, patches: [
   } by {
     beat.stays_on_beat(before.magpie, moved.magpie, on.number, tick)
     if before.mate is some(earlier) and moved.mate is some(mate) {
-      beat.stays_on_beat(earlier, mate, on.number, tick - 140)
+      beat.stays_on_beat(earlier, mate, on.number, tick)
     }
   }
 
