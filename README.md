@@ -28,6 +28,7 @@ everywhere, either the lull's rule or the beat has to change.
 - **Pick your moment.** Setting off or stopping shows for two seconds, and a turn for up to three.
   So change stride while the magpie pecks, or behind a hat, a melon or a teapot. About three seconds
   in full view gets you caught, and suspicion fades while it sees nothing.
+- **Don't jump the gun.** A magpie that spots you just as its time is up lingers for a second more.
 - **Mind the joins.** A seam changes the repeat's length, and a fold turns it by 37°. While you're
   cruising, the coach warns of a join that your stride is bringing you nearer to, from either side,
   once the middle of your back is within 420 mm of it along the blanket's length. The hem is no
@@ -136,11 +137,18 @@ it is. A stride is safe after three, since the body may need one to finish turni
 **However you steer, each bird looks up in the same ticks.** One that spotted nothing in the last
 tick of its watch looks away on time, and none is ever more than 60 ticks late.
 
+- Proved: the rule itself, for both birds on every blanket.
+- Proved: a bird watches for exactly 60 more ticks just when it spotted skin itself in that last
+  tick, apart from the mate after blanket 1, which never does.
+- Only tested: that it faces you meanwhile, the perch that it picks afterward, that its light stays
+  on in play and in the replay, and that the look-up sound doesn't play again.
+
 **Between one watch and the next, neither bird watches for at least three whole seconds.**
 
-- Proved: the rule itself, on every blanket and however you steer, and that the mate watches just
-  when the first did 140 ticks before.
-- Proved: the lookout's count of ticks ends just as a watch begins or ends, and is never over 500.
+- Proved: the rule itself, on every blanket and however you steer, and that lingering aside, the
+  mate watches just when the first did 140 ticks before.
+- Proved: the lookout's count of ticks is never over 500. It ends just as a watch begins or ends,
+  unless the last bird to look away begins to linger then.
 - Proved: for a given place, the mate picks the teapot, melon or hat that's nearest along the
   blanket, and in a tie the one nearer the hedge.
 - Only tested: that this place is where your stride leads, the mate's flight, and the seconds that
@@ -201,7 +209,7 @@ tried by hand in Chromium, and not in Safari.
 - site/src/rules/ is the game, with no vars or views. Places are whole numbers of 1/600 mm, so a
   repeat is exact. The brief's three rules are in skin.stet, sight.stet, and tartan.stet with
   cloth.stet, and game.stet plays a tick. promises.stet proves that standing and cruising are safe,
-  beat.stet proves the lull, and proofs/ has the longer lemmas.
+  beat.stet proves the beat, lingering and the lull, and proofs/ has the longer lemmas.
 - site/src/art/ draws on the canvas.
 - The rest of site/src/ is the page. session.stet and steering.stet have most of its state.
 
