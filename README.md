@@ -95,71 +95,78 @@ only does on blanket 1, where the lull has a second to spare, and elsewhere it l
 
 ## The rules that it keeps
 
+The game moves in ticks, 60 to a second. The proofs are about the rules as they play those ticks.
+That the page passes on your steering, and draws, words and saves what the rules give it, is only
+tested. No proof rules out the game stopping with an error.
+
 **Every skin patch shows exactly the color that lay under it 120 ticks earlier.** A patch is a small
 disc, and takes the color under its center. The chameleon stood still before the first tick. Its
 eyes, tongue, outline and shadow are for the player, and the magpie ignores them.
 
 - Proved: the rule itself, for every patch at every tick, and that a tick never rewrites the past.
-- Proved: no time is lost between the screen's frames and the ticks, at 60 ticks a second.
-- Only tested: where the patches are on a bent body, and that the page passes on each frame's real
-  length, at 5, 25, 60 and 144 frames a second. A frame counts for a quarter of a second at most.
+- Proved: turning the screen's frames into ticks loses no time. But a frame counts for a quarter of
+  a second at most, so below four frames a second the game runs slow.
+- Only tested: where the patches are on a bent body, and that the game keeps real time at 5, 25, 60
+  and 144 frames a second.
 
-**Standing still is safe, and so is holding a cruising stride.** Both are proved of a game that's
-played on from any moment. Standing is safe two seconds after the stop, since the body freezes as
-it is. A stride is safe after three, since the body may need one to finish turning.
+**Standing still is safe after two seconds, and a cruising stride after three,** whatever you did
+before. A stride takes longer since the body may need a second to finish turning. Safe means that no
+patch shows, none is spotted and you aren't caught.
 
-- Proved: for as long as it stands, no patch shows, none is spotted and it isn't caught. That
-  supposes that it had room where the crossing began, which is tested on all 9,999 blankets.
-- Proved: while it holds a stride that has clicked, every patch matches that's on the same panel and
-  was two seconds ago. If they all are, none is spotted and it isn't caught. That lasts until
-  something is in the way, or the middle of its back reaches a join.
-- Proved: a stride that clicks is whole repeats of the panel that's under the middle of the back as
-  the tick begins, and the body takes that stride wherever there's room.
-- Only tested: which aims click, what counts as being in the way, and sliding round it.
+- Proved: standing stays safe for as long as you stand.
+- Proved: a stride that has clicked stays safe until something is in the way, or the middle of your
+  back reaches a join (a seam or a fold). The exception is a patch that's across a join, or was two
+  seconds ago. That one can show, and be spotted.
+- Proved: a stride that clicks is a whole number of repeats of the cloth under the middle of your
+  back, and you take that stride wherever there's room.
+- Only tested: which aims click, what counts as being in the way, and sliding round it. The proof
+  of standing needs room at the starting place, which is tested on all 9,999 blankets.
 
 **Suspicion rises only by the mismatched patches that a watching bird can see, each counted once.**
 
 - Proved: it starts at zero. Each tick adds just the number of such patches, up to its limit, and
-  if there are none it fades. It never rises unless a bird is watching. The chameleon is caught
-  just when suspicion reaches the limit, unless it gets home in that tick.
-- Proved: a bird sees just what's in its cone, short of the home line, under no part of the picnic,
-  and behind no teapot, melon or hat, however many are in line. One that it's standing on casts no
-  shadow. It could only see less than that if a distance weren't a number. No tick counts a patch in
-  the hedge as spotted.
-- Proved: what the first magpie does in a tick doesn't depend on its mate. The bird that's picked to
-  pounce spotted skin in the last tick, and is the first if that one did.
-- Proved, to within rounding: a line of sight is stopped on a thing's rim, and doesn't pass through
-  the thing before that. This is for an eye outside the thing, and a direction of length one.
-- Only tested: that the direction to a patch is such a one, the cone's size, and where the birds
-  look. Sight as a whole is compared with walking along the line, past whole picnics, and the light
-  is tested to end where sight does.
+  if there are none it fades. It never rises unless a bird is watching. You're caught just when it
+  reaches the limit, unless you get home in that tick.
+- Proved: a bird sees nothing that's outside its cone, in the hedge, under the picnic, or in the
+  shadow of a teapot, melon or hat. While it's looking, it sees all the rest. Its own perch casts no
+  shadow for it.
+- Proved, to within rounding: no line of sight passes through a teapot, melon or hat that the bird
+  isn't standing on.
+- Proved: what the first magpie does in a tick doesn't depend on its mate. The bird that pounces
+  spotted skin in the last tick, and is the first if both did.
+- Only tested: how high the limit is, how fast suspicion fades, the cone's size and where it points,
+  and that a bird really is looking all through its watch, lingering included. So is the exact shape
+  of the shadows, by comparing sight with a walk along each line, past whole picnics.
 
 **However you steer, each bird looks up in the same ticks.** One that spotted nothing in the last
 tick of its watch looks away on time, and none is ever more than 60 ticks late.
 
 - Proved: the rule itself, for both birds on every blanket.
-- Proved: a bird watches for exactly 60 more ticks just when it spotted skin itself in that last
-  tick, apart from the mate after blanket 1, which never does.
+- Proved: a bird lingers, for exactly 60 ticks, just when it spotted skin itself in that last tick.
+  The exception is the mate, which never lingers from blanket 2 on.
 - Only tested: that it faces you meanwhile, the perch that it picks afterward, that its light stays
   on in play and in the replay, and that the look-up sound doesn't play again.
 
 **Between one watch and the next, neither bird watches for at least three whole seconds.**
 
-- Proved: the rule itself, on every blanket and however you steer, and that lingering aside, the
-  mate watches just when the first did 140 ticks before.
-- Proved: the lookout's count of ticks is never over 500. It ends just as a watch begins or ends,
-  unless the last bird to look away begins to linger then.
+- Proved: the rule itself, on every blanket and however you steer.
+- Proved: apart from lingering, the mate watches just when the first did 140 ticks before.
+- Proved: the lookout's countdown runs out just as a watch begins or ends, unless a bird lingers
+  then and keeps the watch going. It's never over 500 ticks.
 - Proved: for a given place, the mate picks the teapot, melon or hat that's nearest along the
   blanket, and in a tie the one nearer the hedge.
 - Only tested: that this place is where your stride leads, the mate's flight, and the seconds that
   the lookout shows. That there's a perch for it is tested on all 9,999 blankets.
 
-**A crossing against two never changes a record against one, nor the other way round.** Each kind
-has its own slot in the browser's storage, and one function that saves to it.
+**A crossing against two never changes a record against one, nor the other way round.** The two sets
+of records are kept apart in the browser's storage.
 
-- Proved: each of those functions is only ever given its own kind of crossing.
-- Only tested: that each saves to just its own slot, that the page shows the records for the choice
-  in force, and that those saved by the older game still open.
+- Proved: a crossing is only ever handed to the code that saves its own kind.
+- Proved: adding a crossing to the records loses no medal or better time, adds none but its own, and
+  leaves the other blankets alone.
+- Only tested: that each kind is then stored in its own place, that the page shows the records for
+  the choice in force, and that those saved by the older game still open. If the stored records
+  can't be read, the game begins again with none.
 
 **Each tartan repeats its stripe list exactly between seams.** A fold ends a stretch as a seam does.
 
@@ -178,27 +185,25 @@ has its own slot in the browser's storage, and one function that saves to it.
   Each meal is a different fly. Being caught wins nothing.
 - Proved: Two for joy is won just by getting home against two, within par, with suspicion never
   past 20%.
-- Proved: adding a crossing to the records loses no medal or better time, adds none but its own, and
-  leaves the other blankets alone.
-- Proved: the advice is never "Hidden" or "Cruising" while a patch shows. Once it says so, standing
-  on or holding the same stride is safe at once, as far as the promises above go.
-- Proved: after three seconds of one clicked stride on one panel, with nothing in the way, the
-  advice is no longer "In step", which asks the player to wait.
+- Proved: the advice is never "Hidden" or "Cruising" while a patch shows. After "Hidden", you're
+  safe for as long as you stand. After "Cruising", holding that stride is safe, but for obstacles
+  and joins as above. There's no warning of a bump, or of a foot swinging over a join that you're
+  walking along.
+- Proved: "In step", which asks you to wait, is over within three seconds if you hold the stride,
+  with nothing in the way and no join to cross.
 - Proved: "Cruising" comes with a warning just when you're nearing a join within 420 mm, whichever
   way you're going, and the warning names the kind of such a join. That there's never a second one
   in range is tested on all 9,999 blankets.
-- Only tested: how long a step is, when a fly is in reach, that "Hidden" and "Cruising" do come, the
-  rest of the advice, and that the page shows these figures and saves the right crossing.
-
-The proofs are about calls that return, and don't rule out a panic, as a place too far away to count
-in whole numbers would cause. Each index and sum that isn't proved safe is checked at run time.
+- Only tested: how long a step is, when a fly is in reach, that "Hidden" and "Cruising" do come, and
+  the rest of the advice.
 
 It's proved that a steering key never stops, pauses, mutes or starts over, on any keyboard layout,
-and that no frame asks for the sound to start. Nothing else about drawing, sound or input is proved.
-Page tests play with a mouse, keys and a finger, and read back the figures and the canvas: every
-panel of the cloth, the skin, the ring, the birds' lights, the mate, the trail and the replay. The
-markers are tested too. Eight blankets are tested to be crossable past one magpie with no suspicion
-at all, and all 9,999 to have room to walk between their things.
+and that drawing a frame never starts the sound, which a browser might refuse. Nothing else about
+drawing, sound or input is proved. Page tests play with a mouse, keys and one finger, and read back
+the figures and the canvas: the cloth, the skin, the ring, the birds' lights, the mate, the trail and
+the replay. The markers are tested too, and so is the light ending where sight does. Eight blankets
+are tested to be crossable past one magpie with no suspicion at all, and all 9,999 to have room to
+walk between their things.
 
 The tests check when each sound is due and, with a fake speaker, which presses start it and that
 muted is silent. They don't check how it sounds, or that a browser really starts it. That has been
