@@ -11,13 +11,6 @@ that time. Find those hidden strides, and creep across a picnic blanket while a 
 
 It's written in Stet. Stet's pages are experimental, and this one has only been tried in Chromium.
 
-## An open question
-
-**Should the mate linger after the first blanket?** It was asked to, but it doesn't, because there
-must always be a lull of three seconds between watches. From blanket 2 on the lull is exactly that,
-and the next look up can't move, so a mate that lingered would cut it to two. To have it linger
-everywhere, either the lull's rule or the beat has to change.
-
 ## How to play
 
 - **Place the ring** with the mouse, a finger, the arrow keys or WASD. It's where you'll be in two
