@@ -1,6 +1,7 @@
 // What the page tests share.
-import test_tabs { BrowserTab, TestColor, css, open_blank_tab, role, wait }
+import test_tabs { BoundingBox, BrowserTab, TestColor, css, open_blank_tab, role, wait }
 import ./rules/tartan { Color }
+import ./rules/units { Vector }
 
 // In the wide window a pixel is a millimeter, and the middle of the chameleon's back is at
 // (455, 400). On the phone a pixel is two, and it's at (180, 480).
@@ -56,3 +57,46 @@ pub fn aim(tab: BrowserTab, ahead: F64, right: F64) {
 }
 
 pub fn text_of(tab: BrowserTab, selector: Str) -> Text { tab.texts(css(selector)).join("|") }
+
+// The stride, as the coach gives it once the next frame has been played.
+pub fn next_pace(tab: BrowserTab) -> Text {
+  wait(200ms)
+  text_of(tab, ".pace")
+}
+
+pub fn middle_of(box: BoundingBox) -> Vector {
+  Vector { x: box.x + box.width / 2.0, y: box.y + box.height / 2.0 }
+}
+
+// A step has to name what it touches. This is that target and its point, for a place in the window.
+fn on_top(tab: BrowserTab, place: Vector) -> (Text, Vector) {
+  if tab.count(css("dialog")) == 0 { return (css("html"), place) }
+  box = tab.bounding_box(css("dialog"))
+  (css("dialog"), place - Vector { x: box.x, y: box.y })
+}
+
+// Puts a finger down on whatever is at a place in the window.
+pub fn touch(tab: BrowserTab, place: Vector, finger: Int = 1) {
+  (target, point) = on_top(tab, place)
+  tab.finger_down(target, point.x, point.y, finger: finger)
+}
+
+// Clicks or taps whatever is at a place in the window.
+pub fn press_at(tab: BrowserTab, place: Vector, is_finger: Bool = false) {
+  if is_finger {
+    touch(tab, place)
+    return tab.finger_up()
+  }
+
+  (target, point) = on_top(tab, place)
+  tab.point_at(target, point.x, point.y)
+  tab.pointer_down()
+  tab.pointer_up()
+}
+
+// Presses a place twice, as a person's double click or double tap does.
+pub fn press_twice(tab: BrowserTab, place: Vector, is_finger: Bool = false) {
+  press_at(tab, place, is_finger: is_finger)
+  wait(120ms)
+  press_at(tab, place, is_finger: is_finger)
+}
