@@ -1,7 +1,7 @@
 // What a press on a button does, and doesn't do, to a crossing.
-import test_tabs { wait }
+import test_tabs { BrowserTab, css, wait }
 import ./playing {
-  aim, middle_of, next_pace, open_game, open_title, press_at, press_twice, text_of,
+  aim, middle_of, next_pace, open_game, open_title, press_at, press_twice, text_of, touch,
 }
 import ./rules/units { Vector }
 
@@ -51,4 +51,100 @@ test "a double click at the top of Stop stops, though the coach's words get shor
   expect next_pace(tab) == "Standing still"
   press_at(tab, top)
   expect next_pace(tab) == "Standing still"
+}
+
+type Scene = title | crossing | pause | caught | home
+
+// Every scene but the title is reached by walking straight ahead.
+fn go_to(tab: BrowserTab, scene: Scene) {
+  tab.visit("/")
+  if scene == :title { return tab.type("Blanket number", "77") }
+  tab.click("Blanket 1")
+  aim(tab, if scene == :caught { 55.0 } else { 220.0 }, 0.0)
+  wait(600ms)
+  if scene == :pause { tab.click("Pause") }
+  if scene is :crossing | :pause { return }
+
+  // A small canvas is quick to draw this many times.
+  tab.resize(200, 150)
+  wait(if scene == :caught { 12s } else { 16s })
+  tab.resize(1300, 800)
+  expect tab.is_visible(if scene == :caught { "The magpie got you" } else { "Next blanket" })
+}
+
+test "no button on any screen aims the ring when it's pressed twice" {
+  set_time_limit(4m)
+  (scene, is_finger) = (each(Scene.all), each(false, true))
+  tab = open_title()
+  go_to(tab, scene)
+  for index, box in tab.bounding_boxes(
+    css(if scene == :pause { "dialog button" } else { "button" })
+  ) {
+    if index > 0 { go_to(tab, scene) }
+    press_twice(tab, middle_of(box), is_finger: is_finger)
+
+    // A crossing either goes on or begins afresh, and the title has no stride.
+    expect next_pace(tab) is "11.0 cm/s, ahead" | "Standing still" | ""
+  }
+}
+
+// Presses a place, holds it until any double click is long over, and drags it down the screen.
+fn drag_from(tab: BrowserTab, place: Vector, is_finger: Bool) {
+  if is_finger {
+    touch(tab, place)
+    wait(600ms)
+    tab.finger_move(css(".stage"), place.x, place.y + 60.0)
+    return tab.finger_up()
+  }
+
+  tab.point_at(css(".stage"), place.x, place.y)
+  tab.pointer_down()
+  wait(600ms)
+  tab.point_at(css(".stage"), place.x, place.y + 60.0)
+  tab.pointer_up()
+}
+
+test "after Start over, a press or a drag steers unless it's within half a second and 30 pixels" {
+  set_time_limit(3m)
+  (is_finger, is_drag) = (each(false, true), each(false, true))
+  tab = open_game(is_phone: true)
+  var direction = 0.0
+  for delay in [120ms, 495ms, 505ms] {
+    for gap in [0.0, 29.0, 31.0] {
+      tab.press("p")
+      button = middle_of(tab.bounding_box("Start over"))
+      press_at(tab, button, is_finger: is_finger)
+      wait(delay)
+      direction += 2.4
+      place = button + Vector.toward(direction) * gap
+      if is_drag {
+        drag_from(tab, place, is_finger)
+      } else {
+        press_at(tab, place, is_finger: is_finger)
+      }
+
+      expect (next_pace(tab) == "Standing still") == (delay <= 500ms and gap <= 30.0)
+    }
+  }
+}
+
+test "Stop stays where it is, whatever the coach says" {
+  set_time_limit(2m)
+  tab = open_game(is_phone: true)
+  (width, height) = each((320, 568), (360, 800), (650, 800), (568, 320))
+  tab.resize(width, height)
+  stop = tab.bounding_box("Stop")
+  var told = Set<Text>()
+  for frame in 0..24 {
+    if frame == 1 {
+      for key in ["left", "down"] { tab.key_down(key) }
+    }
+
+    if frame == 11 { tab.press("space") }
+    wait(200ms)
+    told.add(text_of(tab, ".advice strong"))
+    expect tab.bounding_box("Stop") == stop
+  }
+
+  expect ["Hidden", "Out of step", "Blocked", "Stopping"].all(title => told.has(title))
 }
