@@ -39,6 +39,10 @@ Getting home past one magpie can win three medals, which are kept in the browser
 9,999 blankets, each made from its number, and the first five are lessons. `?blanket=77` links to
 one. The game doesn't promise that every medal can be won on all of them.
 
+A double click or tap on a button never steers. After a button starts a crossing or carries on with
+one, a press within half a second and 30 pixels of that click or tap does nothing, and nor does a
+drag from it. Any other press steers at once, and so do the keys.
+
 The sound starts, or wakes if the browser has put it to sleep, during the click, tap or key press
 that begins a crossing, carries on from a pause or turns the sound on. That makes no noise, so a
 note that was due or still ringing while it slept is dropped. Muted, it isn't started at all.

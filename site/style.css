@@ -48,7 +48,8 @@ main { position: fixed; inset: 0; background: #3d6630; outline: none }
   user-select: none;
 }
 
-.coach button { grid-area: 1 / 2 / 3; min-height: 44px; pointer-events: auto }
+/* The coach grows upward, so Stop keeps to its foot, or a second press could fall on the blanket. */
+.coach button { grid-area: 1 / 2 / 3; align-self: end; min-height: 44px; margin-bottom: 3px; pointer-events: auto }
 .advice strong { margin-right: 0.6em; font-size: 1.1em }
 .tone-safe strong { color: var(--safe) }
 .tone-wary strong { color: var(--wary) }

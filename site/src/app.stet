@@ -1,5 +1,6 @@
 // Chameleon on Tartan: the canvas, with the panels for each phase of the game over it.
 import icons { Icon }
+import ./buttons
 import ./commands
 import ./finish { Finish }
 import ./gauges { Coach, Lookout, Route }
@@ -20,7 +21,12 @@ task pause_on_leaving {
 }
 
 view Page() {
-  <main class="dark" on.keydown={commands.key_down(event)} on.keyup={steering.key_up(event)}>
+  <main
+    class="dark"
+    on.keydown={commands.key_down(event)}
+    on.keyup={steering.key_up(event)}
+    on.pointerup={buttons.lift(event)}
+  >
     <Stage/>
     match session.phase {
       :title => <Title/>

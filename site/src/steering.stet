@@ -17,10 +17,18 @@ const tap_slack = 8.0
 // The pointer that's down, and the pixel that its movement has been followed to.
 data Grip { id: Int, last: Vector, is_tap: Bool = true }
 
+// A press that's this soon after a click, and this near it, is the rest of a double click.
+const repeat_ms = 500.0
+const repeat_pixels = 30.0
+
+// `time` is in milliseconds, as an event's is.
+data Click { pixel: Vector, time: F64 }
+
 // Where a mouse is resting, from the chameleon. A press there would make it the aim.
 pub var hover: Vector? = none
 
 var grip: Grip? = none
+var last_click: Click? = none
 var held_keys = Set<Text>()
 
 // These are the keys' places and not their letters, so WASD works on any keyboard layout.
@@ -44,10 +52,21 @@ pub fn let_go() {
   @hover = none
 }
 
+// Call this for a click on a button that may give way to the blanket.
+pub fn expect_repeat(event: PointerEvent) {
+  @last_click = Click { pixel: pixel_of(event), time: event.time_stamp }
+}
+
+fn is_repeat(event: PointerEvent) -> Bool {
+  click = @last_click else return false
+  event.time_stamp - click.time <= repeat_ms
+    and pixel_of(event).distance_to(click.pixel) <= repeat_pixels
+}
+
 // A mouse puts the ring where it points. A finger would hide the ring, so it slides it from
 // anywhere, as on a trackpad, and only a tap puts it under the finger.
 pub fn press(event: PointerEvent, camera: Camera) {
-  if event.button != 0 { return }
+  if event.button != 0 or is_repeat(event) { return }
   @grip = Grip { id: event.id, last: pixel_of(event) }
   @hover = none
   if not event.touch { point_at(event, camera) }
@@ -84,7 +103,7 @@ fn grip_of(event: PointerEvent) -> Grip? {
   if @grip?.id == event.id { @grip } else { none }
 }
 
-fn pixel_of(event: PointerEvent) -> Vector { Vector { x: event.x, y: event.y } }
+fn pixel_of(event: PointerEvent) -> Vector { Vector { x: event.client_x, y: event.client_y } }
 
 fn point_at(event: PointerEvent, camera: Camera) {
   @aim = camera.offset_at(pixel_of(event)).limited_to(stride.longest)
