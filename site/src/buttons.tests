@@ -1,7 +1,7 @@
 // What a press on a button does, and doesn't do, to a crossing.
 import test_tabs { BrowserTab, css, wait }
 import ./playing {
-  aim, middle_of, next_pace, open_game, open_title, press_at, press_twice, text_of, touch,
+  aim, middle_of, next_pace, open_game, open_title, press_at, press_twice, slide_up, text_of, touch,
 }
 import ./rules/units { Vector }
 
@@ -147,4 +147,42 @@ test "Stop stays where it is, whatever the coach says" {
   }
 
   expect ["Hidden", "Out of step", "Blocked", "Stopping"].all(title => told.has(title))
+}
+
+// Slides one finger to 5.5 cm/s, and keeps it there while another taps a button.
+fn tap_while_sliding(label: Str) -> BrowserTab {
+  tab = open_game(is_phone: true)
+  wait(600ms)
+  slide_up(tab, Vector { x: 100.0, y: 600.0 }, 55.0)
+  expect next_pace(tab) == "5.5 cm/s, ahead"
+  touch(tab, middle_of(tab.bounding_box(label)), finger: 2)
+  tab.finger_up(finger: 2)
+  tab
+}
+
+test "Stop answers a second finger, and the first then does nothing more" {
+  tab = tap_while_sliding("Stop")
+  expect next_pace(tab) == "Standing still"
+  tab.finger_move(css(".stage"), 100.0, 490.0)
+  tab.finger_up()
+  expect next_pace(tab) == "Standing still"
+}
+
+test "Pause answers a second finger, and the first then does nothing more" {
+  tab = tap_while_sliding("Pause")
+  wait(600ms)
+  expect tab.is_visible("Carry on")
+  tab.finger_move(css("dialog"), 100.0, 400.0)
+  tab.finger_up()
+  wait(600ms)
+  expect text_of(tab, ".clock") == "1.2 s"
+  tab.tap("Carry on")
+  expect next_pace(tab) == "5.5 cm/s, ahead"
+}
+
+test "the sound button answers a second finger, and the first goes on steering" {
+  tab = tap_while_sliding("Turn sound off")
+  expect next_pace(tab) == "5.5 cm/s, ahead" and tab.is_visible("Turn sound on")
+  tab.finger_move(css(".stage"), 100.0, 490.0)
+  expect next_pace(tab) == "11.0 cm/s, ahead"
 }

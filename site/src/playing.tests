@@ -100,3 +100,9 @@ pub fn press_twice(tab: BrowserTab, place: Vector, is_finger: Bool = false) {
   wait(120ms)
   press_at(tab, place, is_finger: is_finger)
 }
+
+// Puts a finger down on the blanket, and slides it this many pixels up the screen.
+pub fn slide_up(tab: BrowserTab, from: Vector, pixels: F64, finger: Int = 1) {
+  touch(tab, from, finger: finger)
+  tab.finger_move(css(".stage"), from.x, from.y - pixels, finger: finger)
+}
