@@ -43,6 +43,9 @@ A double click or tap on a button never steers. After a button starts a crossing
 one, a press within half a second and 30 pixels of that click or tap does nothing, and nor does a
 drag from it. Any other press steers at once, and so do the keys.
 
+The buttons of a crossing, the pause and the finish each answer a tap once, whatever other fingers
+are down. After Stop or Pause, a finger that's still on the blanket does nothing more.
+
 The sound starts, or wakes if the browser has put it to sleep, during the click, tap or key press
 that begins a crossing, carries on from a pause or turns the sound on. That makes no noise, so a
 note that was due or still ringing while it slept is dropped. Muted, it isn't started at all.

@@ -1,6 +1,7 @@
 // Chameleon on Tartan: the canvas, with the panels for each phase of the game over it.
+import browser
 import icons { Icon }
-import ./buttons
+import ./buttons { Button }
 import ./commands
 import ./finish { Finish }
 import ./gauges { Coach, Lookout, Route }
@@ -26,6 +27,7 @@ view Page() {
     on.keydown={commands.key_down(event)}
     on.keyup={steering.key_up(event)}
     on.pointerup={buttons.lift(event)}
+    on.mount={buttons.watch_fingers(element)}
   >
     <Stage/>
     match session.phase {
@@ -43,15 +45,15 @@ view Page() {
 
 view Tools() {
   <div class="panel tools">
-    <button
+    <Button
       class="ghost icon"
       aria-label={if sound.is_muted { "Turn sound on" } else { "Turn sound off" }}
-      on.click={sound.toggle()}
+      on.press={sound.toggle()}
     >
       <Icon name={if sound.is_muted { icons.volume_x } else { icons.volume_2 }}/>
-    </button>
-    <button class="ghost icon" aria-label="Pause" on.click={session.pause()}>
+    </Button>
+    <Button class="ghost icon" aria-label="Pause" on.press={session.pause()}>
       <Icon name={icons.pause}/>
-    </button>
+    </Button>
   </div>
 }

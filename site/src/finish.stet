@@ -1,5 +1,6 @@
 // The panel under the trail, at the end of a crossing.
 import icons { Icon }
+import ./buttons { Button }
 import ./rules/advice { advice_for, tip_after }
 import ./rules/blanket { Number }
 import ./rules/report { Medal, Report, is_within_par, medals_against }
@@ -20,16 +21,16 @@ pub view Finish(summary: Report) {
         if @is_home { "Safe in the hedge" } else { "The magpie got you" }
       </h1>
       <div class="choices">
-        <button class="ghost" on.click={session.show_title()}>"All blankets"</button>
-        <button
+        <Button class="ghost" on.press={session.show_title()}>"All blankets"</Button>
+        <Button
           class.primary={not @is_home}
           autofocus={not @is_home}
-          on.click={session.start_over()}
+          on.press={session.start_over()}
         >
           "Try again"
-        </button>
+        </Button>
         if @is_home and Number.of(@number + 1) is some(next) {
-          <button class="primary" autofocus on.click={session.begin(next)}>"Next blanket"</button>
+          <Button class="primary" autofocus on.press={session.begin(next)}>"Next blanket"</Button>
         }
       </div>
     </header>

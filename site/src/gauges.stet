@@ -1,5 +1,6 @@
 // What's shown over the blanket during a crossing.
 import icons { Icon }
+import ./buttons { Button }
 import ./rules/advice { advice_for }
 import ./rules/report { is_within_par }
 import ./session
@@ -18,7 +19,7 @@ pub view Coach() {
       <span class="showing">"{@showing}% of skin showing"</span>
       <span class="pace">{wording.pace(session.game.stride)}</span>
     </p>
-    <button on.click={steering.stop()}><Icon name={icons.hand}/>"Stop"</button>
+    <Button on.press={steering.stop()}><Icon name={icons.hand}/>"Stop"</Button>
   </section>
 }
 

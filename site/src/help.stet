@@ -1,6 +1,7 @@
 // How to play, which is shown from the title and while the game is paused.
 import widgets/dialog
 import widgets/shortcuts
+import ./buttons { Button }
 import ./commands
 import ./session
 
@@ -16,9 +17,9 @@ pub view Paused() {
   >
     <h2>"Paused"</h2>
     <div class="choices">
-      <button class="primary" autofocus on.click={session.resume()}>"Carry on"</button>
-      <button on.click={session.start_over()}>"Start over"</button>
-      <button on.click={session.show_title()}>"All blankets"</button>
+      <Button class="primary" autofocus on.press={session.resume()}>"Carry on"</Button>
+      <Button on.press={session.start_over()}>"Start over"</Button>
+      <Button on.press={session.show_title()}>"All blankets"</Button>
     </div>
     <Instructions/>
   </dialog.Dialog>
