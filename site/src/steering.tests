@@ -1,5 +1,6 @@
 import test_tabs { css, wait }
-import ./playing { aim, open_game, text_of }
+import ./playing { aim, next_pace, open_game, slide_up, text_of, touch }
+import ./rules/units { Vector }
 
 with test_tabs
 
@@ -62,4 +63,26 @@ test "a finger slides the ring from anywhere, without jumping it there" {
   tab.finger_up()
   wait(400ms)
   expect text_of(tab, ".pace") == "4.2 cm/s, 45° right"
+}
+
+test "a finger that comes to rest during a slide does nothing, whichever lifts first" {
+  tab = open_game(is_phone: true)
+  wait(600ms)
+  slide_up(tab, Vector { x: 100.0, y: 600.0 }, 110.0)
+  expect next_pace(tab) == "11.0 cm/s, ahead"
+  touch(tab, Vector { x: 350.0, y: 400.0 }, finger: 2)
+  tab.finger_move(css(".stage"), 100.0, 545.0)
+  expect next_pace(tab) == "5.5 cm/s, ahead"
+  for finger in each([1, 2], [2, 1]) { tab.finger_up(finger: finger) }
+  expect next_pace(tab) == "5.5 cm/s, ahead"
+}
+
+test "a finger that was already resting doesn't keep another from steering" {
+  tab = open_game(is_phone: true)
+  wait(600ms)
+  touch(tab, Vector { x: 350.0, y: 400.0 }, finger: 2)
+  slide_up(tab, Vector { x: 100.0, y: 600.0 }, 110.0)
+  tab.finger_up()
+  tab.finger_up(finger: 2)
+  expect next_pace(tab) == "11.0 cm/s, ahead"
 }
