@@ -63,9 +63,17 @@ fn is_repeat(event: PointerEvent) -> Bool {
     and pixel_of(event).distance_to(click.pixel) <= repeat_pixels
 }
 
+// Whether some other pointer is sliding the ring. The claims below say that this one then neither
+// moves the ring nor takes it away.
+spec fn is_anothers(grip: Grip?, event: PointerEvent) -> Bool {
+  grip is some(held) and not held.is_tap and held.id != event.id
+}
+
 // A mouse puts the ring where it points. A finger would hide the ring, so it slides it from
 // anywhere, as on a trackpad, and only a tap puts it under the finger.
 pub fn press(event: PointerEvent, camera: Camera) {
+  claim if is_anothers(old @grip, event) { identical((@aim, @grip), old (@aim, @grip)) }
+
   if event.button != 0 or is_repeat(event) { return }
   @grip = Grip { id: event.id, last: pixel_of(event) }
   @hover = none
@@ -75,6 +83,8 @@ pub fn press(event: PointerEvent, camera: Camera) {
 pub fn leave() { @hover = none }
 
 pub fn move(event: PointerEvent, camera: Camera) {
+  claim if is_anothers(old @grip, event) { identical((@aim, @grip), old (@aim, @grip)) }
+
   if @grip is none and not event.touch {
     offset = camera.offset_at(pixel_of(event))
     @hover = if offset.length() <= stride.longest { offset } else { none }
@@ -90,12 +100,16 @@ pub fn move(event: PointerEvent, camera: Camera) {
 }
 
 pub fn lift(event: PointerEvent, camera: Camera) {
+  claim if is_anothers(old @grip, event) { identical((@aim, @grip), old (@aim, @grip)) }
+
   held = grip_of(event) else return
   if event.touch and held.is_tap { point_at(event, camera) }
   @grip = none
 }
 
 pub fn cancel(event: PointerEvent) {
+  claim if is_anothers(old @grip, event) { identical((@aim, @grip), old (@aim, @grip)) }
+
   if grip_of(event) is not none { @grip = none }
 }
 

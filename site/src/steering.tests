@@ -1,6 +1,10 @@
-import test_tabs { css, wait }
-import ./playing { aim, next_pace, open_game, slide_up, text_of, touch }
+import random
+import test_tabs { BrowserTab, css, wait }
+import ./playing { aim, middle_of, next_pace, open_game, slide_up, text_of, touch }
+import ./rules/blanket { Blanket }
+import ./rules/stride { Stride }
 import ./rules/units { Vector }
+import ./wording
 
 with test_tabs
 
@@ -84,5 +88,91 @@ test "a finger that was already resting doesn't keep another from steering" {
   slide_up(tab, Vector { x: 100.0, y: 600.0 }, 110.0)
   tab.finger_up()
   tab.finger_up(finger: 2)
+  expect next_pace(tab) == "11.0 cm/s, ahead"
+}
+
+// A slow model of three fingers on a phone, where a pixel is two millimeters. A finger is `spent`
+// once it can do nothing more.
+type Finger = lifted | undecided | sliding | spent
+data Hands { fingers: List<Finger>, rows: List<F64>, aim: Vector = Vector {} }
+
+fn Hands.spend_all(edit self) {
+  for edit finger in @fingers {
+    if finger != :lifted { finger = :spent }
+  }
+}
+
+// Puts a lifted finger down. One that's down already slides, or else lifts.
+fn Hands.use_finger(edit self, tab: BrowserTab, index: Int, slides: Bool) {
+  (was, column) = (@fingers[index], 150.0 + 30.0 * F64(index))
+  if was == :lifted {
+    @rows[index] = 440.0
+    touch(tab, Vector { x: column, y: 440.0 }, finger: index + 1)
+    @fingers[index] = if @fingers.has(:sliding) { :spent } else { :undecided }
+    return
+  }
+
+  if was == :undecided { @spend_all() }
+  if slides {
+    row = if @rows[index] == 440.0 { 417.0 } else { 440.0 }
+    tab.finger_move(css(".stage"), column, row, finger: index + 1)
+    if was != :spent {
+      @aim.x += 2.0 * (@rows[index] - row)
+      @fingers[index] = :sliding
+    }
+
+    @rows[index] = row
+  } else {
+    tab.finger_up(finger: index + 1)
+    if was == :undecided { @aim = Vector { x: 80.0, y: 2.0 * (column - 180.0) } }
+    @fingers[index] = :lifted
+  }
+}
+
+test "three fingers, with Stop and Pause among them, steer as the model does" {
+  set_time_limit(3m)
+  var rng = random.new(each(1, 2, 3, 4))
+  tab = open_game(is_phone: true)
+  panel = Blanket(1).cloth.panels[0]
+  var hands = Hands { fingers: List.filled(3, Finger.lifted), rows: List.filled(3, 0.0) }
+  for step in 0..48 {
+    // Starting over keeps the chameleon from being caught, and its aim within reach.
+    choice = if step % 16 == 15 { 0 } else { 1 + rng.below(20) }
+    match choice {
+      0 => tab.press("r")
+      1 | 2 => {
+        touch(
+          tab,
+          middle_of(tab.bounding_box(if choice == 1 { "Stop" } else { "Pause" })),
+          finger: 4,
+        )
+        tab.finger_up(finger: 4)
+        if choice == 2 { tab.press("p") }
+      }
+      else => hands.use_finger(tab, choice % 3, choice > 11)
+    }
+
+    if choice <= 2 { hands.spend_all() }
+    if choice <= 1 { hands.aim = Vector {} }
+    expect next_pace(tab) == wording.pace(Stride.toward(hands.aim, panel))
+  }
+}
+
+test "a finger that lifts after a key has paused the game doesn't carry on, or steer" {
+  tab = open_game(is_phone: true)
+  touch(tab, Vector { x: 4.0, y: 400.0 })
+  tab.press("p")
+  tab.finger_up()
+  tab.click("Carry on")
+  expect next_pace(tab) == "Standing still"
+}
+
+test "a finger that rests on the blanket doesn't take the ring from a mouse's drag" {
+  tab = open_game()
+  tab.point_at(css(".stage"), 565.0, 400.0)
+  tab.pointer_down()
+  touch(tab, Vector { x: 1290.0, y: 400.0 })
+  tab.point_at(css(".stage"), 675.0, 400.0)
+  tab.finger_up()
   expect next_pace(tab) == "11.0 cm/s, ahead"
 }
