@@ -43,6 +43,10 @@ A double click or tap on a button never steers. After a button starts a crossing
 one, a press within half a second and 30 pixels of that click or tap does nothing, and nor does a
 drag from it. Any other press steers at once, and so do the keys.
 
+The first finger to slide or tap is the one that steers, and a sliding finger keeps the ring until
+it lifts, as a mouse's drag does. Any other that's on the blanket meanwhile does nothing, then or
+later. A finger that's only resting there doesn't keep another from steering.
+
 The buttons of a crossing, the pause and the finish each answer a tap once, whatever other fingers
 are down. After Stop or Pause, a finger that's still on the blanket does nothing more.
 

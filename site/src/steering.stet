@@ -14,8 +14,10 @@ pub var aim = Vector {}
 // A finger that moves fewer pixels than this is tapping.
 const tap_slack = 8.0
 
-// The pointer that's down, and the pixel that its movement has been followed to.
-data Grip { id: Int, last: Vector, is_tap: Bool = true }
+// The ring is open to the fingers that have come down, each at its pixel, until one slides or taps.
+// The rest are then forgotten, and a pointer that's not named here can do nothing until it lifts.
+// One that holds the ring has the pixel that its movement has been followed to.
+type Grip = open(fingers: Map<Int, Vector>) | held(id: Int, last: Vector)
 
 // A press that's this soon after a click, and this near it, is the rest of a double click.
 const repeat_ms = 500.0
@@ -27,7 +29,7 @@ data Click { pixel: Vector, time: F64 }
 // Where a mouse is resting, from the chameleon. A press there would make it the aim.
 pub var hover: Vector? = none
 
-var grip: Grip? = none
+var grip = Grip.open(Map())
 var last_click: Click? = none
 var held_keys = Set<Text>()
 
@@ -48,7 +50,7 @@ pub fn stop() {
 // Forgets the keys and the drag, for when their ends might never be heard.
 pub fn let_go() {
   @held_keys = Set<Text>()
-  @grip = none
+  @grip = :open(Map())
   @hover = none
 }
 
@@ -65,8 +67,8 @@ fn is_repeat(event: PointerEvent) -> Bool {
 
 // Whether some other pointer is sliding the ring. The claims below say that this one then neither
 // moves the ring nor takes it away.
-spec fn is_anothers(grip: Grip?, event: PointerEvent) -> Bool {
-  grip is some(held) and not held.is_tap and held.id != event.id
+spec fn is_anothers(grip: Grip, event: PointerEvent) -> Bool {
+  grip is :held(id, _) and id != event.id
 }
 
 // A mouse puts the ring where it points. A finger would hide the ring, so it slides it from
@@ -75,9 +77,14 @@ pub fn press(event: PointerEvent, camera: Camera) {
   claim if is_anothers(old @grip, event) { identical((@aim, @grip), old (@aim, @grip)) }
 
   if event.button != 0 or is_repeat(event) { return }
-  @grip = Grip { id: event.id, last: pixel_of(event) }
+  if @grip is :held(id, _) and id != event.id { return }
   @hover = none
-  if not event.touch { point_at(event, camera) }
+  if not event.touch {
+    @grip = :held(event.id, pixel_of(event))
+    point_at(event, camera)
+  } else if edit @grip is :open(fingers) {
+    fingers[event.id] = pixel_of(event)
+  }
 }
 
 pub fn leave() { @hover = none }
@@ -85,36 +92,43 @@ pub fn leave() { @hover = none }
 pub fn move(event: PointerEvent, camera: Camera) {
   claim if is_anothers(old @grip, event) { identical((@aim, @grip), old (@aim, @grip)) }
 
-  if @grip is none and not event.touch {
-    offset = camera.offset_at(pixel_of(event))
+  pixel = pixel_of(event)
+  if @grip is :open(_) and not event.touch {
+    offset = camera.offset_at(pixel)
     @hover = if offset.length() <= stride.longest { offset } else { none }
   }
 
-  held = grip_of(event) else return
+  last = followed_to(event) else return
   if not event.touch { return point_at(event, camera) }
 
-  pixel = pixel_of(event)
-  if held.is_tap and pixel.distance_to(held.last) < tap_slack { return }
-  shift_aim(camera.offset_at(pixel) - camera.offset_at(held.last))
-  @grip = Grip { id: event.id, last: pixel, is_tap: false }
+  if @grip is :open(_) and pixel.distance_to(last) < tap_slack { return }
+  shift_aim(camera.offset_at(pixel) - camera.offset_at(last))
+  @grip = :held(event.id, pixel)
 }
 
 pub fn lift(event: PointerEvent, camera: Camera) {
   claim if is_anothers(old @grip, event) { identical((@aim, @grip), old (@aim, @grip)) }
 
-  held = grip_of(event) else return
-  if event.touch and held.is_tap { point_at(event, camera) }
-  @grip = none
+  if followed_to(event) is none { return }
+  if @grip is :open(_) { point_at(event, camera) }
+  @grip = :open(Map())
 }
 
 pub fn cancel(event: PointerEvent) {
   claim if is_anothers(old @grip, event) { identical((@aim, @grip), old (@aim, @grip)) }
 
-  if grip_of(event) is not none { @grip = none }
+  match edit @grip {
+    :open(fingers) => _ = fingers.swap_remove(event.id)
+    :held(id, _) => if id == event.id { @grip = :open(Map()) }
+  }
 }
 
-fn grip_of(event: PointerEvent) -> Grip? {
-  if @grip?.id == event.id { @grip } else { none }
+// This is none for a pointer that can't steer.
+fn followed_to(event: PointerEvent) -> Vector? {
+  match @grip {
+    :open(fingers) => fingers.get(event.id)
+    :held(id, last) => if id == event.id { last } else { none }
+  }
 }
 
 fn pixel_of(event: PointerEvent) -> Vector { Vector { x: event.client_x, y: event.client_y } }
