@@ -82,11 +82,17 @@ class Tab {
     await this.touch("touchEnd", [], at + 30)
   }
 
+  async press(key) {
+    const windowsVirtualKeyCode = key === "Escape" ? 27 : key.toUpperCase().charCodeAt(0)
+    for (const type of ["keyDown", "keyUp"]) await this.send("Input.dispatchKeyEvent", { type, key, windowsVirtualKeyCode })
+    await this.frames()
+  }
+
   // Moves two fingers that are side by side from one gap to another.
   async pinch([x, y], from, to) {
     const fingers = gap => [[x - gap / 2, y], [x + gap / 2, y]]
     await this.touch("touchStart", fingers(from))
-    for (let step = 1; step <= 14; step++) await this.touch("touchMove", fingers(from + (to - from) * step / 14))
+    for (let step = 1; step <= 5; step++) await this.touch("touchMove", fingers(from + (to - from) * step / 5))
     await this.touch("touchEnd", [])
   }
 }
@@ -108,7 +114,7 @@ export async function withChromium(steps) {
   const send = connect(chromium), exited = once(chromium, "exit")
   let targetId
   try {
-    await steps(async (device, address = "/") => {
+    await steps(async device => {
       if (targetId) await send("Target.closeTarget", { targetId })
       targetId = (await send("Target.createTarget", { url: "about:blank" })).targetId
       const { sessionId } = await send("Target.attachToTarget", { targetId, flatten: true })
@@ -116,7 +122,7 @@ export async function withChromium(steps) {
       const screen = { width: 390, height: 800, deviceScaleFactor: 1, mobile: device === "phone" }
       await tab.send("Emulation.setDeviceMetricsOverride", screen)
       await tab.send("Emulation.setTouchEmulationEnabled", { enabled: true, maxTouchPoints: 5 })
-      await tab.send("Page.navigate", { url: new URL(address, process.env.URL).href })
+      await tab.send("Page.navigate", { url: process.env.URL })
       await tab.expect("the title shows", () => tab.box(".title"))
       await tab.frames()
       return tab
