@@ -50,6 +50,10 @@ later. A finger that's only resting there doesn't keep another from steering.
 The buttons of a crossing, the pause and the finish each answer a tap once, whatever other fingers
 are down. After Stop or Pause, a finger that's still on the blanket does nothing more.
 
+The title, the help, the pause and the finish can be zoomed with a pinch, but a crossing always fills
+the screen. A phone zooms back out as one begins or carries on. In a browser that won't, as on a
+laptop, the crossing shrinks to fit the zoomed view, and the zoom shows again at the pause or finish.
+
 The sound starts, or wakes if the browser has put it to sleep, during the click, tap or key press
 that begins a crossing, carries on from a pause or turns the sound on. That makes no noise, so a
 note that was due or still ringing while it slept is dropped. Muted, it isn't started at all.

@@ -11,6 +11,7 @@ import ./sound { Speaker, WebAudio }
 import ./stage { Markers, Stage }
 import ./steering
 import ./title { Title }
+import ./zoom
 
 with Speaker = WebAudio {}
 
@@ -22,12 +23,29 @@ task pause_on_leaving {
 }
 
 view Page() {
+  // A phone zooms back out for this. Where a browser doesn't, the page shrinks to fit instead.
+  <meta
+    name="viewport"
+    content={
+      if session.is_crossing {
+        "width=device-width, initial-scale=1, maximum-scale=1"
+      } else {
+        "width=device-width, initial-scale=1"
+      }
+    }
+  />
   <main
     class="dark"
+    class.crossing={session.is_crossing}
+    style.translate="{stage.undone.corner.x}px {stage.undone.corner.y}px"
+    style.scale={1.0 / stage.undone.scale}
     on.keydown={commands.key_down(event)}
     on.keyup={steering.key_up(event)}
     on.pointerup={buttons.lift(event)}
-    on.mount={buttons.watch_fingers(element)}
+    on.mount={
+      buttons.watch_fingers(element)
+      zoom.watch()
+    }
   >
     <Stage/>
     match session.phase {

@@ -10,11 +10,15 @@ import ./rules/units { Vector }
 import ./session
 import ./sound
 import ./steering
+import ./zoom { Zoom }
 
 // A hidden tab gets no frames, so a long gap counts as a short one.
 const longest_frame_seconds = 0.25
 
 var pointers: List<Marker> = []
+
+// The zoom that the page undoes, by shrinking to fit the screen. Only a crossing does that.
+pub live undone = if session.is_crossing { zoom.current } else { Zoom {} }
 
 pub fn screen() -> Screen {
   (width, height) = Window.size()
@@ -74,7 +78,10 @@ fn point_out(birds: [Magpie], camera: Camera) {
 fn panels() -> List<Area> {
   document.query_selector_all(".panel").map(panel => {
     box = panel.get_bounding_client_rect()
-    Area { low: Vector { x: box.left, y: box.top }, high: Vector { x: box.right, y: box.bottom } }
+    Area {
+      low: @undone.on_screen(Vector { x: box.left, y: box.top }),
+      high: @undone.on_screen(Vector { x: box.right, y: box.bottom }),
+    }
   })
 }
 

@@ -3,6 +3,7 @@
 import ./art/camera { Camera, Screen }
 import ./rules/stride
 import ./rules/units { Vector }
+import ./zoom
 
 // A key moves the aim a little when it goes down, so that the briefest tap counts.
 const mm_a_tap = 4.0
@@ -131,7 +132,10 @@ fn followed_to(event: PointerEvent) -> Vector? {
   }
 }
 
-fn pixel_of(event: PointerEvent) -> Vector { Vector { x: event.client_x, y: event.client_y } }
+// A crossing fills the screen however the page is zoomed, so the screen's pixels are the canvas's.
+fn pixel_of(event: PointerEvent) -> Vector {
+  zoom.current.on_screen(Vector { x: event.client_x, y: event.client_y })
+}
 
 fn point_at(event: PointerEvent, camera: Camera) {
   @aim = camera.offset_at(pixel_of(event)).limited_to(stride.longest)
