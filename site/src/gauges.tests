@@ -1,5 +1,7 @@
 import test_tabs { BrowserTab, css, wait }
-import ./playing { aim, drawn_at, is_cloth_of, open_against_two, open_game, open_title, text_of }
+import ./playing {
+  aim, drawn_at, is_cloth_of, open_against_two, open_game, open_title, slide_up, text_of,
+}
 import ./rules/blanket { Blanket }
 import ./rules/units { Vector }
 
@@ -109,4 +111,33 @@ test "the lookout counts the extra second once the magpie lingers" {
     wait(200ms * frames)
     expect text_of(tab, ".activity > :not(svg)") == told
   }
+}
+
+// Whether each of the lookout's words and figures is inside its panel, and that's clear of the
+// rest.
+fn expect_lookout_to_fit(tab: BrowserTab) {
+  panel = tab.bounding_box(css(".lookout"))
+  for part in tab.bounding_boxes(css(".lookout p > *")) {
+    expect panel.x <= part.x and part.x + part.width <= panel.x + panel.width - 4.0
+    expect panel.y <= part.y and part.y + part.height <= panel.y + panel.height
+  }
+
+  expect not tab.overflows_horizontally(css(".lookout, .lookout p, .lookout p > :not(svg)"))
+  expect tab.bounding_boxes(css(".route, .tools, .coach")).all(other => not other.overlaps(panel))
+}
+
+test "on a screen 320 pixels wide, the lookout shows all of its countdown and percentage" {
+  set_time_limit(2m)
+  tab = open_against_two(1, is_phone: true)
+  tab.resize(320, 568)
+  wait(600ms)
+  expect text_of(tab, ".activity").contains("5.4 s") and text_of(tab, ".amount") == "0%"
+  expect_lookout_to_fit(tab)
+  wait(5400ms)
+  slide_up(tab, Vector { x: 100.0, y: 400.0 }, 35.0)
+  tab.set_frame_rate(10)
+  wait(1500ms)
+  expect text_of(tab, ".clock") == "7.5 s" and text_of(tab, ".activity strong") == "It sees you!"
+  expect text_of(tab, ".activity").contains("3.8 s") and 40 < suspicion_in(tab) < 50
+  expect_lookout_to_fit(tab)
 }
