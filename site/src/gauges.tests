@@ -1,6 +1,6 @@
-import test_tabs { BrowserTab, css, wait }
+import test_tabs { BrowserTab, becomes_true, css, wait }
 import ./playing {
-  aim, drawn_at, is_cloth_of, open_against_two, open_game, open_title, slide_up, text_of,
+  aim, drawn_at, is_cloth_of, open_against_two, open_game, open_title, press_at, slide_up, text_of,
 }
 import ./rules/blanket { Blanket }
 import ./rules/units { Vector }
@@ -140,4 +140,40 @@ test "on a screen 320 pixels wide, the lookout shows all of its countdown and pe
   expect text_of(tab, ".clock") == "7.5 s" and text_of(tab, ".activity strong") == "It sees you!"
   expect text_of(tab, ".activity").contains("3.8 s") and 40 < suspicion_in(tab) < 50
   expect_lookout_to_fit(tab)
+}
+
+// The gauges are laid out anew past 640 and 800 pixels wide, and on a low screen.
+const widths = [320, 344, 360, 375, 390, 640, 641, 700, 801]
+
+test "whatever the lookout says, it fits any screen from 320 pixels each way" {
+  set_time_limit(3m)
+  tab = open_title(is_phone: true)
+  magpies = each(1, 2)
+  tab.visit("/?blanket=9999&magpies={magpies}")
+  tab.click("Play blanket 9999")
+
+  // The magpie only flies to keep ahead of a chameleon that has moved.
+  press_at(tab, Vector { x: 180.0, y: 330.0 })
+  wait(1s)
+  tab.press("space")
+  for told in ["Pecking", "Watching", "Flying", "It sees you!", "100%"] {
+    // The first magpie's flight is over before its mate looks away.
+    if told == "Flying" and magpies == 2 { continue }
+    if told == "It sees you!" {
+      expect becomes_true(10s, () => tab.is_visible("Watching"))
+      slide_up(tab, Vector { x: 100.0, y: 200.0 }, 12.0)
+    }
+
+    expect becomes_true(20s, () => tab.has_text(css(".lookout"), told))
+    for width in widths {
+      for height in [320, 800] {
+        tab.resize(width, height)
+        expect_lookout_to_fit(tab)
+        expect tab.bounding_boxes(css(".tools button"))
+          .all(box => box.width == 44.0 and box.height == 44.0)
+      }
+    }
+
+    tab.resize(320, 320)
+  }
 }
