@@ -54,6 +54,9 @@ The title, the help, the pause and the finish can be zoomed with a pinch, but a 
 the screen. A phone zooms back out as one begins or carries on. In a browser that won't, as on a
 laptop, the crossing shrinks to fit the zoomed view, and the zoom shows again at the pause or finish.
 
+The lookout fits any screen from 320 pixels each way. Where it's narrow, it leaves out the words round
+its countdown, and says "Pecking 5.4 s" for "Pecking, looks up in 5.4 s".
+
 The sound starts, or wakes if the browser has put it to sleep, during the click, tap or key press
 that begins a crossing, carries on from a pause or turns the sound on. That makes no noise, so a
 note that was due or still ringing while it slept is dropped. Muted, it isn't started at all.

@@ -94,6 +94,11 @@ main { position: fixed; inset: 0; background: #3d6630; outline: none; transform-
 .join-fold { rotate: 25deg }
 .walker { width: 12px; height: 12px; border-radius: 50%; background: var(--safe) }
 
+/* A narrow lookout drops the words round its countdown. If the type is still too wide, it wraps. */
+.lookout { container-type: inline-size }
+.lookout p { flex-wrap: wrap; row-gap: 0 }
+@container (max-width: 15em) { .spare { display: none } }
+
 .activity strong { font-size: 1.1em }
 .activity > span { margin-left: auto; color: var(--faint) }
 .watching .activity { color: var(--wary) }

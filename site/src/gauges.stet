@@ -41,13 +41,13 @@ pub view Lookout() {
         <strong>
           if @is_alarmed { "It sees you!" } else { "Watching" }
         </strong>
-        <span>"for {@left} more"</span>
+        <span><span class="spare">"for "</span>{@left}<span class="spare">" more"</span></span>
       } else {
         <Icon name={icons.eye_closed}/>
         <strong>
           if @now.magpie.activity == :flying { "Flying" } else { "Pecking" }
         </strong>
-        <span>"looks up in {@left}"</span>
+        <span><span class="spare">"looks up in "</span>{@left}</span>
       }
     </p>
     <p class="suspicion">
