@@ -233,6 +233,14 @@ test "each button of the pause and the finish answers a tap while a thumb is on 
   expect tab.count(css("dialog, .finish")) == 0
 }
 
+test "a second finger's double tap on Pause leaves the game paused" {
+  tab = open_game(is_phone: each(false, true))
+  touch(tab, Vector { x: 4.0, y: 300.0 }, finger: 2)
+  press_twice(tab, middle_of(tab.bounding_box("Pause")), is_finger: true)
+  tab.finger_up(finger: 2)
+  expect tab.is_visible("Carry on")
+}
+
 test "a second finger that slides off a button, or that the browser takes back, presses nothing" {
   tab = open_game(is_phone: true)
   touch(tab, Vector { x: 4.0, y: 300.0 })

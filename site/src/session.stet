@@ -26,10 +26,12 @@ live against_two = storage.slot("chameleon-records-two", Records {})
 pub live best_crossings = if @magpies == :one { @against_one.value } else { @against_two.value }
 
 pub var phase = Phase.title
-pub live is_crossing = @phase is :playing | :ending
 pub var game = Game(Blanket(1))
 pub var summary: Report? = none
 pub var seconds_since_end = 0.0
+
+// Whether a crossing has the screen to itself, with no title, pause or finish over it.
+pub live is_crossing = @phase is :playing | :ending
 
 // The tick that's on show at the finish.
 pub var replayed_tick = 0
