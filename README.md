@@ -6,6 +6,7 @@ that time. Find those hidden strides, and creep across a picnic blanket while a 
 
     stet run --watch    # serves it at http://127.0.0.1:8080
     stet test           # most of the page tests need Chromium
+    stet test --scripts # and the test of zooming, which needs node too
     stet prove
     stet release        # writes the site to site/dist
 
@@ -209,12 +210,17 @@ of records are kept apart in the browser's storage.
   the rest of the advice.
 
 It's proved that a steering key never stops, pauses, mutes or starts over, on any keyboard layout,
-and that drawing a frame never starts the sound, which a browser might refuse. Nothing else about
-drawing, sound or input is proved. Page tests play with a mouse, keys and one finger, and read back
-the figures and the canvas: the cloth, the skin, the ring, the birds' lights, the mate, the trail and
-the replay. The markers are tested too, and so is the light ending where sight does. Eight blankets
-are tested to be crossable past one magpie with no suspicion at all, and all 9,999 to have room to
-walk between their things.
+and that drawing a frame never starts the sound, which a browser might refuse. It's proved that while
+a finger or a mouse holds the ring, no other on the blanket moves it or takes it away. Which one gets
+it is only tested, with three fingers against a model. Nothing else about drawing, sound or input is
+proved. Page tests play with a mouse, keys and fingers, and read back the figures and the canvas: the
+cloth, the skin, the ring, the birds' lights, the mate, the trail and the replay. The markers are
+tested too, and so is the light ending where sight does. Eight blankets are tested to be crossable
+past one magpie with no suspicion at all, and all 9,999 to have room to walk between their things.
+
+Tests also press buttons twice and among other fingers, and measure the lookout on 18 sizes of
+screen. test/zoom.mjs pinches each screen and then plays, in Chromium's imitation of a phone and of a
+laptop with a touch screen. None of this has been tried on a real phone.
 
 The tests check when each sound is due and, with a fake speaker, which presses start it and that
 muted is silent. They don't check how it sounds, or that a browser really starts it. That has been
@@ -227,7 +233,8 @@ tried by hand in Chromium, and not in Safari.
   cloth.stet, and game.stet plays a tick. promises.stet proves that standing and cruising are safe,
   beat.stet proves the beat, lingering and the lull, and proofs/ has the longer lemmas.
 - site/src/art/ draws on the canvas.
-- The rest of site/src/ is the page. session.stet and steering.stet have most of its state.
+- The rest of site/src/ is the page. session.stet and steering.stet have most of its state. A
+  button that a second finger may tap has to be a `Button`, from buttons.stet.
 
 It uses Stet's look, icons, dialog and shortcuts. The steering keys are handled by hand, since a
 shortcut can't be held down. They go by their places on the keyboard and come first, so on Colemak R
