@@ -11,7 +11,7 @@ import { setTimeout as sleep } from "node:timers/promises"
 const types = { ".js": "text/javascript", ".css": "text/css", ".svg": "image/svg+xml" }
 
 function serve(request, response) {
-  const { pathname } = new URL(request.url, process.env.URL)
+  const [pathname] = request.url.split("?")
   readFile(join(process.env.SITE, pathname === "/" ? "index.html" : pathname)).then(
     body => response.writeHead(200, { "content-type": types[extname(pathname)] ?? "text/html" }).end(body),
     () => response.writeHead(404).end(),
@@ -100,7 +100,7 @@ class Tab {
 // Calls `steps` with a function that opens the title on a 390 × 800 touch screen. A phone obeys the
 // page's viewport tag, and a laptop with a touch screen doesn't.
 export async function withChromium(steps) {
-  const server = createServer(serve).listen(process.env.PORT, "127.0.0.1")
+  const server = createServer(serve).listen(0, "127.0.0.1")
   const profile = await mkdtemp(join(tmpdir(), "chameleon-"))
   const flags = ["--headless", "--remote-debugging-pipe", "--mute-audio", `--user-data-dir=${profile}`]
 
@@ -122,7 +122,7 @@ export async function withChromium(steps) {
       const screen = { width: 390, height: 800, deviceScaleFactor: 1, mobile: device === "phone" }
       await tab.send("Emulation.setDeviceMetricsOverride", screen)
       await tab.send("Emulation.setTouchEmulationEnabled", { enabled: true, maxTouchPoints: 5 })
-      await tab.send("Page.navigate", { url: process.env.URL })
+      await tab.send("Page.navigate", { url: `http://127.0.0.1:${server.address().port}/` })
       await tab.expect("the title shows", () => tab.box(".title"))
       await tab.frames()
       return tab
