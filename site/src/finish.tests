@@ -2,8 +2,9 @@ import test_tabs { BrowserTab, TestColor, css, wait }
 import ./playing { aim, is_against_two, open_against_two, open_game, open_title, text_of }
 import ./rules/blanket { Blanket }
 import ./rules/game { Game }
+import ./rules/moves { play, played, stand, walk }
+import ./rules/samples { mate_at }
 import ./rules/units { Vector }
-import ./rules/samples { hold, mate_at, played }
 
 with test_tabs
 
@@ -19,9 +20,7 @@ fn drawn_along(tab: BrowserTab, x: F64, y: F64 = 0.0, middle: F64 = 965.0) -> Te
 
 // Plays the same moves as the page, and stops early if the game ends.
 fn percent_showing_after(stride: F64, ticks: Int) -> Text {
-  var game = Game(Blanket(1))
-  hold(edit game, 0.0, 0.0, 24)
-  hold(edit game, stride, 0.0, ticks)
+  game = played(Blanket(1), :one, [stand(24), walk(stride, 0.0, ticks)])
   patches = game.patches_at(game.ticks())
   (100.0 * F64(patches.count(it => it.shown != it.beneath)) / F64(patches.size)).ceil().to_fixed(0)
 }
@@ -29,9 +28,7 @@ fn percent_showing_after(stride: F64, ticks: Int) -> Text {
 // At tick 54 the back still shows the cloth where it started, under the finish's 25% of dark blue.
 fn expect_replayed_skin(tab: BrowserTab) {
   wait(200ms)
-  var game = Game(Blanket(1))
-  hold(edit game, 0.0, 0.0, 24)
-  hold(edit game, 220.0, 0.0, 30)
+  game = played(Blanket(1), :one, [stand(24), walk(220.0, 0.0, 30)])
   (patches, here) = (game.patches_at(54), game.pose().place.in_mm())
   var checked = 0
   for patch in patches {
@@ -110,7 +107,7 @@ test "a slower crossing has its own figures, and adds its medal to that blanket'
   ] {
     aim(tab, x, y)
     wait(200ms * frames)
-    hold(edit game, x, y, 12 * frames)
+    play(edit game, [walk(x, y, 12 * frames)])
   }
 
   expect game.ticks() == 1920 and game.now().suspicion == 0
@@ -236,7 +233,7 @@ test "the replay has the mate, and counts what either bird saw" {
   }
 
   // The first has looked away by tick 600, and the mate sees all that shows.
-  game = played(1, :two, [(0.0, 540), (300.0, 60)])
+  game = played(Blanket(1), :two, [stand(540), walk(300.0, 0.0, 60)])
   seen = (100 * game.now().spotted).ceil_div(514)
   tab.type("Replay", "600")
   wait(200ms)

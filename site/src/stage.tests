@@ -6,7 +6,8 @@ import ./playing {
 import ./rules/anatomy { patch_radius }
 import ./rules/blanket { Blanket, Number }
 import ./rules/game { Game }
-import ./rules/samples { hold, mate_at, played }
+import ./rules/moves { play, played, stand, walk }
+import ./rules/samples { mate_at }
 import ./rules/sight { Gaze }
 import ./rules/skin { Patch }
 import ./rules/tartan { Color }
@@ -21,9 +22,7 @@ fn walk_both(number: Number, stride: F64, frames: Int) -> (BrowserTab, Game) {
   tab = open_game(blanket: number)
   aim(tab, stride, 0.0)
   wait(200ms * frames)
-  var game = Game(Blanket(number))
-  hold(edit game, 0.0, 0.0, 24)
-  hold(edit game, stride, 0.0, 12 * frames)
+  game = played(Blanket(number), :one, [stand(24), walk(stride, 0.0, 12 * frames)])
   (tab, game)
 }
 
@@ -82,7 +81,7 @@ test "the ring holds the cloth that's under the chameleon, and so does a resting
   tab.point_at(css(".stage"), 455.0 - 60.0, 400.0 - 190.0)
   wait(200ms)
   var later = copy game
-  hold(edit later, 250.0, 0.0, 12)
+  play(edit later, [walk(250.0, 0.0, 12)])
   for reach in [Vector { x: 250.0 }, Vector { x: -60.0, y: -190.0 }] {
     here = later.pose().place.in_mm()
     for place in points_between(
@@ -182,7 +181,7 @@ test "the light stays on while the magpie lingers, though there's nothing left t
     wait(200ms * frames)
   }
 
-  game = played(1, :one, [(0.0, 420), (220.0, 12), (0.0, 156)])
+  game = played(Blanket(1), :one, [stand(420), walk(220.0, 0.0, 12), stand(156)])
   gaze = game.now().magpie.gaze()
   expect text_of(tab, ".activity > :not(svg)") == "Watching|for 0.2 s more"
   edge = Vector.toward(gaze.facing + 0.65)
@@ -253,7 +252,7 @@ test "the cloth is lit where either bird can see it, and not where the mate only
   (frames, kinds) = each((30, 4), (32, 4), (50, 2))
   tab = open_against_two(2)
   wait(200ms * frames)
-  game = played(2, :two, [(0.0, 12 * frames)])
+  game = played(Blanket(2), :two, [stand(12 * frames)])
   gazes = game.now().gazes()
   warned = Gaze { ..gazes[1], is_watching: true }
 
@@ -284,7 +283,7 @@ test "the mate has its own color, and its own warning and rim" {
   violet = TestColor { r: 220, g: 170, b: 255, a: 255 }
   for (frames, ticks) in [(31, 372), (1, 384)] {
     wait(200ms * frames)
-    game = played(2, :two, [(0.0, ticks)])
+    game = played(Blanket(2), :two, [stand(ticks)])
     mate = mate_at(game, ticks)
     ahead = Vector.toward(mate.facing)
     wing = mate.place() - ahead * 55.0 + ahead.turned_right() * 21.0

@@ -1,22 +1,37 @@
-import ./blanket { Blanket, Number }
+import ./blanket { Blanket }
 import ./cloth { Panel }
-import ./samples { bare_blanket, check, hold }
+import ./moves { Move, by_tick, play, played, stand, walk }
+import ./samples { bare_blanket, check }
 import ./units { Vector }
+
+// The advice at each tick of a new crossing.
+fn advice_by_tick(take on: Blanket, moves: [Move]) -> List<Advice> {
+  var game = Game(on)
+  by_tick(edit game, moves, advice_for)
+}
+
+// Leaves out each item that is the same as the one before it.
+fn as_they_come<T: Equal + Copy>(items: [T]) -> List<T> {
+  var changes = List<T>()
+  for item in items {
+    if changes.last() != item { changes.push(item) }
+  }
+
+  changes
+}
+
+// The titles that the player reads during a move.
+fn titles_during(edit game: Game, move: Move) -> List<Text> {
+  as_they_come(by_tick(edit game, [move], it => Text(advice_for(it).title))[1..])
+}
 
 test "the advice follows a walk up to a seam and over it" {
   var on = bare_blanket()
   on.cloth.panels.push(Panel { tartan: check(50), grain: :straight, join: :seam, start: 900 })
   on.things[0].center.x = 3000.0
   on.length = 3200.0
-  var game = Game(on), heard: List<Advice> = [advice_for(game)]
-  for (x, ticks) in [(70.0, 30), (100.0, 1300), (0.0, 130)] {
-    for _ in 0..ticks {
-      hold(edit game, x, 0.0, 1)
-      if heard.last() != advice_for(game) { heard.push(advice_for(game)) }
-    }
-  }
-
-  expect heard == [
+  heard = advice_by_tick(on, [walk(70.0, 0.0, 30), walk(100.0, 0.0, 1300), stand(130)])
+  expect as_they_come(heard) == [
     :hidden, :out_of_step, :in_step, :cruising, :seam_ahead, :crossing, :cruising, :settling,
     :hidden,
   ]
@@ -32,80 +47,49 @@ test "a fold is announced as a fold, from 420 mm away" {
     lean: 1,
   })
 
-  var game = Game(on)
-  hold(edit game, 100.0, 0.0, 359)
-  expect advice_for(game) == :cruising
-  hold(edit game, 100.0, 0.0, 1)
-  expect advice_for(game) == :fold_ahead
+  expect advice_by_tick(on, [walk(100.0, 0.0, 360)])[359..] == [:cruising, :fold_ahead]
 }
 
 test "walking into the edge is blocked" {
-  var game = Game(bare_blanket())
-  hold(edit game, -100.0, 0.0, 100)
+  game = played(bare_blanket(), :one, [walk(-100.0, 0.0, 100)])
   expect advice_for(game) == :blocked
 }
 
-// The titles that the player reads while holding an aim, each one once for each time it comes up.
-fn titles_holding(edit game: Game, x: F64, y: F64, ticks: Int) -> List<Text> {
-  var titles = List<Text>()
-  for _ in 0..ticks {
-    hold(edit game, x, y, 1)
-    title = advice_for(game).title
-    if titles.last() != title { titles.push(title) }
-  }
-
-  titles
-}
-
 test "after treading on the spot, a stop isn't called hidden until the skin has caught up" {
-  var game = Game(bare_blanket())
-  hold(edit game, -100.0, 0.0, 220)
-  expect titles_holding(edit game, 0.0, 0.0, 150) == ["Stopping", "Hidden"]
+  var game = played(bare_blanket(), :one, [walk(-100.0, 0.0, 220)])
+  expect titles_during(edit game, stand(150)) == ["Stopping", "Hidden"]
 }
 
 test "a second at two repeats doesn't count as a cruise at one" {
-  var game = Game(Blanket(1))
-  hold(edit game, 220.0, 0.0, 59)
-  expect titles_holding(edit game, 110.0, 0.0, 119) == ["In step"] and game.found.is_empty()
-  expect titles_holding(edit game, 110.0, 0.0, 30) == ["Cruising"]
+  var game = played(Blanket(1), :one, [walk(220.0, 0.0, 59)])
+  expect titles_during(edit game, walk(110.0, 0.0, 119)) == ["In step"] and game.found.is_empty()
+  expect titles_during(edit game, walk(110.0, 0.0, 30)) == ["Cruising"]
 }
 
 test "a walk along a seam, with two feet across it, is never just in step" {
   var on = bare_blanket()
   on.cloth.panels.push(Panel { tartan: check(70), grain: :straight, join: :seam, start: 230 })
   var game = Game(on)
-  expect titles_holding(edit game, 0.0, 100.0, 230) == ["Crossing over"]
+  expect titles_during(edit game, walk(0.0, 100.0, 230)) == ["Crossing over"]
   expect game.now().mismatched > 0
 }
 
-// The advice at each tick of a new crossing, in which each aim is held for its ticks.
-fn advice_by_tick(number: Number, moves: [(F64, F64, Int)]) -> List<Advice> {
-  var game = Game(Blanket(number)), heard: List<Advice> = [advice_for(game)]
-  for (x, y, ticks) in moves {
-    for _ in 0..ticks {
-      hold(edit game, x, y, 1)
-      heard.push(advice_for(game))
-    }
-  }
-
-  heard
-}
-
 test "turning back toward a seam is warned of" {
-  heard = advice_by_tick(2, [(260.0, 0.0, 780), (0.0, 0.0, 420), (-170.0, 0.0, 209)])
+  heard = advice_by_tick(Blanket(2), [walk(260.0, 0.0, 780), stand(420), walk(-170.0, 0.0, 209)])
   expect heard[1371..1409].all(told => told == :seam_ahead) and heard[1409] == :crossing
 }
 
 test "walking sideways toward a slanting fold is warned of, and away from it isn't" {
-  heard = advice_by_tick(3, [
-    (170.0, 0.0, 660), (0.0, -170.0, 200), (0.0, 0.0, 340), (240.0, 0.0, 150), (0.0, 170.0, 193),
+  heard = advice_by_tick(Blanket(3), [
+    walk(170.0, 0.0, 660), walk(0.0, -170.0, 200), stand(340), walk(240.0, 0.0, 150),
+    walk(0.0, 170.0, 193),
   ])
   expect heard[816..=860].all(told => told == :cruising)
   expect heard[1506..=1543].all(told => told == :fold_ahead)
 }
 
 test "a seam is announced on the way to it, and not once it's being left behind" {
-  heard = advice_by_tick(2, [(260.0, 0.0, 660), (170.0, 0.0, 120)])
+  heard = advice_by_tick(Blanket(2), [walk(260.0, 0.0, 660), walk(170.0, 0.0, 120)])
   expect heard.find(:seam_ahead) == 407 and heard[780] == :cruising
 }
 
@@ -128,17 +112,11 @@ test "a cruise that runs into a join was warned until then, from either side and
   // It waits where three and a half seconds of the stride will bring it 110 mm from the join.
   side = each(-1.0, 1.0)
   start = Vector { x: 700.0 + side * (110.0 + 1.75 * x), y: side * 1.75 * y }
-  var game = Game(on)
-  hold(edit game, (start.x - 200.0) / 4.0, start.y / 4.0, 480)
-  hold(edit game, 0.0, 0.0, 120)
-  var heard = List<Advice>()
-  while heard.last() != :crossing or not heard.any(told => told.title == "Cruising") {
-    hold(edit game, -side * x, -side * y, 1)
-    heard.push(advice_for(game))
-    expect heard.size < 400
-  }
-
-  expect heard[heard.size - 2] == warning and not heard.has(:cruising)
+  var game = played(on, :one, [walk((start.x - 200.0) / 4.0, start.y / 4.0, 480), stand(120)])
+  heard = by_tick(edit game, [walk(-side * x, -side * y, 399)], advice_for)[1..].list()
+  cruise = heard.find_where(told => told.title == "Cruising") else panic("it never cruised")
+  length = heard[cruise..].find(:crossing) else panic("it never reached the join")
+  expect heard[cruise + length - 1] == warning and not heard[..cruise + length].has(:cruising)
 }
 
 // The middle of the back stays within 320 mm of the blanket's middle line.

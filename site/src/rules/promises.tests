@@ -1,6 +1,6 @@
 // The proofs say nothing of a hold that ends early, so these show that holds do last.
 import ./blanket { Blanket, Number }
-import ./samples { hold }
+import ./moves { played, walk }
 
 type Reach = Int where -200 <= it <= 200
 
@@ -15,8 +15,7 @@ test "two seconds after any walk, standing still hides every patch" (
   number: Number,
   aim: (Reach, Reach),
 ) {
-  var game = Game(Blanket(number))
-  hold(edit game, F64(aim.0), F64(aim.1), 100)
+  game = played(Blanket(number), :one, [walk(F64(aim.0), F64(aim.1), 100)])
   later = after_standing(game, 120)
   expect later.ticks() == 220 and later.now().mismatched == 0
 }

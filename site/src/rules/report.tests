@@ -1,10 +1,11 @@
 import ./anatomy
-import ./samples { bare_blanket, hold, played }
+import ./moves { played, stand, walk }
+import ./samples { bare_blanket }
 import ./units { Vector }
 
 test "a steady cruise shows only in its first two seconds" {
-  var game = Game(Blanket { ..bare_blanket(), flies: [Vector { x: 600.0, y: 300.0 }] })
-  hold(edit game, 100.0, 0.0, 2000)
+  flies: List<Vector> = [Vector { x: 600.0, y: 300.0 }]
+  game = played(Blanket { ..bare_blanket(), flies }, :one, [walk(100.0, 0.0, 2000)])
   report = Report(game)
 
   // At 50 mm a second a step takes 32 ticks, so four begin before tick 120, of 1,392.
@@ -14,8 +15,7 @@ test "a steady cruise shows only in its first two seconds" {
 }
 
 test "a step that was spotted says so, and being caught earns nothing" {
-  var game = Game(bare_blanket())
-  hold(edit game, 50.0, 0.0, 2000)
+  game = played(bare_blanket(), :one, [walk(50.0, 0.0, 2000)])
   report = Report(game)
   expect report.steps.all(step => step.was_spotted == (step.last >= 240))
   expect report.steps.last()?.mismatched == anatomy.spots.size
@@ -23,10 +23,9 @@ test "a step that was spotted says so, and being caught earns nothing" {
 }
 
 test "a stumble under the magpie's eye loses the medal for going unnoticed" {
-  var game = Game(bare_blanket())
-  hold(edit game, 100.0, 0.0, 300)
-  hold(edit game, 50.0, 0.0, 60)
-  hold(edit game, 100.0, 0.0, 2000)
+  game = played(bare_blanket(), :one, [
+    walk(100.0, 0.0, 300), walk(50.0, 0.0, 60), walk(100.0, 0.0, 2000),
+  ])
   expect game.outcome == :home and Report(game).medals == [:smooth, :well_fed]
 }
 
@@ -37,8 +36,7 @@ test "Well fed takes all three flies, and two aren't enough" {
     Vector { x: 800.0, y: -60.0 },
     Vector { x: 1200.0, y: last_y },
   ]
-  var game = Game(Blanket { ..bare_blanket(), flies })
-  hold(edit game, 100.0, 0.0, 2000)
+  game = played(Blanket { ..bare_blanket(), flies }, :one, [walk(100.0, 0.0, 2000)])
   expect game.outcome == :home and Report(game).medals.has(:well_fed) == is_won
 }
 
@@ -79,22 +77,25 @@ test "after the first blanket, a plain dash for home is caught" {
 
 test "Two for joy is won by equalling par, and not by a tick more" {
   (wait, is_won) = each((1429, true), (1430, false))
-  game = played(1, :two, [(0.0, wait), (220.0, 1000)])
+  game = played(Blanket(1), :two, [stand(wait), walk(220.0, 0.0, 1000)])
   report = Report(game)
   expect game.outcome == :home and game.ticks() == wait + 851 and report.peak == 0
   expect report.medals.has(:unnoticed) and report.medals.has(:two_for_joy) == is_won
 }
 
 test "Two for joy allows a little suspicion" {
-  game = played(2, :two, [(315.0, 160), (260.0, 360), (315.0, 240), (170.0, 1000)])
+  game = played(Blanket(2), :two, [
+    walk(315.0, 0.0, 160), walk(260.0, 0.0, 360), walk(315.0, 0.0, 240), walk(170.0, 0.0, 1000),
+  ])
   expect Report(game).medals == [:unnoticed, :smooth, :two_for_joy]
 }
 
 test "a quick crossing doesn't win Two for joy if it's noticed, or against one magpie" {
-  noticed = played(1, :two, [(0.0, 540), (300.0, 60), (0.0, 140), (220.0, 1000)])
+  noticed =
+    played(Blanket(1), :two, [stand(540), walk(300.0, 0.0, 60), stand(140), walk(220.0, 0.0, 1000)])
   expect noticed.outcome == :home and is_within_par(noticed)
   expect not Report(noticed).medals.has(:two_for_joy)
-  expect Report(played(1, :one, [(220.0, 1000)])).medals == [:unnoticed, :smooth]
+  expect Report(played(Blanket(1), :one, [walk(220.0, 0.0, 1000)])).medals == [:unnoticed, :smooth]
 }
 
 test "on every blanket, par is a whole number of seconds, so the page shows it exactly" {

@@ -1,8 +1,8 @@
 // Cloth and blankets that are simple enough to work out answers on by hand.
-import ./blanket { Blanket, Number }
+import ./blanket { Blanket }
 import ./cloth { Cloth, Grain, Panel }
 import ./game { Game }
-import ./magpie { Magpie, Magpies }
+import ./magpie { Magpie }
 import ./picnic { Thing }
 import ./tartan { Color, Stripe, Tartan }
 import ./units { Vector }
@@ -29,17 +29,6 @@ pub fn bare_blanket() -> Blanket {
     things: [Thing { kind: :pie, center: Vector { x: 1000.0, y: -250.0 } }],
     flies: [],
   }
-}
-
-pub fn hold(edit game: Game, x: F64, y: F64, ticks: Int) {
-  for _ in 0..ticks { game.tick(Vector { x, y }) }
-}
-
-// A new crossing, after walking straight ahead with each stride for its number of ticks.
-pub fn played(number: Number, magpies: Magpies, strides: [(F64, Int)]) -> Game {
-  var game = Game(Blanket(number), magpies: magpies)
-  for (stride, ticks) in strides { hold(edit game, stride, 0.0, ticks) }
-  game
 }
 
 pub fn mate_at(game: Game, tick: Size) -> Magpie {
