@@ -1,6 +1,6 @@
 import test_tabs { BoundingBox, css, wait }
 import ./art/camera { Camera, Screen }
-import ./playing { drawn_at, is_cloth_of, open_against_two, open_game }
+import ./playing { drawn_at, is_cloth_of, open_game }
 import ./rules/blanket { Blanket }
 import ./rules/units { Vector }
 
@@ -8,6 +8,7 @@ with test_tabs
 
 test "the cloth on the screen has the colors that the rules go by" {
   tab = open_game()
+  wait(400ms)
   cloth = Blanket(1).cloth
   for step in 0..40 {
     (ahead, right) = (F64(4 * step) - 180.0, F64(3 * step) + 100.0)
@@ -43,7 +44,7 @@ test "the panels fit a phone, either way up, and leave the chameleon clear" {
 
 test "with the longest par and the longest name, the gauges still fit a phone" {
   set_time_limit(2m)
-  tab = open_against_two(9999)
+  tab = open_game(blanket: 9999, magpies: :two)
   for (width, height) in [(360, 640), (740, 360), (667, 375)] {
     tab.resize(width, height)
     wait(400ms)

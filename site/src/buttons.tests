@@ -10,6 +10,7 @@ with test_tabs
 test "a double click on Carry on keeps the stride" {
   set_time_limit(2m)
   tab = open_game()
+  wait(400ms)
   aim(tab, 220.0, 0.0)
   wait(6s)
   tab.click("Pause")
@@ -33,8 +34,7 @@ test "a double click or tap on Play doesn't set off, but a press there a second 
 }
 
 test "a press elsewhere steers straight after Play" {
-  tab = open_title()
-  tab.click("Play blanket 1")
+  tab = open_game()
   wait(120ms)
   aim(tab, 220.0, 0.0)
   expect next_pace(tab) == "11.0 cm/s, ahead"
@@ -152,7 +152,7 @@ test "Stop stays where it is, whatever the coach says" {
 // Slides one finger to 5.5 cm/s, and keeps it there while another taps a button.
 fn tap_while_sliding(label: Str) -> BrowserTab {
   tab = open_game(is_phone: true)
-  wait(600ms)
+  wait(1s)
   slide_up(tab, Vector { x: 100.0, y: 600.0 }, 55.0)
   expect next_pace(tab) == "5.5 cm/s, ahead"
   touch(tab, middle_of(tab.bounding_box(label)), finger: 2)

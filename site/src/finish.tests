@@ -1,5 +1,5 @@
 import test_tabs { BrowserTab, TestColor, css, wait }
-import ./playing { aim, is_against_two, open_against_two, open_game, open_title, text_of }
+import ./playing { aim, is_against_two, open_game, open_title, text_of }
 import ./rules/blanket { Blanket }
 import ./rules/game { Game }
 import ./rules/moves { play, played, stand, walk }
@@ -54,6 +54,7 @@ fn expect_replayed_skin(tab: BrowserTab) {
 test "a cruise gets home, and the finish shows where it was visible" {
   set_time_limit(2m)
   tab = open_game()
+  wait(400ms)
   aim(tab, 220.0, 0.0)
   wait(17s)
   expect text_of(tab, "h1") == "Safe in the hedge"
@@ -128,6 +129,7 @@ test "a slower crossing has its own figures, and adds its medal to that blanket'
 test "walking out of step is caught, and trying again starts afresh" {
   set_time_limit(2m)
   tab = open_game()
+  wait(400ms)
   aim(tab, 55.0, 0.0)
   wait(12s)
   expect text_of(tab, "h1") == "The magpie got you" and not tab.is_visible("Next blanket")
@@ -155,6 +157,7 @@ test "walking out of step is caught, and trying again starts afresh" {
 test "holding Space to stop, too late, doesn't skip the finish" {
   set_time_limit(2m)
   tab = open_game()
+  wait(400ms)
   aim(tab, 55.0, 0.0)
   wait(8s)
   tab.key_down("space")
@@ -201,6 +204,7 @@ test "a crossing against two has its own record, and leaves the one that was sav
 test "a crossing against one neither shows nor changes a record against two" {
   set_time_limit(2m)
   tab = open_game()
+  wait(400ms)
   against_two = `{"bests":[[1,{"ticks":700,"medals":[]}]]}`
   tab.store(:local, "chameleon-records-two", against_two)
   aim(tab, 220.0, 0.0)
@@ -211,7 +215,7 @@ test "a crossing against one neither shows nor changes a record against two" {
 
 test "the clock and the finish say when par has been missed" {
   set_time_limit(2m)
-  tab = open_against_two(1)
+  tab = open_game(magpies: :two)
   tab.set_frame_rate(4)
   wait(24s)
   aim(tab, 220.0, 0.0)
@@ -226,7 +230,7 @@ test "the clock and the finish say when par has been missed" {
 
 test "the replay has the mate, and counts what either bird saw" {
   set_time_limit(2m)
-  tab = open_against_two(1)
+  tab = open_game(magpies: :two)
   for (stride, frames) in [(0.0, 45), (300.0, 5), (0.0, 12), (220.0, 80)] {
     aim(tab, stride, 0.0)
     wait(200ms * frames)
@@ -246,8 +250,7 @@ test "the replay has the mate, and counts what either bird saw" {
 
 test "jumping the gun loses Unnoticed, and the replay has the light on while the magpie lingers" {
   set_time_limit(2m)
-  tab = open_title()
-  tab.click("Blanket 1")
+  tab = open_game()
   wait(8400ms)
   aim(tab, 220.0, 0.0)
   wait(17s)

@@ -1,8 +1,7 @@
 import test_tabs { BrowserTab, becomes_true, css, wait }
-import ./playing {
-  aim, drawn_at, is_cloth_of, open_against_two, open_game, open_title, press_at, slide_up, text_of,
-}
+import ./playing { aim, drawn_at, is_cloth_of, open_game, press_at, slide_up, text_of }
 import ./rules/blanket { Blanket }
+import ./rules/magpie { Magpies }
 import ./rules/units { Vector }
 
 with test_tabs
@@ -10,6 +9,7 @@ with test_tabs
 test "the magpie's gauge counts down to each look, and a still chameleon leaves it calm" {
   set_time_limit(2m)
   tab = open_game()
+  wait(400ms)
   expect text_of(tab, ".activity > :not(svg)") == "Pecking|looks up in 5.6 s"
   wait(7s)
   expect text_of(tab, ".activity > :not(svg)") == "Watching|for 1.6 s more"
@@ -19,6 +19,7 @@ test "the magpie's gauge counts down to each look, and a still chameleon leaves 
 test "moving out of step under its eye raises suspicion, which fades while it pecks" {
   set_time_limit(2m)
   tab = open_game()
+  wait(400ms)
   aim(tab, 110.0, 0.0)
   wait(7s)
   expect text_of(tab, ".activity strong") == "Watching" and text_of(tab, ".amount") == "0%"
@@ -49,6 +50,7 @@ fn suspicion_in(tab: BrowserTab) -> Int {
 test "a slanting cruise reaches the first fly" {
   set_time_limit(2m)
   tab = open_game()
+  wait(400ms)
   expect text_of(tab, ".flies") == "0/3"
   aim(tab, 220.0, 0.0)
   wait(3s)
@@ -67,8 +69,7 @@ test "a slanting cruise reaches the first fly" {
 
 test "the coach warns of a seam on the way back to it" {
   set_time_limit(2m)
-  tab = open_title()
-  tab.click("Blanket 2")
+  tab = open_game(blanket: 2)
   for (stride, frames) in [(260.0, 65), (0.0, 35), (-170.0, 16)] {
     aim(tab, stride, 0.0)
     wait(200ms * frames)
@@ -80,7 +81,7 @@ test "the coach warns of a seam on the way back to it" {
 
 test "the lookout treats two magpies as one watch" {
   set_time_limit(2m)
-  tab = open_against_two(6)
+  tab = open_game(blanket: 6, magpies: :two)
   wait(5s)
   expect text_of(tab, ".activity > :not(svg)") == "Watching|for 7.3 s more"
   wait(7s)
@@ -96,8 +97,7 @@ test "the lookout treats two magpies as one watch" {
 
 test "the lookout counts the extra second once the magpie lingers" {
   set_time_limit(2m)
-  tab = open_title()
-  tab.click("Blanket 1")
+  tab = open_game()
   wait(8400ms)
   aim(tab, 220.0, 0.0)
 
@@ -128,7 +128,7 @@ fn expect_lookout_to_fit(tab: BrowserTab) {
 
 test "on a screen 320 pixels wide, the lookout shows all of its countdown and percentage" {
   set_time_limit(2m)
-  tab = open_against_two(1, is_phone: true)
+  tab = open_game(magpies: :two, is_phone: true)
   tab.resize(320, 568)
   wait(600ms)
   expect text_of(tab, ".activity").contains("5.4 s") and text_of(tab, ".amount") == "0%"
@@ -147,10 +147,8 @@ const widths = [320, 344, 360, 375, 390, 640, 641, 700, 801]
 
 test "whatever the lookout says, it fits any screen from 320 pixels each way" {
   set_time_limit(3m)
-  tab = open_title(is_phone: true)
-  magpies = each(1, 2)
-  tab.visit("/?blanket=9999&magpies={magpies}")
-  tab.click("Play blanket 9999")
+  magpies = each(Magpies.all)
+  tab = open_game(blanket: 9999, magpies: magpies, is_phone: true)
 
   // The magpie only flies to keep ahead of a chameleon that has moved.
   press_at(tab, Vector { x: 180.0, y: 330.0 })
@@ -158,7 +156,7 @@ test "whatever the lookout says, it fits any screen from 320 pixels each way" {
   tab.press("space")
   for told in ["Pecking", "Watching", "Flying", "It sees you!", "100%"] {
     // The first magpie's flight is over before its mate looks away.
-    if told == "Flying" and magpies == 2 { continue }
+    if told == "Flying" and magpies == :two { continue }
     if told == "It sees you!" {
       expect becomes_true(10s, () => tab.is_visible("Watching"))
       slide_up(tab, Vector { x: 100.0, y: 200.0 }, 12.0)

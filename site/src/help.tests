@@ -6,6 +6,7 @@ with test_tabs
 test "a pause stops the clock and keeps the stride" {
   set_time_limit(2m)
   tab = open_game()
+  wait(400ms)
   aim(tab, 110.0, 0.0)
   wait(600ms)
   tab.press("p")
@@ -27,6 +28,7 @@ test "the browser's own shortcuts with P leave the game paused" {
 
 test "leaving the tab pauses, and lets go of a key that was held" {
   tab = open_game()
+  wait(400ms)
   tab.key_down("right")
   wait(600ms)
   tab.hide()
@@ -39,6 +41,7 @@ test "leaving the tab pauses, and lets go of a key that was held" {
 
 test "Space stops the chameleon even when Pause has the focus, and R starts over" {
   tab = open_game(blanket: 3)
+  wait(400ms)
   aim(tab, 80.0, 0.0)
   tab.click("Pause")
   tab.click("Carry on")

@@ -1,33 +1,25 @@
 // What the page tests share.
 import test_tabs { BoundingBox, BrowserTab, TestColor, css, open_blank_tab, role, wait }
+import ./rules/magpie { Magpies }
 import ./rules/tartan { Color }
 import ./rules/units { Vector }
 
 // In the wide window a pixel is a millimeter, and the middle of the chameleon's back is at
 // (455, 400). On the phone a pixel is two, and it's at (180, 480).
-pub fn open_title(is_phone: Bool = false) -> BrowserTab {
+pub fn open_title(address: Str = "/", is_phone: Bool = false) -> BrowserTab {
   tab = open_blank_tab()
   tab.resize(if is_phone { 360 } else { 1300 }, 800)
   if is_phone { tab.add_touch_screen() }
   tab.set_frame_rate(5)
-  tab.visit("/")
+  tab.visit(address)
   wait(400ms)
   tab
 }
 
-// Starts a crossing, and plays its first 0.4 s.
-pub fn open_game(blanket: Int = 1, is_phone: Bool = false) -> BrowserTab {
-  tab = open_title(is_phone: is_phone)
-  tab.click("Blanket {blanket}")
-  wait(400ms)
-  tab
-}
-
-// Starts a crossing against two magpies, and plays none of it.
-pub fn open_against_two(blanket: Int, is_phone: Bool = false) -> BrowserTab {
-  tab = open_title(is_phone: is_phone)
-  tab.visit("/?blanket={blanket}&magpies=2")
-  wait(400ms)
+// Starts a crossing, and plays none of it.
+pub fn open_game(blanket: Int = 1, magpies: Magpies = :one, is_phone: Bool = false) -> BrowserTab {
+  link = if magpies == :two { "/?blanket={blanket}&magpies=2" } else { "/?blanket={blanket}" }
+  tab = open_title(address: link, is_phone: is_phone)
   tab.click("Play blanket {blanket}")
   tab
 }

@@ -6,6 +6,7 @@ with test_tabs
 test "the game keeps real time, whatever the screen's frame rate" {
   set_time_limit(2m)
   tab = open_game()
+  wait(400ms)
 
   // A small canvas is quick to draw this many times.
   tab.resize(400, 300)
@@ -16,6 +17,7 @@ test "the game keeps real time, whatever the screen's frame rate" {
 
 test "a frame that takes half a second counts as a quarter" {
   tab = open_game()
+  wait(400ms)
   tab.set_frame_rate(2)
 
   // Frames now fall on the half seconds since the page loaded, which was 0.8 s ago.

@@ -1,8 +1,6 @@
 // These read the canvas back, and compare it with a game that's played here by the same moves.
 import test_tabs { BrowserTab, TestColor, css, role, wait }
-import ./playing {
-  aim, drawn_at, is_cloth_of, is_exactly, open_against_two, open_game, open_title, text_of,
-}
+import ./playing { aim, drawn_at, is_cloth_of, is_exactly, open_game, text_of }
 import ./rules/anatomy { patch_radius }
 import ./rules/blanket { Blanket, Number }
 import ./rules/game { Game }
@@ -20,6 +18,7 @@ const green = TestColor { r: 184, g: 245, b: 106, a: 255 }
 // Starts a blanket, and walks straight ahead with this stride for a whole number of frames.
 fn walk_both(number: Number, stride: F64, frames: Int) -> (BrowserTab, Game) {
   tab = open_game(blanket: number)
+  wait(400ms)
   aim(tab, stride, 0.0)
   wait(200ms * frames)
   game = played(Blanket(number), :one, [stand(24), walk(stride, 0.0, 12 * frames)])
@@ -172,8 +171,7 @@ test "the cloth is lit just where the magpie can see it" {
 
 test "the light stays on while the magpie lingers, though there's nothing left to see" {
   set_time_limit(2m)
-  tab = open_title()
-  tab.click("Blanket 1")
+  tab = open_game()
 
   // A short step shows from tick 421 until tick 551.
   for (stride, frames) in [(0.0, 35), (220.0, 1), (0.0, 13)] {
@@ -202,8 +200,7 @@ fn is_shaded_behind_hedge(tab: BrowserTab, walked: F64) -> Bool {
 
 test "the light, and the warning of it, end at the home line and leave the lawn behind it shaded" {
   set_time_limit(2m)
-  tab = open_title()
-  tab.click("Blanket 1")
+  tab = open_game()
   for (stride, frames) in [(220.0, 68), (0.0, 8), (30.0, 5)] {
     aim(tab, stride, 0.0)
     wait(200ms * frames)
@@ -223,6 +220,7 @@ test "the light, and the warning of it, end at the home line and leave the lawn 
 test "the white dot is a cruising stride, and is marked in green once it has been found" {
   set_time_limit(2m)
   tab = open_game()
+  wait(400ms)
   expect drawn_at(tab, 220.0, 0.0) == TestColor { r: 255, g: 250, b: 240, a: 255 }
   aim(tab, 220.0, 0.0)
   wait(2400ms)
@@ -250,7 +248,7 @@ test "the cloth is lit where either bird can see it, and not where the mate only
   // At tick 360 the mate's warning is showing, at 384 both watch, and at 600 only the mate does.
   // The places have to include some in both birds' cones, in each alone, and in neither.
   (frames, kinds) = each((30, 4), (32, 4), (50, 2))
-  tab = open_against_two(2)
+  tab = open_game(blanket: 2, magpies: :two)
   wait(200ms * frames)
   game = played(Blanket(2), :two, [stand(12 * frames)])
   gazes = game.now().gazes()
@@ -279,7 +277,7 @@ test "the cloth is lit where either bird can see it, and not where the mate only
 
 test "the mate has its own color, and its own warning and rim" {
   set_time_limit(2m)
-  tab = open_against_two(2)
+  tab = open_game(blanket: 2, magpies: :two)
   violet = TestColor { r: 220, g: 170, b: 255, a: 255 }
   for (frames, ticks) in [(31, 372), (1, 384)] {
     wait(200ms * frames)
@@ -310,7 +308,7 @@ fn cruise_on_phone(tab: BrowserTab, frames: Int) {
 
 test "a bird that's behind a panel or off the screen gets a marker, which says if it's watching" {
   set_time_limit(2m)
-  tab = open_against_two(2, is_phone: true)
+  tab = open_game(blanket: 2, magpies: :two, is_phone: true)
   cruise_on_phone(tab, 10)
   expect tab.count(css(".marker")) == 0
 
@@ -340,8 +338,7 @@ test "a bird that's behind a panel or off the screen gets a marker, which says i
 
 test "one magpie gets no marker" {
   set_time_limit(2m)
-  tab = open_title(is_phone: true)
-  tab.click("Blanket 2")
+  tab = open_game(blanket: 2, is_phone: true)
   cruise_on_phone(tab, 50)
   expect text_of(tab, ".pace") == "13.0 cm/s, ahead" and tab.count(css(".marker")) == 0
 }

@@ -71,7 +71,7 @@ test "a finger slides the ring from anywhere, without jumping it there" {
 
 test "a finger that comes to rest during a slide does nothing, whichever lifts first" {
   tab = open_game(is_phone: true)
-  wait(600ms)
+  wait(1s)
   slide_up(tab, Vector { x: 100.0, y: 600.0 }, 110.0)
   expect next_pace(tab) == "11.0 cm/s, ahead"
   touch(tab, Vector { x: 350.0, y: 400.0 }, finger: 2)
@@ -83,7 +83,7 @@ test "a finger that comes to rest during a slide does nothing, whichever lifts f
 
 test "a finger that was already resting doesn't keep another from steering" {
   tab = open_game(is_phone: true)
-  wait(600ms)
+  wait(1s)
   touch(tab, Vector { x: 350.0, y: 400.0 }, finger: 2)
   slide_up(tab, Vector { x: 100.0, y: 600.0 }, 110.0)
   tab.finger_up()
