@@ -1,9 +1,12 @@
 import test_tabs { BrowserTab, TestColor, css, wait }
-import ./playing { aim, is_against_two, open_game, open_title, text_of }
+import ./playing {
+  aim, is_against_two, mates_wing_color, open_game, open_title, play_with_page, played_with_page,
+  text_of, wing_of,
+}
 import ./rules/blanket { Blanket }
 import ./rules/game { Game }
-import ./rules/moves { play, played, stand, walk }
-import ./rules/samples { mate_at }
+import ./rules/moves { stand, walk }
+import ./rules/samples { mate_at, peak_of }
 import ./rules/units { Vector }
 
 with test_tabs
@@ -18,18 +21,15 @@ fn drawn_along(tab: BrowserTab, x: F64, y: F64 = 0.0, middle: F64 = 965.0) -> Te
   tab.color_at(css(".stage"), 650.0 + (x - middle) * room / 1000.0, room * (0.5 + y / 1000.0))
 }
 
-// Plays the same moves as the page, and stops early if the game ends.
-fn percent_showing_after(stride: F64, ticks: Int) -> Text {
-  game = played(Blanket(1), :one, [stand(24), walk(stride, 0.0, ticks)])
-  patches = game.patches_at(game.ticks())
+fn percent_showing_at(game: Game, tick: Size) -> Text {
+  patches = game.patches_at(tick)
   (100.0 * F64(patches.count(it => it.shown != it.beneath)) / F64(patches.size)).ceil().to_fixed(0)
 }
 
-// At tick 54 the back still shows the cloth where it started, under the finish's 25% of dark blue.
-fn expect_replayed_skin(tab: BrowserTab) {
+// The back shows its late colors, under the finish's 25% of dark blue.
+fn expect_replayed_skin(tab: BrowserTab, game: Game, tick: Size) {
   wait(200ms)
-  game = played(Blanket(1), :one, [stand(24), walk(220.0, 0.0, 30)])
-  (patches, here) = (game.patches_at(54), game.pose().place.in_mm())
+  (patches, here) = (game.patches_at(tick), game.skin.poses[tick].place.in_mm())
   var checked = 0
   for patch in patches {
     place = patch.place.in_mm()
@@ -53,10 +53,7 @@ fn expect_replayed_skin(tab: BrowserTab) {
 
 test "a cruise gets home, and the finish shows where it was visible" {
   set_time_limit(2m)
-  tab = open_game()
-  wait(400ms)
-  aim(tab, 220.0, 0.0)
-  wait(17s)
+  (tab, game) = played_with_page(1, :one, [stand(24), walk(220.0, 0.0, 1020)])
   expect text_of(tab, "h1") == "Safe in the hedge"
 
   // After 0.4 s of standing, it's 1,560 mm at 110 mm a second, in steps of 27.5 mm. The first eight
@@ -77,11 +74,10 @@ test "a cruise gets home, and the finish shows where it was visible" {
   expect drawn_along(tab, 200.0 + 30.0 * 27.5) != invisible
   expect drawn_along(tab, 200.0 + 40.0 * 27.5) == invisible
 
+  // At tick 54 the back still shows the cloth where it started.
   tab.type("Replay", "54")
-  expect text_of(tab, ".moment")
-    == "At 0.9 s, {percent_showing_after(220.0, 30)}% showing and 0% seen"
-
-  expect_replayed_skin(tab)
+  expect text_of(tab, ".moment") == "At 0.9 s, {percent_showing_at(game, 54)}% showing and 0% seen"
+  expect_replayed_skin(tab, game, 54)
 
   tab.press_in("Next blanket", "enter")
   wait(400ms)
@@ -102,17 +98,13 @@ test "a slower crossing has its own figures, and adds its medal to that blanket'
 
   // It's seen as it stops by a fly, waits for the magpie to look away, and cruises over the seam.
   var game = Game(Blanket(2))
-  for (x, y, frames) in [
-    (0.0, 0.0, 2), (260.0, -130.0, 9), (260.0, 0.0, 6), (0.0, 0.0, 28), (260.0, 130.0, 9),
-    (260.0, 0.0, 26), (170.0, 0.0, 86),
-  ] {
-    aim(tab, x, y)
-    wait(200ms * frames)
-    play(edit game, [walk(x, y, 12 * frames)])
-  }
+  play_with_page(tab, edit game, [
+    stand(24), walk(260.0, -130.0, 108), walk(260.0, 0.0, 72), stand(336), walk(260.0, 130.0, 108),
+    walk(260.0, 0.0, 312), walk(170.0, 0.0, 1032),
+  ])
 
   expect game.ticks() == 1920 and game.now().suspicion == 0
-  expect game.moments.map(moment => moment.suspicion).max() == 33_223
+  expect peak_of(game) == 33_223
   expect text_of(tab, ".results dd") == "32.0 s|30.0 s|49 of 102|42%|2|1 of 3"
   expect text_of(tab, ".won strong") == "Smooth"
 
@@ -128,17 +120,14 @@ test "a slower crossing has its own figures, and adds its medal to that blanket'
 
 test "walking out of step is caught, and trying again starts afresh" {
   set_time_limit(2m)
-  tab = open_game()
-  wait(400ms)
-  aim(tab, 55.0, 0.0)
-  wait(12s)
+  (tab, game) = played_with_page(1, :one, [stand(24), walk(55.0, 0.0, 720)])
   expect text_of(tab, "h1") == "The magpie got you" and not tab.is_visible("Next blanket")
   expect tab.texts(css(".results dd"))[2..] == ["100%", "0", "0 of 3"]
     and text_of(tab, ".tip").starts_with("You were out of step.")
   expect tab.count(css(".won")) == 0
 
   // It was caught at x = 430, and was first seen at 354. The picture runs from -90 to 1,330.
-  showing = percent_showing_after(55.0, 1000)
+  showing = percent_showing_at(game, game.ticks())
   expect text_of(tab, ".moment") == "At 8.8 s, {showing}% showing and {showing}% seen"
   expect drawn_along(tab, 411.0, y: 19.5, middle: 620.0) == white
   expect drawn_along(tab, 253.0, y: 19.5, middle: 620.0) != white
@@ -230,22 +219,16 @@ test "the clock and the finish say when par has been missed" {
 
 test "the replay has the mate, and counts what either bird saw" {
   set_time_limit(2m)
-  tab = open_game(magpies: :two)
-  for (stride, frames) in [(0.0, 45), (300.0, 5), (0.0, 12), (220.0, 80)] {
-    aim(tab, stride, 0.0)
-    wait(200ms * frames)
-  }
+  (tab, game) =
+    played_with_page(1, :two, [stand(540), walk(300.0, 0.0, 60), stand(144), walk(220.0, 0.0, 960)])
 
   // The first has looked away by tick 600, and the mate sees all that shows.
-  game = played(Blanket(1), :two, [stand(540), walk(300.0, 0.0, 60)])
-  seen = (100 * game.now().spotted).ceil_div(514)
+  seen = (100 * game.moments[600].spotted).ceil_div(514)
   tab.type("Replay", "600")
   wait(200ms)
   expect seen > 0 and text_of(tab, ".moment").ends_with(" and {seen}% seen")
-  mate = mate_at(game, 600)
-  ahead = Vector.toward(mate.facing)
-  wing = mate.place() - ahead * 55.0 + ahead.turned_right() * 21.0
-  expect drawn_along(tab, wing.x, y: wing.y) == TestColor { r: 181, g: 101, b: 232, a: 255 }
+  wing = wing_of(mate_at(game, 600))
+  expect drawn_along(tab, wing.x, y: wing.y) == mates_wing_color
 }
 
 test "jumping the gun loses Unnoticed, and the replay has the light on while the magpie lingers" {

@@ -1,7 +1,8 @@
 import test_tabs { BrowserTab, becomes_true, css, wait }
-import ./playing { aim, drawn_at, is_cloth_of, open_game, press_at, slide_up, text_of }
+import ./playing { aim, drawn_at, is_cloth_of, open_game, press_at, slide_up, steer, text_of }
 import ./rules/blanket { Blanket }
 import ./rules/magpie { Magpies }
+import ./rules/moves { stand, walk }
 import ./rules/units { Vector }
 
 with test_tabs
@@ -70,11 +71,7 @@ test "a slanting cruise reaches the first fly" {
 test "the coach warns of a seam on the way back to it" {
   set_time_limit(2m)
   tab = open_game(blanket: 2)
-  for (stride, frames) in [(260.0, 65), (0.0, 35), (-170.0, 16)] {
-    aim(tab, stride, 0.0)
-    wait(200ms * frames)
-  }
-
+  steer(tab, [walk(260.0, 0.0, 780), stand(420), walk(-170.0, 0.0, 192)])
   expect text_of(tab, ".advice > *")
     == "Cruising|There's a seam ahead, with a new speed past it. Cross it unwatched."
 }

@@ -1,8 +1,15 @@
 // What the page tests share.
 import test_tabs { BoundingBox, BrowserTab, TestColor, css, open_blank_tab, role, wait }
-import ./rules/magpie { Magpies }
+import ./rules/blanket { Blanket, Number }
+import ./rules/game { Game }
+import ./rules/magpie { Magpie, Magpies }
+import ./rules/moves { Move, play }
 import ./rules/tartan { Color }
-import ./rules/units { Vector }
+import ./rules/units { Vector, ticks_per_second }
+
+// A test has few frames, since each has to be drawn.
+const frames_a_second = 5
+pub const ticks_a_frame = ticks_per_second / frames_a_second
 
 // In the wide window a pixel is a millimeter, and the middle of the chameleon's back is at
 // (455, 400). On the phone a pixel is two, and it's at (180, 480).
@@ -10,14 +17,14 @@ pub fn open_title(address: Str = "/", is_phone: Bool = false) -> BrowserTab {
   tab = open_blank_tab()
   tab.resize(if is_phone { 360 } else { 1300 }, 800)
   if is_phone { tab.add_touch_screen() }
-  tab.set_frame_rate(5)
+  tab.set_frame_rate(frames_a_second)
   tab.visit(address)
   wait(400ms)
   tab
 }
 
 // Starts a crossing, and plays none of it.
-pub fn open_game(blanket: Int = 1, magpies: Magpies = :one, is_phone: Bool = false) -> BrowserTab {
+pub fn open_game(blanket: Number = 1, magpies: Magpies = :one, is_phone: Bool = false) -> BrowserTab {
   link = if magpies == :two { "/?blanket={blanket}&magpies=2" } else { "/?blanket={blanket}" }
   tab = open_title(address: link, is_phone: is_phone)
   tab.click("Play blanket {blanket}")
@@ -41,11 +48,42 @@ pub fn is_exactly(drawn: TestColor, color: Color) -> Bool {
   drawn == TestColor { r: color.red, g: color.green, b: color.blue, a: 255 }
 }
 
+pub const mates_wing_color = TestColor { r: 181, g: 101, b: 232, a: 255 }
+
+// A place on the colored part of a perched bird's right wing.
+pub fn wing_of(bird: Magpie) -> Vector {
+  ahead = Vector.toward(bird.facing)
+  bird.place() - ahead * 55.0 + ahead.turned_right() * 21.0
+}
+
 // Puts the ring this many millimeters ahead of the chameleon and to its right.
 pub fn aim(tab: BrowserTab, ahead: F64, right: F64) {
   tab.point_at(css(".stage"), 455.0 + ahead, 400.0 + right)
   tab.pointer_down()
   tab.pointer_up()
+}
+
+// Makes these moves with the mouse, in the wide window. Each lasts for a whole number of frames.
+pub fn steer(tab: BrowserTab, moves: [Move]) {
+  for move in moves {
+    expect move.ticks % ticks_a_frame == 0
+    aim(tab, move.aim.x, move.aim.y)
+    wait(1s * move.ticks / ticks_per_second)
+  }
+}
+
+// Makes the same moves in the page and in a Game, which then says what the page should show.
+pub fn play_with_page(tab: BrowserTab, edit game: Game, moves: [Move]) {
+  steer(tab, moves)
+  play(edit game, moves)
+}
+
+// A new crossing in the page and in a Game, after these moves.
+pub fn played_with_page(number: Number, magpies: Magpies, moves: [Move]) -> (BrowserTab, Game) {
+  tab = open_game(blanket: number, magpies: magpies)
+  var game = Game(Blanket(number), magpies: magpies)
+  play_with_page(tab, edit game, moves)
+  (tab, game)
 }
 
 pub fn text_of(tab: BrowserTab, selector: Str) -> Text { tab.texts(css(selector)).join("|") }

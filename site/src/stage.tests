@@ -1,10 +1,13 @@
 // These read the canvas back, and compare it with a game that's played here by the same moves.
 import test_tabs { BrowserTab, TestColor, css, role, wait }
-import ./playing { aim, drawn_at, is_cloth_of, is_exactly, open_game, text_of }
+import ./playing {
+  aim, drawn_at, is_cloth_of, is_exactly, mates_wing_color, open_game, play_with_page,
+  played_with_page, steer, text_of, ticks_a_frame, wing_of,
+}
 import ./rules/anatomy { patch_radius }
-import ./rules/blanket { Blanket, Number }
+import ./rules/blanket { Blanket }
 import ./rules/game { Game }
-import ./rules/moves { play, played, stand, walk }
+import ./rules/moves { play, stand, walk }
 import ./rules/samples { mate_at }
 import ./rules/sight { Gaze }
 import ./rules/skin { Patch }
@@ -14,16 +17,6 @@ import ./rules/units { Vector }
 with test_tabs
 
 const green = TestColor { r: 184, g: 245, b: 106, a: 255 }
-
-// Starts a blanket, and walks straight ahead with this stride for a whole number of frames.
-fn walk_both(number: Number, stride: F64, frames: Int) -> (BrowserTab, Game) {
-  tab = open_game(blanket: number)
-  wait(400ms)
-  aim(tab, stride, 0.0)
-  wait(200ms * frames)
-  game = played(Blanket(number), :one, [stand(24), walk(stride, 0.0, 12 * frames)])
-  (tab, game)
-}
 
 fn drawn_on(tab: BrowserTab, game: Game, place: Vector) -> TestColor {
   offset = place - game.pose().place.in_mm()
@@ -60,7 +53,7 @@ fn own_pixel(patches: [Patch], index: Size, here: Vector) -> Vector? {
 
 test "the skin is drawn in exactly the colors of two seconds ago" {
   set_time_limit(2m)
-  (tab, game) = walk_both(1, 250.0, 12)
+  (tab, game) = played_with_page(1, :one, [stand(24), walk(250.0, 0.0, 144)])
   (patches, here) = (game.patches_at(game.ticks()), game.pose().place.in_mm())
   earlier = game.patches_at(game.ticks() - 120)
   var late = 0
@@ -76,11 +69,11 @@ test "the skin is drawn in exactly the colors of two seconds ago" {
 
 test "the ring holds the cloth that's under the chameleon, and so does a resting mouse's" {
   set_time_limit(2m)
-  (tab, game) = walk_both(1, 250.0, 2)
+  (tab, game) = played_with_page(1, :one, [stand(24), walk(250.0, 0.0, 24)])
   tab.point_at(css(".stage"), 455.0 - 60.0, 400.0 - 190.0)
   wait(200ms)
   var later = copy game
-  play(edit later, [walk(250.0, 0.0, 12)])
+  play(edit later, [walk(250.0, 0.0, ticks_a_frame)])
   for reach in [Vector { x: 250.0 }, Vector { x: -60.0, y: -190.0 }] {
     here = later.pose().place.in_mm()
     for place in points_between(
@@ -98,11 +91,11 @@ test "cloth that's past a seam or a fold is drawn as the rules have it" {
 
   // Each stretch is past the join, and clear of the picnic and the chameleon. The second would be
   // short of the fold if that leaned the other way.
-  (number, stride, frames, from, to) = each(
-    (2, 260.0, 50, Vector { x: 1830.0, y: -40.0 }, Vector { x: 1980.0, y: 110.0 }),
-    (3, 170.0, 55, Vector { x: 1465.0, y: 300.0 }, Vector { x: 1550.0, y: 385.0 }),
+  (number, stride, ticks, from, to) = each(
+    (2, 260.0, 600, Vector { x: 1830.0, y: -40.0 }, Vector { x: 1980.0, y: 110.0 }),
+    (3, 170.0, 660, Vector { x: 1465.0, y: 300.0 }, Vector { x: 1550.0, y: 385.0 }),
   )
-  (tab, game) = walk_both(number, stride, frames)
+  (tab, game) = played_with_page(number, :one, [stand(24), walk(stride, 0.0, ticks)])
   expect game.now().magpie.ticks_to_change(game.blanket) > 75
     and not game.now().magpie.gaze().is_watching
 
@@ -119,7 +112,7 @@ test "cloth that's past a seam or a fold is drawn as the rules have it" {
 
 test "all four panels of a blanket with three joins are drawn as the rules have them" {
   set_time_limit(2m)
-  (tab, game) = walk_both(5, 0.0, 1)
+  (tab, game) = played_with_page(5, :one, [stand(36)])
 
   // A pixel is still a millimeter, and the blanket's origin is now at (2075, 360).
   tab.resize(6500, 720)
@@ -143,7 +136,7 @@ test "all four panels of a blanket with three joins are drawn as the rules have 
 
 test "the ring is green on a cruising stride, and past a seam neither it nor a mark is" {
   set_time_limit(2m)
-  (tab, game) = walk_both(2, 260.0, 15)
+  (tab, game) = played_with_page(2, :one, [stand(24), walk(260.0, 0.0, 180)])
   expect drawn_at(tab, 260.0, 49.0) == green
   wait(7400ms)
   expect text_of(tab, ".advice strong") == "Out of step"
@@ -155,7 +148,7 @@ test "the ring is green on a cruising stride, and past a seam neither it nor a m
 
 test "the cloth is lit just where the magpie can see it" {
   set_time_limit(2m)
-  (tab, game) = walk_both(1, 110.0, 29)
+  (tab, game) = played_with_page(1, :one, [stand(24), walk(110.0, 0.0, 348)])
   gaze = game.now().magpie.gaze()
   var lit = 0, shaded = 0
   for place in points_between(Vector { x: 250.0, y: -85.0 }, Vector { x: 860.0, y: -95.0 }) {
@@ -171,15 +164,9 @@ test "the cloth is lit just where the magpie can see it" {
 
 test "the light stays on while the magpie lingers, though there's nothing left to see" {
   set_time_limit(2m)
-  tab = open_game()
 
   // A short step shows from tick 421 until tick 551.
-  for (stride, frames) in [(0.0, 35), (220.0, 1), (0.0, 13)] {
-    aim(tab, stride, 0.0)
-    wait(200ms * frames)
-  }
-
-  game = played(Blanket(1), :one, [stand(420), walk(220.0, 0.0, 12), stand(156)])
+  (tab, game) = played_with_page(1, :one, [stand(420), walk(220.0, 0.0, 12), stand(156)])
   gaze = game.now().magpie.gaze()
   expect text_of(tab, ".activity > :not(svg)") == "Watching|for 0.2 s more"
   edge = Vector.toward(gaze.facing + 0.65)
@@ -201,11 +188,7 @@ fn is_shaded_behind_hedge(tab: BrowserTab, walked: F64) -> Bool {
 test "the light, and the warning of it, end at the home line and leave the lawn behind it shaded" {
   set_time_limit(2m)
   tab = open_game()
-  for (stride, frames) in [(220.0, 68), (0.0, 8), (30.0, 5)] {
-    aim(tab, stride, 0.0)
-    wait(200ms * frames)
-  }
-
+  steer(tab, [walk(220.0, 0.0, 816), stand(96), walk(30.0, 0.0, 60)])
   expect text_of(tab, ".activity > :not(svg)") == "Pecking|looks up in 0.1 s"
   expect is_shaded_behind_hedge(tab, 1711.0)
 
@@ -231,8 +214,8 @@ test "the white dot is a cruising stride, and is marked in green once it has bee
 
 test "the chameleon glows only while the magpie sees it showing" {
   set_time_limit(2m)
-  (frames, is_seen) = each((13, false), (33, true))
-  (tab, game) = walk_both(1, 55.0, frames)
+  (ticks, is_seen) = each((156, false), (396, true))
+  (tab, game) = played_with_page(1, :one, [stand(24), walk(55.0, 0.0, ticks)])
   expect game.now().mismatched > 0 and (game.now().spotted > 0) == is_seen
   flank = List.filled_by(6, x => game.pose().place.in_mm() + Vector { x: F64(x) - 2.5, y: -33.5 })
   looks = flank.filter_map(place => {
@@ -247,10 +230,8 @@ test "the cloth is lit where either bird can see it, and not where the mate only
 
   // At tick 360 the mate's warning is showing, at 384 both watch, and at 600 only the mate does.
   // The places have to include some in both birds' cones, in each alone, and in neither.
-  (frames, kinds) = each((30, 4), (32, 4), (50, 2))
-  tab = open_game(blanket: 2, magpies: :two)
-  wait(200ms * frames)
-  game = played(Blanket(2), :two, [stand(12 * frames)])
+  (ticks, kinds) = each((360, 4), (384, 4), (600, 2))
+  (tab, game) = played_with_page(2, :two, [stand(ticks)])
   gazes = game.now().gazes()
   warned = Gaze { ..gazes[1], is_watching: true }
 
@@ -278,14 +259,12 @@ test "the cloth is lit where either bird can see it, and not where the mate only
 test "the mate has its own color, and its own warning and rim" {
   set_time_limit(2m)
   tab = open_game(blanket: 2, magpies: :two)
+  var game = Game(Blanket(2), magpies: :two)
   violet = TestColor { r: 220, g: 170, b: 255, a: 255 }
-  for (frames, ticks) in [(31, 372), (1, 384)] {
-    wait(200ms * frames)
-    game = played(Blanket(2), :two, [stand(ticks)])
-    mate = mate_at(game, ticks)
-    ahead = Vector.toward(mate.facing)
-    wing = mate.place() - ahead * 55.0 + ahead.turned_right() * 21.0
-    expect drawn_on(tab, game, wing) == TestColor { r: 181, g: 101, b: 232, a: 255 }
+  for ticks in [372, 12] {
+    play_with_page(tab, edit game, [stand(ticks)])
+    mate = mate_at(game, game.ticks())
+    expect drawn_on(tab, game, wing_of(mate)) == mates_wing_color
 
     // A warning is dashed, and a rim is solid.
     edge = Vector.toward(mate.facing - 0.65)
