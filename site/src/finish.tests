@@ -1,7 +1,7 @@
 import test_tabs { BrowserTab, TestColor, css, wait }
 import ./playing {
   aim, is_against_two, mates_wing_color, open_game, open_title, play_with_page, played_with_page,
-  text_of, wing_of,
+  steer, text_of, wing_of,
 }
 import ./rules/blanket { Blanket }
 import ./rules/game { Game }
@@ -141,6 +141,46 @@ test "walking out of step is caught, and trying again starts afresh" {
 
   tab.visit("/")
   expect tab.is_visible("Play blanket 1") and tab.count(css(".best")) == 0
+}
+
+test "the tip goes by what the chameleon was doing as it was caught" {
+  set_time_limit(2m)
+  (stops, time, tip) = each(
+    (true, "8.8 s", "Stopping shows for two seconds too."),
+    (false, "9.0 s", "You had the right stride"),
+  )
+  tab = open_game()
+  steer(tab, [walk(55.0, 0.0, 480)])
+  if stops { tab.press("space") } else { aim(tab, 220.0, 0.0) }
+  wait(2400ms)
+  expect tab.texts(css(".results dd"))[0] == time and text_of(tab, ".tip").starts_with(tip)
+}
+
+// Some pixels from all over the canvas.
+fn picture_in(tab: BrowserTab) -> List<TestColor> {
+  List.filled_by(60, index => {
+    tab.color_at(css(".stage"), 20.0 + 21.0 * F64(index), 20.0 + F64(index * 97 % 760))
+  })
+}
+
+// The picture just after the finish shows, at 15.4 s, and two seconds later.
+fn pictures_of_finish(reduces_motion: Bool) -> (List<TestColor>, List<TestColor>) {
+  tab = open_game()
+  tab.set_reduced_motion(reduces_motion)
+  steer(tab, [walk(220.0, 0.0, 924)])
+  expect text_of(tab, "h1") == "Safe in the hedge"
+  first = picture_in(tab)
+  wait(2s)
+  last = picture_in(tab)
+  tab.close()
+  (first, last)
+}
+
+test "the finish's picture glides into place, or with reduced motion is there at once" {
+  set_time_limit(3m)
+  (at_once, later) = pictures_of_finish(true)
+  (gliding, arrived) = pictures_of_finish(false)
+  expect at_once == later and gliding != later and arrived == later
 }
 
 test "holding Space to stop, too late, doesn't skip the finish" {

@@ -1,6 +1,6 @@
 import random
 import test_tabs { BrowserTab, css, wait }
-import ./playing { aim, middle_of, next_pace, open_game, slide_up, text_of, touch }
+import ./playing { aim, middle_of, next_pace, open_game, press_at, slide_up, text_of, touch }
 import ./rules/blanket { Blanket }
 import ./rules/stride { Stride }
 import ./rules/units { Vector }
@@ -43,6 +43,67 @@ test "an arrow key moves the ring for as long as it's held" {
 
   // That's 4 mm for the press and 78 for the hold, to be covered in two seconds.
   expect text_of(tab, ".pace") == "4.1 cm/s, 90° right"
+}
+
+// Holds these keys together for 0.6 s.
+fn hold_keys(tab: BrowserTab, keys: [Text]) {
+  for key in keys { tab.key_down(key) }
+  wait(600ms)
+  for key in keys { tab.key_up(key) }
+}
+
+test "two of WASD together move the ring on the slant" {
+  tab = open_game()
+  hold_keys(tab, ["d", "s"])
+  expect next_pace(tab) == "5.8 cm/s, 45° right"
+  tab.press("space")
+  hold_keys(tab, ["a", "w"])
+  expect next_pace(tab) == "5.8 cm/s, 135° left"
+}
+
+test "in a tall window, the key for up moves the ring toward home" {
+  tab = open_game()
+  tab.resize(360, 800)
+  hold_keys(tab, ["w"])
+  expect next_pace(tab) == "4.1 cm/s, ahead"
+}
+
+test "the briefest press of a key moves the ring, unless it's with Ctrl, Alt or Meta" {
+  tab = open_game()
+  for keys in ["ctrl+right", "alt+right", "meta+right"] {
+    for _ in 0..10 { tab.press(keys) }
+    expect next_pace(tab) == "Standing still"
+  }
+
+  for _ in 0..10 { tab.press("right") }
+  expect next_pace(tab) == "2.0 cm/s, ahead"
+}
+
+test "only a mouse's left button aims, and no further than the longest stride" {
+  tab = open_game()
+  wait(1s)
+  tab.point_at(css(".stage"), 650.0, 400.0)
+  tab.right_click(css(".stage"))
+  expect next_pace(tab) == "Standing still"
+  press_at(tab, Vector { x: 650.0, y: 400.0 })
+  expect next_pace(tab) == "9.8 cm/s, ahead"
+
+  // The aim stops at 320 mm, and then clicks to three repeats.
+  press_at(tab, Vector { x: 1255.0, y: 400.0 })
+  expect next_pace(tab) == "16.5 cm/s, ahead"
+}
+
+test "a finger that moves seven pixels is tapping, and one that moves eight is sliding" {
+  tab = open_game(is_phone: true)
+  wait(1s)
+  slide_up(tab, Vector { x: 180.0, y: 377.0 }, 7.0)
+  expect next_pace(tab) == "Standing still"
+  tab.finger_up()
+  expect next_pace(tab) == "11.0 cm/s, ahead"
+  slide_up(tab, Vector { x: 180.0, y: 377.0 }, 8.0)
+  expect next_pace(tab) == "11.8 cm/s, ahead"
+  tab.finger_up()
+  expect next_pace(tab) == "11.8 cm/s, ahead"
 }
 
 test "on a phone the way home is up, and a tap places the ring" {

@@ -13,6 +13,14 @@ test "the demo behind the title can't be steered, and leaves nothing behind" {
   expect text_of(tab, ".clock") == "1.0 s" and text_of(tab, ".pace") == "Standing still"
 }
 
+test "the demo can get home twice without leaving the title or saving a record" {
+  set_time_limit(2m)
+  tab = open_title()
+  wait(40s)
+  expect tab.is_visible("Play blanket 1") and tab.count(css(".best")) == 0
+  expect tab.stored_keys(:local).is_empty()
+}
+
 test "a blanket is chosen from the list, and the address then leads back to it" {
   tab = open_title()
   tab.click("Blanket 4")
