@@ -7,7 +7,7 @@ html, body { height: 100%; overflow: hidden; overscroll-behavior: none }
 main { position: fixed; inset: 0; background: #3d6630; outline: none; transform-origin: 0 0 }
 
 /* A finger steers during a crossing. At any other time a pinch zooms, even on the blanket. */
-.crossing { touch-action: none }
+.fills-screen { touch-action: none }
 
 .stage {
   position: absolute;

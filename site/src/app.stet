@@ -23,22 +23,8 @@ task pause_on_leaving {
 }
 
 view Page() {
-  // A phone zooms back out for this. Where a browser doesn't, the page shrinks to fit instead.
-  <meta
-    name="viewport"
-    content={
-      if session.is_crossing {
-        "width=device-width, initial-scale=1, maximum-scale=1"
-      } else {
-        "width=device-width, initial-scale=1"
-      }
-    }
-  />
-  <main
+  <zoom.Main
     class="dark"
-    class.crossing={session.is_crossing}
-    style.translate="{stage.undone.corner.x}px {stage.undone.corner.y}px"
-    style.scale={1.0 / stage.undone.scale}
     on.keydown={commands.key_down(event)}
     on.keyup={steering.key_up(event)}
     on.pointerup={buttons.lift(event)}
@@ -58,7 +44,7 @@ view Page() {
     }
     <Markers/>
     if session.phase == :paused { <Paused/> }
-  </main>
+  </zoom.Main>
 }
 
 view Tools() {

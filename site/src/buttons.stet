@@ -4,12 +4,12 @@ import ./session
 import ./steering
 
 // Whether a second finger has come down since the screen was last clear.
-var is_shared = false
+var had_second_finger = false
 
 // A press doesn't bubble out of a dialog, so this listens on its way in.
 pub fn watch_fingers(page: HTMLElement) {
   page.on_pointerdown(
-    event => if event.pointer_type == "touch" { @is_shared = not event.is_primary },
+    event => if event.pointer_type == "touch" { @had_second_finger = not event.is_primary },
     capture: true,
   )
 }
@@ -28,7 +28,7 @@ pub view Button(on.press, children: view(), ...button) {
   <button
     ...
     on.click={on.press()}
-    on.pointerup={@is_tapped = event.touch and @is_shared and is_inside(event)}
+    on.pointerup={@is_tapped = event.touch and @had_second_finger and is_inside(event)}
     on.touchend={
       if not @is_tapped { return }
       @is_tapped = false

@@ -7,7 +7,6 @@ import ./rules/blanket { Blanket }
 import ./rules/game { Game }
 import ./rules/moves { stand, walk }
 import ./rules/samples { mate_at, peak_of }
-import ./rules/units { Vector }
 
 with test_tabs
 

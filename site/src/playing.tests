@@ -24,7 +24,11 @@ pub fn open_title(address: Str = "/", is_phone: Bool = false) -> BrowserTab {
 }
 
 // Starts a crossing, and plays none of it.
-pub fn open_game(blanket: Number = 1, magpies: Magpies = :one, is_phone: Bool = false) -> BrowserTab {
+pub fn open_game(
+  blanket: Number = 1,
+  magpies: Magpies = :one,
+  is_phone: Bool = false,
+) -> BrowserTab {
   link = if magpies == :two { "/?blanket={blanket}&magpies=2" } else { "/?blanket={blanket}" }
   tab = open_title(address: link, is_phone: is_phone)
   tab.click("Play blanket {blanket}")

@@ -31,7 +31,7 @@ pub var summary: Report? = none
 pub var seconds_since_end = 0.0
 
 // Whether a crossing has the screen to itself, with no title, pause or finish over it.
-pub live is_crossing = @phase is :playing | :ending
+pub live crossing_fills_screen = @phase is :playing | :ending
 
 // The tick that's on show at the finish.
 pub var replayed_tick = 0

@@ -10,15 +10,12 @@ import ./rules/units { Vector }
 import ./session
 import ./sound
 import ./steering
-import ./zoom { Zoom }
+import ./zoom
 
 // A hidden tab gets no frames, so a long gap counts as a short one.
 const longest_frame_seconds = 0.25
 
-var pointers: List<Marker> = []
-
-// The zoom that the page undoes, by shrinking to fit the screen. Only a crossing does that.
-pub live undone = if session.is_crossing { zoom.current } else { Zoom {} }
+var bird_markers: List<Marker> = []
 
 pub fn screen() -> Screen {
   (width, height) = Window.size()
@@ -72,15 +69,19 @@ fn draw(pen: CanvasRenderingContext2D, twill: CanvasPattern) {
 }
 
 fn point_out(birds: [Magpie], camera: Camera) {
-  @pointers = if session.game.magpies == :two { markers_for(birds, camera, panels()) } else { [] }
+  @bird_markers = if session.game.magpies == :two {
+    markers_for(birds, camera, panels())
+  } else {
+    []
+  }
 }
 
 fn panels() -> List<Area> {
   document.query_selector_all(".panel").map(panel => {
     box = panel.get_bounding_client_rect()
     Area {
-      low: @undone.on_screen(Vector { x: box.left, y: box.top }),
-      high: @undone.on_screen(Vector { x: box.right, y: box.bottom }),
+      low: zoom.on_canvas(Vector { x: box.left, y: box.top }),
+      high: zoom.on_canvas(Vector { x: box.right, y: box.bottom }),
     }
   })
 }
@@ -111,7 +112,7 @@ pub view Stage() {
 }
 
 pub view Markers() {
-  for marker in @pointers {
+  for marker in @bird_markers {
     name = if marker.role == :mate { "The mate" } else { "The first magpie" }
     <div
       class="marker marker-{marker.role.name}"

@@ -57,13 +57,13 @@ pub fn let_go() {
 
 // Call this for a click on a button that may give way to the blanket.
 pub fn expect_repeat(event: PointerEvent) {
-  @last_click = Click { pixel: pixel_of(event), time: event.time_stamp }
+  @last_click = Click { pixel: zoom.on_screen(event), time: event.time_stamp }
 }
 
 fn is_repeat(event: PointerEvent) -> Bool {
   click = @last_click else return false
   event.time_stamp - click.time <= repeat_ms
-    and pixel_of(event).distance_to(click.pixel) <= repeat_pixels
+    and zoom.on_screen(event).distance_to(click.pixel) <= repeat_pixels
 }
 
 // Whether some other pointer is sliding the ring. The claims below say that this one then neither
@@ -81,10 +81,10 @@ pub fn press(event: PointerEvent, camera: Camera) {
   if @grip is :held(id, _) and id != event.id { return }
   @hover = none
   if not event.touch {
-    @grip = :held(event.id, pixel_of(event))
+    @grip = :held(event.id, zoom.on_screen(event))
     point_at(event, camera)
   } else if edit @grip is :open(fingers) {
-    fingers[event.id] = pixel_of(event)
+    fingers[event.id] = zoom.on_screen(event)
   }
 }
 
@@ -93,7 +93,7 @@ pub fn leave() { @hover = none }
 pub fn move(event: PointerEvent, camera: Camera) {
   claim if is_anothers(old @grip, event) { identical((@aim, @grip), old (@aim, @grip)) }
 
-  pixel = pixel_of(event)
+  pixel = zoom.on_screen(event)
   if @grip is :open(_) and not event.touch {
     offset = camera.offset_at(pixel)
     @hover = if offset.length() <= stride.longest { offset } else { none }
@@ -132,13 +132,8 @@ fn followed_to(event: PointerEvent) -> Vector? {
   }
 }
 
-// A crossing fills the screen however the page is zoomed, so the screen's pixels are the canvas's.
-fn pixel_of(event: PointerEvent) -> Vector {
-  zoom.current.on_screen(Vector { x: event.client_x, y: event.client_y })
-}
-
 fn point_at(event: PointerEvent, camera: Camera) {
-  @aim = camera.offset_at(pixel_of(event)).limited_to(stride.longest)
+  @aim = camera.offset_at(zoom.on_screen(event)).limited_to(stride.longest)
 }
 
 pub fn key_down(event: KeyEvent, screen: Screen) {
