@@ -3,6 +3,7 @@ import browser
 import icons { Icon }
 import ./buttons { Button }
 import ./commands
+import ./double_click
 import ./finish { Finish }
 import ./gauges { Coach, Lookout, Route }
 import ./help { Paused }
@@ -27,7 +28,7 @@ view Page() {
     class="dark"
     on.keydown={commands.key_down(event)}
     on.keyup={steering.key_up(event)}
-    on.pointerup={buttons.lift(event)}
+    on.pointerup={double_click.note_first_half(event)}
     on.mount={
       buttons.watch_fingers(element)
       zoom.watch()

@@ -1,7 +1,5 @@
 // What a browser's own buttons lack, in a game that's played with two thumbs.
 import browser
-import ./session
-import ./steering
 
 // Whether a second finger has come down since the screen was last clear.
 var had_second_finger = false
@@ -12,12 +10,6 @@ pub fn watch_fingers(page: HTMLElement) {
     event => if event.pointer_type == "touch" { @had_second_finger = not event.is_primary },
     capture: true,
   )
-}
-
-// This comes just before the click, which may start a crossing and take the button away.
-pub fn lift(event: PointerEvent) {
-  if browser.event_of(event.handle)?.target_element?.closest("button") is none { return }
-  if session.phase != :playing { steering.expect_repeat(event) }
 }
 
 // A button that answers a tap whatever other fingers are down. A browser may send no click for

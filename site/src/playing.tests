@@ -128,15 +128,27 @@ pub fn press_at(tab: BrowserTab, place: Vector, is_finger: Bool = false) {
   tab.pointer_up()
 }
 
-// Presses a place twice, as a person's double click or double tap does.
-pub fn press_twice(tab: BrowserTab, place: Vector, is_finger: Bool = false) {
-  press_at(tab, place, is_finger: is_finger)
-  wait(120ms)
-  press_at(tab, place, is_finger: is_finger)
-}
-
 // Puts a finger down on the blanket, and slides it this many pixels up the screen.
 pub fn slide_up(tab: BrowserTab, from: Vector, pixels: F64, finger: Int = 1) {
   touch(tab, from, finger: finger)
   tab.finger_move(css(".stage"), from.x, from.y - pixels, finger: finger)
+}
+
+pub type Scene = title | crossing | pause | caught | home
+
+// Every scene but the title is reached by walking straight ahead.
+pub fn go_to(tab: BrowserTab, scene: Scene) {
+  tab.visit("/")
+  if scene == :title { return tab.type("Blanket number", "77") }
+  tab.click("Blanket 1")
+  aim(tab, if scene == :caught { 55.0 } else { 220.0 }, 0.0)
+  wait(600ms)
+  if scene == :pause { tab.click("Pause") }
+  if scene is :crossing | :pause { return }
+
+  // A small canvas is quick to draw this many times.
+  tab.resize(200, 150)
+  wait(if scene == :caught { 12s } else { 16s })
+  tab.resize(1300, 800)
+  expect tab.is_visible(if scene == :caught { "The magpie got you" } else { "Next blanket" })
 }

@@ -1,6 +1,7 @@
 // The player's aim, and the pointer and keys that move it. It stays where it's left, like a cruise
 // control.
 import ./art/camera { Camera, Screen }
+import ./double_click
 import ./rules/stride
 import ./rules/units { Vector }
 import ./zoom
@@ -20,18 +21,10 @@ const tap_slack = 8.0
 // One that holds the ring has the pixel that its movement has been followed to.
 type Grip = open(fingers: Map<Int, Vector>) | held(id: Int, last: Vector)
 
-// A press that's this soon after a click, and this near it, is the rest of a double click.
-const repeat_ms = 500.0
-const repeat_pixels = 30.0
-
-// `time` is in milliseconds, as an event's is.
-data Click { pixel: Vector, time: F64 }
-
 // Where a mouse is resting, from the chameleon. A press there would make it the aim.
 pub var hover: Vector? = none
 
 var grip = Grip.open(Map())
-var last_click: Click? = none
 var held_keys = Set<Text>()
 
 // These are the keys' places and not their letters, so WASD works on any keyboard layout.
@@ -55,17 +48,6 @@ pub fn let_go() {
   @hover = none
 }
 
-// Call this for a click on a button that may give way to the blanket.
-pub fn expect_repeat(event: PointerEvent) {
-  @last_click = Click { pixel: zoom.on_screen(event), time: event.time_stamp }
-}
-
-fn is_repeat(event: PointerEvent) -> Bool {
-  click = @last_click else return false
-  event.time_stamp - click.time <= repeat_ms
-    and zoom.on_screen(event).distance_to(click.pixel) <= repeat_pixels
-}
-
 // Whether some other pointer is sliding the ring. The claims below say that this one then neither
 // moves the ring nor takes it away.
 spec fn is_anothers(grip: Grip, event: PointerEvent) -> Bool {
@@ -77,7 +59,7 @@ spec fn is_anothers(grip: Grip, event: PointerEvent) -> Bool {
 pub fn press(event: PointerEvent, camera: Camera) {
   claim if is_anothers(old @grip, event) { identical((@aim, @grip), old (@aim, @grip)) }
 
-  if event.button != 0 or is_repeat(event) { return }
+  if event.button != 0 or double_click.is_second_half(event) { return }
   if @grip is :held(id, _) and id != event.id { return }
   @hover = none
   if not event.touch {
