@@ -7,10 +7,10 @@ import ./double_click
 import ./finish { Finish }
 import ./gauges { Coach, Lookout, Route }
 import ./help { Paused }
+import ./keys
 import ./session
 import ./sound { Speaker, WebAudio }
 import ./stage { Markers, Stage }
-import ./steering
 import ./title { Title }
 import ./zoom
 
@@ -27,7 +27,7 @@ view Page() {
   <zoom.Main
     class="dark"
     on.keydown={commands.key_down(event)}
-    on.keyup={steering.key_up(event)}
+    on.keyup={keys.release(event)}
     on.pointerup={double_click.note_first_half(event)}
     on.mount={
       buttons.watch_fingers(element)

@@ -1,5 +1,6 @@
 // The keys that work during a crossing.
 import widgets/shortcuts { Command }
+import ./keys
 import ./session
 import ./sound
 import ./stage
@@ -22,19 +23,23 @@ pub fn ignore_held_space(event: KeyEvent) {
   if event.key == " " and event.repeat { event.prevent_default() }
 }
 
-fn order_for(edit keys: shortcuts.Listener, event: KeyEvent, commands: [Command<Order>]) -> Order? {
+fn order_for(
+  edit heard: shortcuts.Listener,
+  event: KeyEvent,
+  commands: [Command<Order>],
+) -> Order? {
   // A key in one of the steering places only steers, whatever letter the keyboard's layout gives
   // it.
-  claim if steering.direction_of(event.code) is not none { result is none }
+  claim if keys.direction_of(event.code) is not none { result is none }
 
-  if steering.direction_of(event.code) is not none { return none }
-  keys.press(event, commands)
+  if keys.direction_of(event.code) is not none { return none }
+  heard.press(event, commands)
 }
 
 pub fn key_down(event: KeyEvent) {
   ignore_held_space(event)
   if session.phase != :playing { return }
-  order = order_for(edit @listener, event, all) else return steering.key_down(event, stage.screen())
+  order = order_for(edit @listener, event, all) else return keys.press(event, stage.screen())
   if event.repeat { return }
   match order {
     :stop => steering.stop()

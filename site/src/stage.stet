@@ -5,11 +5,12 @@ import ./art/camera { Area, Camera, Screen }
 import ./art/markers { Marker, markers_for }
 import ./art/plaid
 import ./art/scene
+import ./keys
+import ./pointers
 import ./rules/magpie { Magpie }
 import ./rules/units { Vector }
 import ./session
 import ./sound
-import ./steering
 import ./zoom
 
 // A hidden tab gets no frames, so a long gap counts as a short one.
@@ -39,7 +40,7 @@ fn animate(canvas: HTMLCanvasElement) {
     now = await Window.next_frame()
     seconds = min((now - last_frame) / 1000.0, longest_frame_seconds)
     last_frame = now
-    steering.follow_keys(seconds, screen())
+    keys.follow_held(seconds, screen())
     session.advance(seconds)
     draw(pen, twill)
   }
@@ -47,7 +48,7 @@ fn animate(canvas: HTMLCanvasElement) {
 
 fn draw(pen: CanvasRenderingContext2D, twill: CanvasPattern) {
   summary = session.summary else {
-    hover = if session.phase == :playing { steering.hover } else { none }
+    hover = if session.phase == :playing { pointers.hover } else { none }
     point_out(session.game.now().birds(), follower())
     return scene.draw_play(pen, follower(), session.game, hover, twill)
   }
@@ -102,11 +103,11 @@ pub view Stage() {
     class="stage"
     role="img"
     aria-label="A chameleon on a tartan blanket"
-    on.pointerdown={steering.press(event, follower())}
-    on.pointermove={steering.move(event, follower())}
-    on.pointerleave={steering.leave()}
-    on.pointerup={steering.lift(event, follower())}
-    on.pointercancel={steering.cancel(event)}
+    on.pointerdown={pointers.press(event, follower())}
+    on.pointermove={pointers.move(event, follower())}
+    on.pointerleave={pointers.drop_hover()}
+    on.pointerup={pointers.lift(event, follower())}
+    on.pointercancel={pointers.cancel(event)}
     on.mount={await animate(element)}
   ></canvas>
 }
