@@ -3,8 +3,8 @@ import browser
 import ./camera { Area }
 import ./shapes { Pen, stroke, trace }
 import ../rules/blanket { Blanket }
-import ../rules/game { Moment }
 import ../rules/magpie { Magpie }
+import ../rules/moment { Moment }
 import ../rules/sight { Gaze, half_angle }
 import ../rules/units { Vector }
 

@@ -2,8 +2,9 @@
 // change is whether a bird lingers. Every Game is proved to keep to this timetable, so the lemmas
 // hold of any crossing.
 import ./blanket { Number }
-import ./game { Game, Moment }
+import ./game { Game }
 import ./magpie { Magpie, Role }
+import ./moment { Moment }
 
 spec fn first_look(number: Number) -> Int {
   if number == 1 { 360 } else { 240 }

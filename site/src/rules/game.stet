@@ -3,61 +3,17 @@ import ./beat { both_count_down, keeps_time }
 import ./blanket { Blanket }
 import ./body { Pose }
 import ./cloth { Panel }
-import ./magpie { Magpie, Magpies, Role, spots_skin }
-import ./sight { Gaze, Suspicion, pounce_at }
+import ./magpie { Magpie, Magpies, spots_skin }
+import ./moment { Moment, are_alarmed_by_own_sight, follows_from, is_in_sight, next_moment }
+import ./obstacles { has_room }
+import ./sight { pounce_at }
 import ./skin { Patch, Skin }
 import ./stride { Repeats, Stride }
-import ./units { Point, Vector }
+import ./units { Vector }
 
-// The middle of the back stays this far from the blanket's edges, so the tail is always on cloth.
-const margin = 130.0
-const elbow_room = 36.0
 const tongue_length = 125.0
 
 pub type Outcome = creeping | home | caught
-
-// `mismatched` counts the patches that were wrong, and `spotted` those that either bird saw.
-pub data Moment {
-  magpie: Magpie,
-  mate: Magpie? = none,
-  suspicion: Suspicion = 0,
-  mismatched: Size = 0,
-  spotted: Size = 0,
-}
-
-pub fn Moment.birds(self) -> List<Magpie> {
-  if @mate is some(mate) { [@magpie, mate] } else { [@magpie] }
-}
-
-pub fn Moment.gazes(self) -> List<Gaze> { @birds().map(bird => bird.gaze()) }
-
-// The bird that would pounce. That's the first, unless only its mate spotted skin.
-pub fn Moment.spotter(self) -> Magpie {
-  if @mate is some(mate) and mate.is_alarmed and not @magpie.is_alarmed { mate } else { @magpie }
-}
-
-pub fn Moment.is_watched(self) -> Bool {
-  @magpie.activity == :watching or (@mate is some(mate) and mate.activity == :watching)
-}
-
-// How many more ticks there are before the next look up, or in a watch, before both have looked
-// away, unless a bird has yet to linger. The first magpie begins each watch, and its mate ends it,
-// even if the first lingers.
-pub fn Moment.ticks_to_change(self, on: Blanket) -> Int {
-  mate = @mate else return @magpie.ticks_to_change(on)
-  if mate.activity == :watching { return mate.ticks_to_change(on) }
-  @magpie.ticks_to_change(on) + (if @magpie.activity == :watching { Role.mate.lag } else { 0 })
-}
-
-spec fn is_in_sight(moment: Moment, patch: Patch, on: Blanket) -> Bool {
-  moment.magpie.gaze().can_see(patch.place.in_mm(), on)
-    or (moment.mate is some(mate) and mate.gaze().can_see(patch.place.in_mm(), on))
-}
-
-spec fn are_alarmed_by_own_sight(moment: Moment, patches: [Patch], on: Blanket) -> Bool {
-  moment.magpie.is_alarmed == spots_skin(moment.magpie, patches, on)
-    and if moment.mate is some(mate) { mate.is_alarmed == spots_skin(mate, patches, on) }
-}
 
 pub data Cruise { panel_number: Size, repeats: Repeats }
 pub data Meal { fly: Vector, tick: Size }
@@ -95,15 +51,6 @@ pub type Game {
     (any fly in @blanket.flies { identical(fly, meal.fly) })
       and every other in 0..index { @meals[other].fly != meal.fly }
   }
-
-spec fn follows_from(before: Moment, after: Moment) -> Bool {
-  after.suspicion
-    == if after.spotted > 0 {
-      min(before.suspicion + after.spotted, pounce_at)
-    } else {
-      max(before.suspicion - sight.calming_a_tick, 0)
-    }
-}
 
 pub fn Game.new(take on: Blanket, magpies: Magpies = :one) -> Game {
   claim result.magpies == magpies
@@ -208,7 +155,7 @@ pub fn Game.tick(edit self, aim: Vector) {
   if @outcome != :creeping { return }
 
   @stride = Stride.toward(aim, @panel())
-  pose = step(@pose(), @stride.velocity, @blanket)
+  pose = obstacles.step(@pose(), @stride.velocity, @blanket)
   before = @now()
   @skin.move_to(pose)
   patches = @skin.patches_at(@blanket.cloth, @moments.size)
@@ -222,67 +169,6 @@ pub fn Game.tick(edit self, aim: Vector) {
   } else if moment.spotted > 0 and moment.suspicion == pounce_at {
     @outcome = :caught
   }
-}
-
-fn next_moment(before: Moment, on: Blanket, pose: Pose, pace: Stride, patches: [Patch]) -> Moment {
-  claim result.spotted == patches.count(patch => {
-    patch.shown != patch.beneath and is_in_sight(result, patch, on)
-  })
-
-  claim if result.spotted > 0 { spots_skin(result.spotter(), patches, on) }
-  claim are_alarmed_by_own_sight(result, patches, on)
-
-  claim both_count_down(before, result, on.number)
-  claim every tick: Int {
-    if keeps_time(before, on.number, tick) { keeps_time(result, on.number, tick + 1) }
-  }
-
-  (here, velocity) = (pose.place.in_mm(), pace.velocity.in_mm())
-  moved = Moment {
-    magpie: before.magpie.after(on, here, velocity, patches),
-    mate: before.mate.map(mate => mate.after(on, here, velocity, patches)),
-  }
-
-  prove every tick: Int {
-    if keeps_time(before, on.number, tick) { keeps_time(moved, on.number, tick + 1) }
-  } by {
-    beat.stays_on_beat(before.magpie, moved.magpie, on.number, tick)
-    if before.mate is some(earlier) and moved.mate is some(mate) {
-      beat.stays_on_beat(earlier, mate, on.number, tick)
-    }
-  }
-
-  var suspicion: Suspicion = before.suspicion
-  spotted = sight.look(edit suspicion, moved.gazes(), patches, on)
-  Moment { ..moved, suspicion, mismatched: patches.count(it => it.is_mismatched()), spotted }
-}
-
-// The chameleon slides along an edge or round a thing, and stops if it's wedged between the two.
-fn step(pose: Pose, velocity: Point, on: Blanket) -> Pose {
-  posture = pose.posture.after(velocity)
-  ahead = pose.place.plus(velocity)
-  if has_room(ahead.in_mm(), on) { return Pose { place: ahead, posture } }
-
-  aside = nudged_clear(ahead.in_mm(), on).in_specks()
-  Pose { place: if has_room(aside.in_mm(), on) { aside } else { pose.place }, posture }
-}
-
-pub fn has_room(place: Vector, on: Blanket) -> Bool {
-  place.x >= margin
-    and place.y.abs() <= blanket.half_width - margin
-    and on.things.all(thing => place.distance_to(thing.center) >= thing.kind.radius + elbow_room)
-}
-
-fn nudged_clear(place: Vector, on: Blanket) -> Vector {
-  for thing in on.things {
-    (away, room) = (place - thing.center, thing.kind.radius + elbow_room)
-
-    // The extra hundredth of a millimeter outlasts the rounding to specks.
-    if away.length() < room { return thing.center + away * ((room + 0.01) / away.length()) }
-  }
-
-  edge = blanket.half_width - margin
-  Vector { x: max(place.x, margin), y: place.y.clamp(-edge, edge) }
 }
 
 // Whether something kept the last tick from going where it was aimed.

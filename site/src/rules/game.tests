@@ -3,6 +3,7 @@ import ./blanket { Number }
 import ./moves { play, played, stand, walk }
 import ./picnic { Thing }
 import ./samples { bare_blanket, check, mate_at, peak_of }
+import ./units { Point }
 
 test "a chameleon that stands still is never suspected" {
   game = played(Blanket(5), :one, [stand(1500)])

@@ -4,7 +4,8 @@ import ./advice { advice_for }
 import ./anatomy { spots }
 import ./body { Pose, after_walking }
 import ./cloth { is_delay_later }
-import ./game { Game, has_room }
+import ./game { Game }
+import ./obstacles { has_room }
 import ./skin { is_repeating }
 import ./stride { Repeats, Stride }
 import ./units { Point, Vector, delay }

@@ -1,8 +1,9 @@
 // How a crossing went: its trail of steps, and the medals that it earned.
 import json { Json }
 import ./blanket { Blanket }
-import ./game { Game, Moment }
+import ./game { Game }
 import ./magpie { Magpies }
+import ./moment { Moment }
 import ./sight { Suspicion, pounce_at }
 import ./units { ticks_per_second }
 
