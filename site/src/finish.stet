@@ -96,7 +96,7 @@ view Replay() {
       <li><i class="ramp"></i>"A little to all showing"</li>
       <li>
         <i class="spotted"></i>
-        if moment.mate is none { "Seen by the magpie" } else { "Seen by a magpie" }
+        if session.game.magpies == :one { "Seen by the magpie" } else { "Seen by a magpie" }
       </li>
     </ul>
     <input

@@ -1,7 +1,7 @@
 // What's shown over the blanket during a crossing.
 import icons { Icon }
 import ./buttons { Button }
-import ./rules/advice { advice_for }
+import ./rules/advice { advice_for, detail_of }
 import ./rules/report { is_within_par }
 import ./session
 import ./steering
@@ -13,7 +13,7 @@ pub view Coach() {
 
   <section class="panel coach tone-{@advice.tone.name}" aria-label="The chameleon">
     <p class="advice" role="status">
-      <strong>{@advice.title}</strong> <span>{@advice.detail_against(session.game.magpies)}</span>
+      <strong>{@advice.title}</strong> <span>{detail_of(@advice, session.game.magpies)}</span>
     </p>
     <p class="figures">
       <span class="showing">"{@showing}% of skin showing"</span>
@@ -33,7 +33,7 @@ pub view Lookout() {
     class="panel lookout"
     class.watching={@now.is_watched()}
     class.alarmed={@is_alarmed}
-    aria-label={if @now.mate is none { "The magpie" } else { "The magpies" }}
+    aria-label={if session.game.magpies == :one { "The magpie" } else { "The magpies" }}
   >
     <p class="activity">
       if @now.is_watched() {

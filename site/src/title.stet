@@ -3,7 +3,7 @@ import browser
 import icons { Icon }
 import ./art/plaid
 import ./help { HowToPlay }
-import ./rules/blanket { Blanket, Number, lessons }
+import ./rules/blanket { Blanket, Number, last_number, lessons }
 import ./rules/magpie { Magpies }
 import ./session
 import ./wording
@@ -81,12 +81,15 @@ view AnyBlanket() {
   <form class="any" on.submit={if @number is some(chosen) { session.begin(chosen) }}>
     <input
       aria-label="Blanket number"
-      placeholder="Any from 1 to 9999"
+      placeholder="Any from 1 to {last_number}"
       inputmode="numeric"
       value={edit @number}
     />
     <button disabled={@number is none}>"Go"</button>
-    <button type="button" on.click={session.begin(lessons + 1 + Random.below(9999 - lessons))}>
+    <button
+      type="button"
+      on.click={session.begin(lessons + 1 + Random.below(last_number - lessons))}
+    >
       <Icon name={icons.shuffle}/>"Surprise me"
     </button>
   </form>

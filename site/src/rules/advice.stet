@@ -10,23 +10,44 @@ const warning_distance = 420
 
 pub type Tone = calm | safe | wary
 
-pub table Advice | tone: Tone | title: Str      | detail: Str {
-  hint           | :calm      | "Hidden"        | "Press the white dot. It's two whole repeats of the tartan ahead."
-  hidden         | :calm      | "Hidden"        | "Press where you want to be in two seconds. Set off while the magpie pecks."
-  settling       | :wary      | "Stopping"      | "Your skin needs two seconds to catch up."
-  blocked        | :wary      | "Blocked"       | "Something is in the way, and it's spoiling your stride."
-  out_of_step    | :wary      | "Out of step"   | "Move the ring until the cloth inside it lines up with the rest."
-  in_step        | :calm      | "In step"       | "Hold this stride while your skin catches up."
-  crossing       | :wary      | "Crossing over" | "You'll show until all of you is two seconds clear of the join."
-  cruising       | :safe      | "Cruising"      | "You're invisible, even in plain sight."
-  seam_ahead     | :safe      | "Cruising"      | "There's a seam ahead, with a new speed past it. Cross it unwatched."
-  fold_ahead     | :safe      | "Cruising"      | "There's a fold ahead, with new headings past it. Cross it unwatched."
+pub table Advice | tone: Tone | title: Str {
+  hint           | :calm      | "Hidden"
+  hidden         | :calm      | "Hidden"
+  settling       | :wary      | "Stopping"
+  blocked        | :wary      | "Blocked"
+  out_of_step    | :wary      | "Out of step"
+  in_step        | :calm      | "In step"
+  crossing       | :wary      | "Crossing over"
+  cruising       | :safe      | "Cruising"
+  seam_ahead     | :safe      | "Cruising"
+  fold_ahead     | :safe      | "Cruising"
 }
 
-// While the first magpie pecks, its mate may still be watching.
-pub fn Advice.detail_against(self, magpies: Magpies) -> Text {
-  if self != :hidden or magpies == :one { return @detail }
-  "Press where you want to be in two seconds. Set off once both birds look away."
+// What the coach says after the title. This and `tip_after` have some rows just for two birds,
+// since the mate may still be watching while the first pecks.
+pub table detail_of(advice: Advice, magpies: Magpies) -> Str {
+  :hidden      | :two => "Press where you want to be in two seconds. Set off once both birds look away."
+  :hint        | _    => "Press the white dot. It's two whole repeats of the tartan ahead."
+  :hidden      | _    => "Press where you want to be in two seconds. Set off while the magpie pecks."
+  :settling    | _    => "Your skin needs two seconds to catch up."
+  :blocked     | _    => "Something is in the way, and it's spoiling your stride."
+  :out_of_step | _    => "Move the ring until the cloth inside it lines up with the rest."
+  :in_step     | _    => "Hold this stride while your skin catches up."
+  :crossing    | _    => "You'll show until all of you is two seconds clear of the join."
+  :cruising    | _    => "You're invisible, even in plain sight."
+  :seam_ahead  | _    => "There's a seam ahead, with a new speed past it. Cross it unwatched."
+  :fold_ahead  | _    => "There's a fold ahead, with new headings past it. Cross it unwatched."
+}
+
+// What to do differently, given how things stood when the chameleon was caught.
+pub table tip_after(last: Advice, magpies: Magpies) -> Str {
+  :out_of_step | :two => "You were out of step. Hunt for a stride while neither bird watches, and if you can't find one, stop two seconds before the first looks up."
+  :crossing    | :two => "A seam or a fold shows until your tail is two seconds past it. Wait just short of one, and cross as the mate looks away."
+  :out_of_step | _    => "You were out of step. Hunt for a stride while the magpie pecks, and if you can't find one, stop two seconds before it looks up."
+  :blocked     | _    => "Brushing against something spoils a stride. A slanting one can take you round it."
+  :crossing    | _    => "A seam or a fold shows until your tail is two seconds past it. Wait just short of one, and cross as the magpie looks away."
+  :settling    | _    => "Stopping shows for two seconds too. If you're cruising when the magpie looks up, keep going."
+  else                => "You had the right stride, but your skin hadn't caught up. Any change shows for two or three seconds, even a brush against the picnic."
 }
 
 // How far toward home a panel's join is from a place, in thirds of a speck.
@@ -83,17 +104,6 @@ pub fn advice_for(game: Game) -> Advice {
     some(:fold) => :fold_ahead
     else => :cruising
   }
-}
-
-// What to do differently, given how things stood when the chameleon was caught.
-pub table tip_after(last: Advice, magpies: Magpies) -> Str {
-  :out_of_step | :two => "You were out of step. Hunt for a stride while neither bird watches, and if you can't find one, stop two seconds before the first looks up."
-  :crossing    | :two => "A seam or a fold shows until your tail is two seconds past it. Wait just short of one, and cross as the mate looks away."
-  :out_of_step | _    => "You were out of step. Hunt for a stride while the magpie pecks, and if you can't find one, stop two seconds before it looks up."
-  :blocked     | _    => "Brushing against something spoils a stride. A slanting one can take you round it."
-  :crossing    | _    => "A seam or a fold shows until your tail is two seconds past it. Wait just short of one, and cross as the magpie looks away."
-  :settling    | _    => "Stopping shows for two seconds too. If you're cruising when the magpie looks up, keep going."
-  else                => "You had the right stride, but your skin hadn't caught up. Any change shows for two or three seconds, even a brush against the picnic."
 }
 
 // Whether any patch is off the panel that's underfoot, or was two seconds ago.

@@ -133,10 +133,10 @@ test "on every blanket, no place that can be walked to is in range of two joins"
 }
 
 test "against two, no advice sends the player off while the first pecks and its mate may watch" {
-  expect Advice.hidden.detail_against(:one).contains("pecks")
+  expect detail_of(:hidden, :one).contains("pecks")
   expect tip_after(:out_of_step, :one).contains("pecks")
   for advice in Advice.all {
-    expect not advice.detail_against(:two).contains("pecks")
+    expect not detail_of(advice, :two).contains("pecks")
     expect not tip_after(advice, :two).contains("pecks")
     expect not tip_after(advice, :two).contains("the magpie looks away")
   }

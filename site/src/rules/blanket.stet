@@ -5,7 +5,10 @@ import ./picnic { Kind, Thing }
 import ./units { Vector }
 import ./weaver { Palette }
 
-pub type Number = Int where 1 <= it <= 9999, "Blankets are numbered from 1 to 9999."
+// A type's message can't use a constant, so the one below has to be kept the same by hand.
+pub const last_number = 9999
+
+pub type Number = Int where 1 <= it <= last_number, "Blankets are numbered from 1 to 9999."
 
 // Lengths are in millimeters. A blanket runs from x = 0 to its length, with y = 0 down the middle.
 pub const half_width = 450.0

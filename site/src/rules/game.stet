@@ -110,7 +110,8 @@ pub fn Game.tick(edit self, aim: Vector) {
   // What the first magpie does follows from itself and the chameleon, as if it were alone.
   claim if old @outcome == :creeping {
     (here, pace) = (@pose().place.in_mm(), @stride.velocity.in_mm())
-    identical(@now().magpie, (old @now().magpie).after(@blanket, here, pace, @patches_at(@ticks())))
+    alone = (old @now().magpie).after_move_and_look(@blanket, here, pace, @patches_at(@ticks()))
+    identical(@now().magpie, alone)
   }
 
   // Each bird is alarmed, and so lingers, only by what it spotted itself.

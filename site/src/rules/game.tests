@@ -78,7 +78,7 @@ test "patches that it can't see don't draw the magpie's eye" {
   game = played(on, :one, [walk(50.0, 0.0, 539)])
   var calm = copy game.moments[0].magpie
   for tick in 1..=539 {
-    calm.tick(on, game.skin.poses[tick].place.in_mm(), game.stride.velocity.in_mm())
+    calm.move(on, game.skin.poses[tick].place.in_mm(), game.stride.velocity.in_mm())
     expect game.moments[tick].magpie == calm
   }
 }

@@ -133,7 +133,7 @@ pub spec fn spots_skin(bird: Magpie, patches: [Patch], on: Blanket) -> Bool {
 }
 
 // The bird a tick later, once it has moved and looked. It takes no notice of the other bird.
-pub fn Magpie.after(
+pub fn Magpie.after_move_and_look(
   self,
   on: Blanket,
   chameleon: Vector,
@@ -144,14 +144,14 @@ pub fn Magpie.after(
   claim result.is_alarmed == spots_skin(result, patches, on)
 
   var bird = copy self
-  bird.tick(on, chameleon, velocity)
+  bird.move(on, chameleon, velocity)
   gaze = bird.gaze()
   Magpie { ..bird, is_alarmed: patches.any(patch => gaze.spots(patch, on)) }
 }
 
-// It stares at the chameleon while it's alarmed or lingering, and otherwise scans that part of the
-// blanket.
-pub fn Magpie.tick(edit self, on: Blanket, chameleon: Vector, velocity: Vector) {
+// Moves the bird on by a tick, without looking, so it stays as alarmed as it was. It stares at the
+// chameleon while it's alarmed or lingering, and otherwise scans that part of the blanket.
+pub fn Magpie.move(edit self, on: Blanket, chameleon: Vector, velocity: Vector) {
   @ticks += 1
   if @ticks == @duration { @begin_next(on, chameleon + velocity * foresight) }
 

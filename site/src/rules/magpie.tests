@@ -5,7 +5,7 @@ const near_start = Vector { x: 200.0 }
 
 fn after(ticks: Int, on: Blanket, chameleon: Vector, role: Role = :first) -> Magpie {
   var bird = Magpie(on, near_start, role: role)
-  for _ in 0..ticks { bird.tick(on, chameleon, Vector {}) }
+  for _ in 0..ticks { bird.move(on, chameleon, Vector {}) }
   bird
 }
 
@@ -24,7 +24,7 @@ test "the countdown ends just as it looks up or away" (number: Number, speed: u8
   var bird = Magpie(on, near_start, role: role)
   for tick in 0..1500 {
     before = copy bird
-    bird.tick(on, Vector { x: F64(tick * speed) / 100.0 }, Vector { x: F64(speed) / 100.0 })
+    bird.move(on, Vector { x: F64(tick * speed) / 100.0 }, Vector { x: F64(speed) / 100.0 })
     has_changed = bird.gaze().is_watching != before.gaze().is_watching
     expect has_changed == (before.ticks_to_change(on) == 1)
     expect has_changed or bird.ticks_to_change(on) == before.ticks_to_change(on) - 1
@@ -36,7 +36,7 @@ test "an alarmed magpie keeps its eye on the chameleon" {
   var bird = Magpie { ..after(240, on, near_start), is_alarmed: true }
   for tick in 0..299 {
     chameleon = near_start + Vector { x: F64(tick) }
-    bird.tick(on, chameleon, Vector { x: 1.0 })
+    bird.move(on, chameleon, Vector { x: 1.0 })
     expect bird.gaze().can_see(chameleon, Blanket { ..on, things: [] })
   }
 }
@@ -44,7 +44,7 @@ test "an alarmed magpie keeps its eye on the chameleon" {
 test "it flies further ahead of a chameleon that's moving fast" {
   on = Blanket(2)
   var bird = after(539, on, near_start)
-  bird.tick(on, Vector { x: 900.0 }, Vector { x: 2.5 })
+  bird.move(on, Vector { x: 900.0 }, Vector { x: 2.5 })
   expect bird.perch.x == 2060.0
 }
 
@@ -95,7 +95,7 @@ test "the mate goes by where the stride leads, and a tie goes to the perch neare
     for (specks_short, chosen) in [(0, 960.0), (1, 520.0)] {
       var mate = copy waiting
       here = Point { x: 740 * 600 - 200 * pace - specks_short, y: 300 * 600 }
-      mate.tick(on, here.in_mm(), Point { x: pace }.in_mm())
+      mate.move(on, here.in_mm(), Point { x: pace }.in_mm())
       expect mate.perch.x == chosen
     }
   }
@@ -121,8 +121,8 @@ test "a lingering bird turns just as a staring one does, though the chameleon ha
   var staring = Magpie { ..lingering, ticks: 0 }
   for tick in 0..60 {
     chameleon = near_start + Vector { y: 2.0 * F64(tick) }
-    lingering.tick(on, chameleon, Vector { y: 2.0 })
-    staring.tick(on, chameleon, Vector { y: 2.0 })
+    lingering.move(on, chameleon, Vector { y: 2.0 })
+    staring.move(on, chameleon, Vector { y: 2.0 })
     expect lingering.activity == :watching and lingering.facing == staring.facing
     lingering.is_alarmed = false
   }
@@ -132,7 +132,7 @@ test "it scans again in the watch after one that it lingered in" {
   on = Blanket(1)
   var bird = Magpie { ..after(539, on, near_start), is_alarmed: true }
   for _ in 540..=1025 {
-    bird.tick(on, near_start, Vector {})
+    bird.move(on, near_start, Vector {})
     bird.is_alarmed = false
   }
 
@@ -156,7 +156,7 @@ test "whatever it spots, and whether it flies or stays, it watches by a plain ti
     end = if lingers { length + 60 } else { length }
     for tick in 0..round {
       here.x += F64(speed) / 100.0
-      bird.tick(on, here, Vector { x: F64(speed) / 100.0 })
+      bird.move(on, here, Vector { x: F64(speed) / 100.0 })
       expect bird.gaze().is_watching == (tick < end)
       expect tick + bird.ticks_to_change(on)
         == if tick < length { length } else if tick < end { end } else { round }

@@ -84,8 +84,8 @@ pub fn next_moment(
 
   (here, velocity) = (pose.place.in_mm(), pace.velocity.in_mm())
   moved = Moment {
-    magpie: before.magpie.after(on, here, velocity, patches),
-    mate: before.mate.map(mate => mate.after(on, here, velocity, patches)),
+    magpie: before.magpie.after_move_and_look(on, here, velocity, patches),
+    mate: before.mate.map(mate => mate.after_move_and_look(on, here, velocity, patches)),
   }
 
   prove every tick: Int {

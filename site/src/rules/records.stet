@@ -1,6 +1,6 @@
 // The player's best on each blanket that they've crossed.
 import json { Json }
-import ./blanket { Number }
+import ./blanket { Number, last_number }
 import ./report { Medal }
 
 // Medals add up over crossings, so they needn't all be won at once.
@@ -39,9 +39,9 @@ pub fn Records.add(edit self, number: Number, ticks: Size, medals: [Medal]) {
 }
 
 pub fn Records.first_uncrossed(self) -> Number {
-  for number in 1..9999 {
+  for number in 1..last_number {
     if not @bests.has(number) { return number }
   }
 
-  9999
+  last_number
 }
