@@ -72,7 +72,7 @@ pub fn Camera.pixel_of(self, place: Vector) -> Vector {
   @anchor + (if @screen.is_upright() { offset.turned_right() * -1.0 } else { offset })
 }
 
-// A rectangle whose sides run along the blanket's.
+// A rectangle whose sides run along x and y, in the blanket's millimeters or the screen's pixels.
 pub data Area { low: Vector, high: Vector }
 
 pub fn Camera.visible_area(self) -> Area {

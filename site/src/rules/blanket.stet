@@ -22,7 +22,6 @@ pub const lessons: Number = 5
 
 pub data Blanket {
   number: Number,
-  palette: Palette,
   cloth: Cloth,
   length: F64,
   things: List<Thing>,
@@ -36,7 +35,7 @@ pub fn Blanket.new(number: Number) -> Blanket {
   length = run_up + cloth.panels.size * panel_length
   things = lay_picnic(edit rng, length, keeps_middle_clear: number <= 3)
   flies = place_flies(edit rng, things)
-  Blanket { number, palette: Palette.all[first_palette], cloth, length: F64(length), things, flies }
+  Blanket { number, cloth, length: F64(length), things, flies }
 }
 
 pub fn Blanket.home_line(self) -> F64 { @length - hedge_overhang }

@@ -60,7 +60,7 @@ pub proof fn comes_round(start: Posture, velocity: Point, ticks: Int) {
   is_settled_after_a_second(ticks)
 
   // Between them, the legs take a whole number of steps.
-  keeps_time(start, velocity, ticks)
+  steps_evenly(start, velocity, ticks)
 }
 
 fn heading_of(velocity: Point) -> Int {

@@ -23,7 +23,6 @@ pub fn checked_cloth(repeat: Size, grain: Grain = :straight) -> Cloth {
 pub fn bare_blanket() -> Blanket {
   Blanket {
     number: 2,
-    palette: :rowan,
     cloth: checked_cloth(100),
     length: 1500.0,
     things: [Thing { kind: :pie, center: Vector { x: 1000.0, y: -250.0 } }],

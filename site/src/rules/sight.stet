@@ -51,15 +51,14 @@ pub fn Gaze.can_see(self, place: Vector, on: Blanket) -> Bool {
   spec way = (place - @eye) / how_far
   spec is_in_cone = how_far <= range and way.dot(Vector.toward(@facing)) >= half_angle.cos()
   spec is_hidden = any thing in on.things { hides(thing, @eye, way, how_far) }
+
+  // The picnic and the hedge are drawn over the chameleon, so what they cover is never seen.
   spec is_covered = place.x >= on.length - 140.0
     or any thing in on.things { place.distance_to(thing.center) < thing.kind.radius }
   spec is_in_sight =
     @is_watching and not is_covered and (how_far == 0.0 or (is_in_cone and not is_hidden))
   claim if result { is_in_sight }
   claim if is_in_sight and can_measure(on.things, @eye, way) { result }
-
-  // The picnic and the hedge are drawn over the chameleon, and what they cover is never seen.
-  claim if result { not is_covered }
 
   if not @is_watching { return false }
   if on.is_in_hedge(place) or on.things.any(thing => thing.covers(place)) { return false }

@@ -84,10 +84,6 @@ fn patch_for(spot: Spot, cloth: Cloth, earlier: Pose, now: Pose) -> Patch {
   Patch { place, shown: cloth.color_at(earlier.place_of(spot)), beneath: cloth.color_at(place) }
 }
 
-pub proof fn standing_still_is_safe(spot: Spot, ground: Cloth, pose: Pose) {
-  claim not patch_for(spot, ground, pose, pose).is_mismatched()
-}
-
 // A patch matches if the body has come round to the same posture, whole repeats further on, and the
 // patch hasn't crossed a join.
 pub proof fn cruising_is_safe(

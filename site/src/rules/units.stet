@@ -18,7 +18,8 @@ pub fn Point.plus(self, other: Point) -> Point { Point { x: @x + other.x, y: @y 
 
 pub fn Point.in_mm(self) -> Vector { Vector { x: F64(@x), y: F64(@y) } / F64(specks_per_mm) }
 
-// A place or a direction in millimeters, for the geometry that needn't be exact.
+// A place or a direction, for the geometry that needn't be exact. It's in millimeters on the
+// blanket, and in pixels on the screen.
 pub data Vector { x: F64 = 0.0, y: F64 = 0.0 }
 pub Vector is vector
 

@@ -1,5 +1,5 @@
 // Why a steady walk comes round. No turn lasts longer or bends the spine more than an about-turn
-// does, and that's over within a second. The legs keep time all along.
+// does, and that's over within a second. The legs step evenly all along.
 part of body
 
 // How many degrees are left of an about-turn after this many ticks.
@@ -54,11 +54,11 @@ proof fn is_settled_after_a_second(ticks: Int) {
   if ticks > 60 { is_settled_after_a_second(ticks - 1) }
 }
 
-proof fn keeps_time(start: Posture, velocity: Point, ticks: Int) {
+proof fn steps_evenly(start: Posture, velocity: Point, ticks: Int) {
   require velocity != Point {} and ticks >= 0
 
   spec steps = steps_per_delay(velocity)
   claim after_walking(start, velocity, ticks).gait == (start.gait + ticks * steps) % delay
 
-  if ticks > 0 { keeps_time(start, velocity, ticks - 1) }
+  if ticks > 0 { steps_evenly(start, velocity, ticks - 1) }
 }
