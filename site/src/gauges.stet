@@ -62,7 +62,11 @@ pub view Lookout() {
 pub view Route() {
   live flies = session.game.blanket.flies.size
 
-  <section class="panel route" aria-label="The crossing">
+  <section
+    class="panel route"
+    class.against-two={session.game.magpies == :two}
+    aria-label="The crossing"
+  >
     <p>
       <strong>"Blanket {session.game.blanket.number}"</strong>
       <span class="flies">
