@@ -32,6 +32,7 @@ pub type Game {
   claim every moment in @moments { (moment.mate is none) == (@magpies == :one) }
   claim if @outcome == :caught { @moments[@moments.size - 1].suspicion == pounce_at }
 
+  // The birds keep to the timetable, which is what the lemmas in beat.stet need.
   claim every tick, moment in @moments { keeps_time(moment, @blanket.number, tick) }
   claim every tick in 1..@moments.size {
     both_count_down(@moments[tick - 1], @moments[tick], @blanket.number)
@@ -71,87 +72,101 @@ pub fn Game.patches_at(self, tick: Size) -> List<Patch> { @skin.patches_at(@blan
 
 // Plays one tick, with the player aiming this far from the chameleon.
 pub fn Game.tick(edit self, aim: Vector) {
-  claim if old @outcome != :creeping { identical(self, old self) }
-  claim identical(@blanket, old @blanket) and @magpies == old @magpies
+  spec is_played = old @outcome == :creeping
 
-  // A tick adds one pose and one moment, and never rewrites the past.
-  claim if old @outcome == :creeping {
+  // ---- The brief's rules ----
+
+  // A tick adds one pose and one moment, and never rewrites the past that the skin shows.
+  claim if is_played {
     @skin.poses == old @skin.poses + [@pose()] and identical(@moments, old @moments + [@now()])
   }
 
-  // The stride is fitted to the panel that's under the middle of the back as the tick begins.
-  spec was = old @pose()
-  spec ground = old @blanket.cloth
-  spec underfoot = ground.panels[ground.panel_number_at(was.place)]
-  claim if old @outcome == :creeping { @stride == Stride.toward(aim, underfoot) }
-  claim if old @outcome == :creeping and @stride.repeats is some(repeats) {
-    @stride.velocity == underfoot.velocity_for(repeats.along, repeats.across)
-  }
-
-  // The body takes that stride wherever there's room.
-  claim if old @outcome == :creeping {
-    ahead = was.place.plus(@stride.velocity)
-    @pose().posture == was.posture.after(@stride.velocity)
-      and if has_room(ahead.in_mm(), @blanket) { @pose().place == ahead }
-  }
-
-  // The count that the coach and the trail go by is the true one.
-  claim if old @outcome == :creeping {
-    @now().mismatched == @patches_at(@ticks()).count(patch => patch.shown != patch.beneath)
-  }
-
-  // So is the count that suspicion rises by.
-  claim if old @outcome == :creeping {
+  // The count that suspicion rises by is of the mismatched patches that a bird can see.
+  claim if is_played {
     @now().spotted == @patches_at(@ticks()).count(patch => {
       patch.shown != patch.beneath and is_in_sight(@now(), patch, @blanket)
     })
   }
 
+  // ---- What promises.stet needs. The prover reads all else that it uses from the body. ----
+
+  // The count that the coach and the trail go by is the true one.
+  claim if is_played {
+    @now().mismatched == @patches_at(@ticks()).count(patch => patch.shown != patch.beneath)
+  }
+
+  // ---- The game's other rules, in the order that a tick applies them ----
+
+  claim if not is_played { identical(self, old self) }
+  claim identical(@blanket, old @blanket) and @magpies == old @magpies
+
+  // The stride is fitted to the panel that's under the middle of the back as the tick begins.
+  spec was = old @pose()
+  spec ground = old @blanket.cloth
+  spec underfoot = ground.panels[ground.panel_number_at(was.place)]
+  claim if is_played { @stride == Stride.toward(aim, underfoot) }
+
+  // The body takes that stride wherever there's room.
+  claim if is_played {
+    ahead = was.place.plus(@stride.velocity)
+    @pose().posture == was.posture.after(@stride.velocity)
+      and if has_room(ahead.in_mm(), @blanket) { @pose().place == ahead }
+  }
+
   // What the first magpie does follows from itself and the chameleon, as if it were alone.
-  claim if old @outcome == :creeping {
+  claim if is_played {
     (here, pace) = (@pose().place.in_mm(), @stride.velocity.in_mm())
     alone = (old @now().magpie).after_move_and_look(@blanket, here, pace, @patches_at(@ticks()))
     identical(@now().magpie, alone)
   }
 
   // Each bird is alarmed, and so lingers, only by what it spotted itself.
-  claim if old @outcome == :creeping {
+  claim if is_played {
     are_alarmed_by_own_sight(@now(), @patches_at(@ticks()), @blanket)
   }
 
-  // Skin that has reached the hedge, 140 mm short of the far end, is never held against the player.
-  claim if old @outcome == :creeping {
-    @now().spotted <= @patches_at(@ticks()).count(patch => {
-      patch.shown != patch.beneath and not (patch.place.in_mm().x >= @blanket.length - 140.0)
-    })
+  // Reaching the hedge wins, even in the tick that would have been caught.
+  claim if is_played {
+    (@outcome == :home) == (@pose().place.in_mm().x >= @blanket.home_line())
+      and (@outcome == :caught) == (@outcome != :home and @now().suspicion == pounce_at)
   }
-
-  // It never costs more than the patches that show, and nothing while no bird is watching.
-  claim @now().suspicion <= old @now().suspicion + @now().mismatched
-  claim if not @now().is_watched() { @now().suspicion <= old @now().suspicion }
-
-  claim if @now().suspicion > old @now().suspicion {
-    any patch in @patches_at(@ticks()) {
-      patch.shown != patch.beneath and is_in_sight(@now(), patch, @blanket)
-    }
-  }
-
-  // Nobody is caught by a magpie that has its head down or is in the air.
-  claim if old @outcome == :creeping and @outcome == :caught { @now().is_watched() }
 
   // The bird that pounces spotted skin itself in this tick, and is the first if that one did.
-  claim if old @outcome == :creeping and @outcome == :caught {
+  claim if is_played and @outcome == :caught {
     spots_skin(@now().spotter(), @patches_at(@ticks()), @blanket)
       and if spots_skin(@now().magpie, @patches_at(@ticks()), @blanket) {
         identical(@now().spotter(), @now().magpie)
       }
   }
 
-  // Reaching the hedge wins, even in the tick that would have been caught.
-  claim if old @outcome == :creeping {
-    (@outcome == :home) == (@pose().place.in_mm().x >= @blanket.home_line())
-      and (@outcome == :caught) == (@outcome != :home and @now().suspicion == pounce_at)
+  // ---- What follows from those, with the claims of Game, `Stride.toward` and `Gaze.can_see` ----
+  // They're kept since each puts a rule in other words, and would catch a slip above.
+
+  // A stride that has clicked is a whole number of repeats of the cloth underfoot.
+  claim if is_played and @stride.repeats is some(repeats) {
+    @stride.velocity == underfoot.velocity_for(repeats.along, repeats.across)
   }
+
+  // Skin that has reached the hedge, 140 mm short of the far end, is never held against the player.
+  claim if is_played {
+    @now().spotted <= @patches_at(@ticks()).count(patch => {
+      patch.shown != patch.beneath and not (patch.place.in_mm().x >= @blanket.length - 140.0)
+    })
+  }
+
+  // Suspicion only rises if a patch that shows is in sight.
+  claim if @now().suspicion > old @now().suspicion {
+    any patch in @patches_at(@ticks()) {
+      patch.shown != patch.beneath and is_in_sight(@now(), patch, @blanket)
+    }
+  }
+
+  // A tick never costs more than the patches that show, and nothing while no bird is watching.
+  claim @now().suspicion <= old @now().suspicion + @now().mismatched
+  claim if not @now().is_watched() { @now().suspicion <= old @now().suspicion }
+
+  // Nobody is caught by a magpie that has its head down or is in the air.
+  claim if is_played and @outcome == :caught { @now().is_watched() }
 
   if @outcome != :creeping { return }
 
@@ -162,6 +177,11 @@ pub fn Game.tick(edit self, aim: Vector) {
   patches = @skin.patches_at(@blanket.cloth, @moments.size)
   moment = next_moment(before, @blanket, pose, @stride, patches)
   @moments.push(moment)
+
+  // No bird sees into the hedge.
+  prove moment.spotted <= patches.count(patch => {
+    patch.shown != patch.beneath and not (patch.place.in_mm().x >= @blanket.length - 140.0)
+  })
 
   if @cruise() is some(cruise) and not @found.has(cruise) { @found.push(cruise) }
   if @fly_in_reach() is some(fly) { @meals.push(Meal { fly, tick: @ticks() }) }
