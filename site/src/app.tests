@@ -1,10 +1,30 @@
 import test_tabs { BoundingBox, css, wait }
 import ./art/camera { Camera, Screen }
-import ./playing { drawn_at, is_cloth_of, open_game }
+import ./playing { aim, drawn_at, is_cloth_of, next_pace, open_game, open_title, text_of }
 import ./rules/blanket { Blanket }
 import ./rules/units { Vector }
 
 with test_tabs
+
+test "the first crossing goes as README.md tells it" {
+  set_time_limit(2m)
+  tab = open_title()
+  tab.click("Play blanket 1")
+  expect text_of(tab, ".activity > :not(svg)") == "Pecking|looks up in 6.0 s"
+  expect text_of(tab, ".advice strong") == "Hidden"
+  delay = each(200ms, 3s)
+  wait(delay)
+  aim(tab, 220.0, 0.0)
+  expect next_pace(tab) == "11.0 cm/s, ahead" and text_of(tab, ".advice strong") == "In step"
+  wait(1800ms)
+  expect text_of(tab, ".advice strong") == "Cruising"
+  wait(5s - delay)
+  expect text_of(tab, ".activity strong") == "Watching" and text_of(tab, ".amount") == "0%"
+  wait(8400ms + delay)
+  expect text_of(tab, "h1") == "Safe in the hedge"
+  expect text_of(tab, ".won strong") == "Unnoticed|Smooth"
+  expect tab.texts(css(".results dd"))[3] == "0%"
+}
 
 test "the cloth on the screen has the colors that the rules go by" {
   tab = open_game()
